@@ -1,0 +1,17 @@
+# Notes
+
+## Open questions about the spec
+- **Is someone absent on a weekday that they never work?** Taken as no: only a recorded absence makes a person absent, or else nobody could cover on a Sunday. So a part-timer can be suggested on their day off, and the page then says that they don't work that day.
+- **Whose manager is offered when substitutes lead in a circle?** The nearest present one above the person who was opened. The same goes when the substitutes just run out. If every manager is away too, nobody is suggested.
+- **Which manager do you share with your own manager?** The one above you both. Nobody counts as their own manager.
+- **Can a person name several substitutes?** One at a time: a usual one, which each absence may replace.
+
+## Rules that must always hold
+1. If I type a name exactly, everyone who has that name is listed, before anyone whose name only resembles it.
+2. Accents never keep me from finding someone, whether I type them or leave them out.
+3. The person I'm told to ask instead is never away on the day I chose.
+4. If the substitutes lead to someone who is present, I get the first such person. If they lead in a circle, I'm told so and get the nearest manager who is present.
+5. The manager we're said to share is above us both, and no nearer one is.
+6. The hours we're said to share are exactly those when we're both at work.
+
+## Other rules
