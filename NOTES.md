@@ -15,3 +15,4 @@
 6. The hours we're said to share are exactly those when we're both at work.
 
 ## Other rules
+- A file with a mistake is refused whole: an unknown field, team or person, a repeated id, or managers who lead in a circle.

@@ -1,0 +1,66 @@
+// Reads a directory from the JSON that README.md describes.
+import json { Json }
+import unicode
+import ./directory { Directory, Id, ManagerCircle, Person }
+
+type Label = Text where not unicode.trim(it).is_empty(), "can't be blank"
+
+data StaffFile { teams: List<Label>, people: List<PersonEntry> }
+
+data PersonEntry {
+  id: Label,
+  name: Label,
+  nicknames: List<Label> = [],
+  title: Text = "",
+  contact: Text = "",
+  team: Text,
+  manager: Text? = none,
+}
+
+StaffFile is Json
+
+pub data Invalid { message: LogLine }
+
+pub fn parse(bytes: [u8]) -> Directory {
+  // A misspelled field is refused, since skipping it would quietly give wrong answers.
+  file = json.decode_strict<StaffFile>(bytes) catch e { fail Invalid { message: "{e}" } }
+  teams = Set.of(file.teams)
+  ids = number_people(file.people)
+  people = file.people.map(entry => entry.to_person(ids, teams))
+  Directory.new(people) catch ManagerCircle(circle) {
+    fail Invalid { message: "the managers of {circle.handle} lead in a circle" }
+  }
+}
+
+fn number_people(entries: [PersonEntry]) -> Map<Text, Id> {
+  var ids = Map<Text, Id>()
+  for position, entry in entries {
+    if ids.has(entry.id) {
+      fail Invalid { message: "two people have the id {entry.id}" }
+    }
+
+    ids[entry.id] = Id(position)
+  }
+
+  ids
+}
+
+fn PersonEntry.to_person(self, ids: Map<Text, Id>, teams: Set<Label>) -> Person {
+  if not teams.has(@team) { fail Invalid { message: "unknown team {@team} for {@id}" } }
+
+  Person {
+    handle: @id,
+    name: @name,
+    nicknames: @nicknames.map(nickname => "{nickname}"),
+    title: @title,
+    contact: @contact,
+    team: @team,
+    manager: @resolve("manager", @manager, ids),
+  }
+}
+
+fn PersonEntry.resolve(self, role: Str, handle: Text?, ids: Map<Text, Id>) -> Id? {
+  named = try handle
+  id = ids.get(named) else fail Invalid { message: "unknown {role} {named} for {@id}" }
+  id
+}

@@ -1,0 +1,43 @@
+fn file_of(people: Str) -> Text { `{"teams": ["Sales"], "people": [` + people + "]}" }
+
+// A file with just Ann, who has these fields besides the required ones.
+fn ann_with(fields: Str) -> Text {
+  file_of(`{"id": "ann", "name": "Ann", "team": "Sales", ` + fields + "}")
+}
+
+fn refusal(file: Str) -> Text {
+  _ = parse(file) catch e { return "{e.message}" }
+  "accepted"
+}
+
+test "a manager may come later in the file" {
+  staff = parse(file_of("""
+    \{"id": "ann", "name": "Ann Lee", "team": "Sales", "manager": "bo", "title": "Seller"},
+    \{"id": "bo", "name": "Bo Ek", "team": "Sales"}
+    """))
+  ann = staff.people[Id(0)]
+  expect (ann.name, ann.team, ann.title) == ("Ann Lee", "Sales", "Seller")
+  expect ann.manager == staff.find("bo") and staff.people[Id(1)].manager is none
+}
+
+test "a reference to nothing is refused" {
+  expect refusal(ann_with(`"manager": "zed"`)) == "unknown manager zed for ann"
+  expect refusal(file_of(`{"id": "ann", "name": "Ann", "team": "Sails"}`))
+    == "unknown team Sails for ann"
+}
+
+test "a repeated id is refused" {
+  ann = `{"id": "ann", "name": "Ann", "team": "Sales"}`
+  expect refusal(file_of("{ann}, {ann}")) == "two people have the id ann"
+}
+
+test "a circle of managers is refused" {
+  expect refusal(ann_with(`"manager": "ann"`)) == "the managers of ann lead in a circle"
+}
+
+test "a misspelled field or a blank name is refused, with its place" {
+  expect refusal(ann_with(`"manger": "bo"`))
+    .starts_with(`"people[0]": line 1: manger isn't allowed`)
+  expect refusal(file_of(`{"id": "ann", "name": " ", "team": "Sales"}`))
+    == `"people[0].name": can't be blank`
+}
