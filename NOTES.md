@@ -16,3 +16,4 @@
 
 ## Other rules
 - A file with a mistake is refused whole: an unknown field, team or person, a repeated id, or managers who lead in a circle.
+- An absence takes whole days, and is compared with the chosen day by date, whatever the person's time zone. Where absences overlap, the first in the file that names a substitute decides.

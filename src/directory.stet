@@ -1,4 +1,5 @@
-// The people of an organization, their teams and their reporting lines.
+// The people of an organization, their teams, reporting lines and absences.
+import time { Date }
 
 pub type Id = index of Directory.people
 
@@ -11,6 +12,21 @@ pub data Person {
   contact: Text = "",
   team: Text = "",
   manager: Id? = none,
+  substitute: Id? = none,
+  absences: List<Absence> = [],
+}
+
+// A substitute who is named here replaces the person's usual one.
+pub data Absence { first_day: Date, last_day: Date, reason: Text = "", substitute: Id? = none }
+
+pub fn Absence.includes(self, day: Date) -> Bool { @first_day <= day <= @last_day }
+
+pub fn Person.is_away(self, day: Date) -> Bool { @absences.any(absence => absence.includes(day)) }
+
+pub fn Person.substitute_on(self, day: Date) -> Id? {
+  naming =
+    @absences.first_where(absence => absence.includes(day) and absence.substitute is not none)
+  naming?.substitute else @substitute
 }
 
 pub type Directory { pub readonly people: List<Person> }

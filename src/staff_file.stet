@@ -1,7 +1,8 @@
 // Reads a directory from the JSON that README.md describes.
 import json { Json }
+import time { Date }
 import unicode
-import ./directory { Directory, Id, ManagerCircle, Person }
+import ./directory { Absence, Directory, Id, ManagerCircle, Person }
 
 type Label = Text where not unicode.trim(it).is_empty(), "can't be blank"
 
@@ -15,7 +16,12 @@ data PersonEntry {
   contact: Text = "",
   team: Text,
   manager: Text? = none,
+  substitute: Text? = none,
+  absences: List<AbsenceEntry> = [],
 }
+
+data AbsenceEntry { from: Date, to: Date, reason: Text = "", substitute: Text? = none }
+  where from <= to, "ends before it begins"
 
 StaffFile is Json
 
@@ -56,6 +62,13 @@ fn PersonEntry.to_person(self, ids: Map<Text, Id>, teams: Set<Label>) -> Person 
     contact: @contact,
     team: @team,
     manager: @resolve("manager", @manager, ids),
+    substitute: @resolve("substitute", @substitute, ids),
+    absences: @absences.map(absence => Absence {
+      first_day: absence.from,
+      last_day: absence.to,
+      reason: absence.reason,
+      substitute: @resolve("substitute", absence.substitute, ids),
+    }),
   }
 }
 

@@ -41,3 +41,20 @@ test "a misspelled field or a blank name is refused, with its place" {
   expect refusal(file_of(`{"id": "ann", "name": " ", "team": "Sales"}`))
     == `"people[0].name": can't be blank`
 }
+
+test "absences and substitutes are read" {
+  staff = parse(file_of("""
+    \{"id": "ann", "name": "Ann", "team": "Sales", "substitute": "bo"},
+    \{"id": "bo", "name": "Bo", "team": "Sales", "absences": [
+      \{"from": "2027-01-04", "to": "2027-01-08", "reason": "Skiing", "substitute": "ann"}]}
+    """))
+  absence = staff.people[Id(1)].absences[0]
+  expect "{absence.first_day} {absence.last_day} {absence.reason}" == "2027-01-04 2027-01-08 Skiing"
+  expect absence.substitute == Id(0) and staff.people[Id(0)].substitute == Id(1)
+}
+
+test "a backward absence or an unknown substitute is refused" {
+  expect refusal(ann_with(`"absences": [{"from": "2027-01-04", "to": "2027-01-03"}]`))
+    .contains("ends before it begins")
+  expect refusal(ann_with(`"substitute": "zed"`)) == "unknown substitute zed for ann"
+}

@@ -1,0 +1,90 @@
+// Finds who is covering for someone who is away.
+import time { Date }
+import ./directory { Directory, Id }
+
+pub data Cover {
+  // The person who was asked for, and then each substitute who turned out to be away too.
+  away: List<Id>,
+  outcome: Outcome,
+}
+
+// `manager` is the nearest present manager of the person who was asked for.
+pub type Outcome = substitute(Id) | circle(back_to: Id, manager: Id?) | nobody_named(manager: Id?)
+
+// Returns the person to ask instead.
+pub fn Cover.suggested(self) -> Id? {
+  match @outcome {
+    :substitute(id) => id
+    :circle(_, manager) | :nobody_named(manager) => manager
+  }
+}
+
+// This is written apart from `Person.is_away`, so that a slip in that can't satisfy the claims.
+spec fn is_absent(staff: Directory, id: Id, day: Date) -> Bool {
+  Int(id) < staff.people.size and any absence in staff.people[id].absences {
+    not (day < absence.first_day) and not (absence.last_day < day)
+  }
+}
+
+spec fn named_by(staff: Directory, id: Id, day: Date) -> Id? {
+  if Int(id) < staff.people.size { staff.people[id].substitute_on(day) } else { none }
+}
+
+// The chain begins at `start`, everyone in it is absent, and each named the next.
+spec fn is_absent_chain(staff: Directory, start: Id, chain: [Id], day: Date) -> Bool {
+  chain.get(0) == some(start)
+    and (every id in chain { is_absent(staff, id, day) })
+    and every i in 1..chain.size { named_by(staff, chain[i - 1], day) == some(chain[i]) }
+}
+
+// The outcome is the right one for whoever the last person in the chain named.
+spec fn ends_rightly(staff: Directory, cover: Cover, day: Date) -> Bool {
+  last = cover.away.last() else return false
+  match cover.outcome {
+    :substitute(id) => named_by(staff, last, day) == some(id)
+    :circle(id, _) => named_by(staff, last, day) == some(id) and cover.away.has(id)
+    :nobody_named(_) => named_by(staff, last, day) is none
+  }
+}
+
+// Returns none if the person is present, and so needs no cover.
+pub fn find(staff: Directory, id: Id, day: Date) -> Cover? {
+  // **Never absent.** Whoever is suggested, substitute or manager, isn't away that day.
+  claim if result is some(cover) and cover.suggested() is some(suggested) {
+    not is_absent(staff, suggested, day)
+  }
+
+  claim (result is not none) == is_absent(staff, id, day)
+  claim if result is some(cover) {
+    is_absent_chain(staff, id, cover.away, day) and ends_rightly(staff, cover, day)
+  }
+
+  claim if result?.outcome is some(:circle(_, manager) | :nobody_named(manager)) {
+    manager == nearest_present_manager(staff, id, day)
+  }
+
+  if not staff.people[id].is_away(day) { return none }
+
+  var away: List<Id> = [id], seen = Set.of([id]), current = id
+  while staff.people[current].substitute_on(day) is some(next) {
+    invariant is_absent_chain(staff, id, away, day) and away.last() == some(current)
+    invariant every passed in seen { away.has(passed) }
+
+    if not staff.people[next].is_away(day) { return Cover { away, outcome: :substitute(next) } }
+    if seen.has(next) {
+      return Cover { away, outcome: :circle(next, nearest_present_manager(staff, id, day)) }
+    }
+
+    seen.add(next)
+    away.push(next)
+    current = next
+  }
+
+  Cover { away, outcome: :nobody_named(nearest_present_manager(staff, id, day)) }
+}
+
+fn nearest_present_manager(staff: Directory, id: Id, day: Date) -> Id? {
+  claim result == staff.managers_above(id).filter(each => not is_absent(staff, each, day)).get(0)
+
+  staff.managers_above(id).first_where(manager => not staff.people[manager].is_away(day))
+}
