@@ -17,3 +17,4 @@
 ## Other rules
 - A file with a mistake is refused whole: an unknown field, team or person, a repeated id, or managers who lead in a circle.
 - An absence takes whole days, and is compared with the chosen day by date, whatever the person's time zone. Where absences overlap, the first in the file that names a substitute decides.
+- When the clocks change, a shift begins or ends the first time that the clock reaches or jumps past its time.

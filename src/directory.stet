@@ -1,5 +1,6 @@
 // The people of an organization, their teams, reporting lines and absences.
 import time { Date }
+import ./schedule { Schedule }
 
 pub type Id = index of Directory.people
 
@@ -13,6 +14,7 @@ pub data Person {
   team: Text = "",
   manager: Id? = none,
   substitute: Id? = none,
+  schedule: Schedule = Schedule {},
   absences: List<Absence> = [],
 }
 

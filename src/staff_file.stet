@@ -1,12 +1,16 @@
 // Reads a directory from the JSON that README.md describes.
 import json { Json }
 import time { Date }
+import tzdata
 import unicode
+import zone { Zone }
 import ./directory { Absence, Directory, Id, ManagerCircle, Person }
+import ./schedule { Schedule }
 
 type Label = Text where not unicode.trim(it).is_empty(), "can't be blank"
 
-data StaffFile { teams: List<Label>, people: List<PersonEntry> }
+// `zone` and `hours` are for the people who have none of their own.
+data StaffFile { zone: Text, hours: List<Text>, teams: List<Label>, people: List<PersonEntry> }
 
 data PersonEntry {
   id: Label,
@@ -17,6 +21,8 @@ data PersonEntry {
   team: Text,
   manager: Text? = none,
   substitute: Text? = none,
+  zone: Text? = none,
+  hours: List<Text>? = none,
   absences: List<AbsenceEntry> = [],
 }
 
@@ -32,7 +38,13 @@ pub fn parse(bytes: [u8]) -> Directory {
   file = json.decode_strict<StaffFile>(bytes) catch e { fail Invalid { message: "{e}" } }
   teams = Set.of(file.teams)
   ids = number_people(file.people)
-  people = file.people.map(entry => entry.to_person(ids, teams))
+  var zones = Map<Text, Frozen<Zone>>()
+  usual = Schedule { zone: load_zone(file.zone, edit zones), shifts: parse_hours(file.hours) }
+  people = file.people.map(entry => entry.to_person(ids, teams, Schedule {
+    zone: if entry.zone is some(name) { load_zone(name, edit zones) } else { usual.zone },
+    shifts: if entry.hours is some(hours) { parse_hours(hours) } else { usual.shifts },
+  }))
+
   Directory.new(people) catch ManagerCircle(circle) {
     fail Invalid { message: "the managers of {circle.handle} lead in a circle" }
   }
@@ -51,7 +63,28 @@ fn number_people(entries: [PersonEntry]) -> Map<Text, Id> {
   ids
 }
 
-fn PersonEntry.to_person(self, ids: Map<Text, Id>, teams: Set<Label>) -> Person {
+// Everyone in a zone shares one copy of its rules.
+fn load_zone(name: Str, edit loaded: Map<Text, Frozen<Zone>>) -> Frozen<Zone> {
+  if not loaded.has(name) {
+    rules = tzdata.load(name) else fail Invalid { message: "unknown time zone {name}" }
+    loaded[name] = Frozen.of(rules)
+  }
+
+  loaded[name]
+}
+
+fn parse_hours(hours: [Text]) -> List<schedule.Shift> {
+  hours.map(text => schedule.parse_shift(text) else fail Invalid {
+    message: "can't read the hours {text}: write them like \"mon-fri 09:00-17:00\"",
+  })
+}
+
+fn PersonEntry.to_person(
+  self,
+  ids: Map<Text, Id>,
+  teams: Set<Label>,
+  take week: Schedule,
+) -> Person {
   if not teams.has(@team) { fail Invalid { message: "unknown team {@team} for {@id}" } }
 
   Person {
@@ -63,6 +96,7 @@ fn PersonEntry.to_person(self, ids: Map<Text, Id>, teams: Set<Label>) -> Person 
     team: @team,
     manager: @resolve("manager", @manager, ids),
     substitute: @resolve("substitute", @substitute, ids),
+    schedule: week,
     absences: @absences.map(absence => Absence {
       first_day: absence.from,
       last_day: absence.to,

@@ -1,4 +1,7 @@
-fn file_of(people: Str) -> Text { `{"teams": ["Sales"], "people": [` + people + "]}" }
+fn file_of(people: Str) -> Text {
+  usual = `"zone": "Europe/Oslo", "hours": ["mon-fri 08:00-16:00"], "teams": ["Sales"]`
+  "\{{usual}, \"people\": [{people}]}"
+}
 
 // A file with just Ann, who has these fields besides the required ones.
 fn ann_with(fields: Str) -> Text {
@@ -57,4 +60,16 @@ test "a backward absence or an unknown substitute is refused" {
   expect refusal(ann_with(`"absences": [{"from": "2027-01-04", "to": "2027-01-03"}]`))
     .contains("ends before it begins")
   expect refusal(ann_with(`"substitute": "zed"`)) == "unknown substitute zed for ann"
+}
+
+test "a person's own zone or hours replace the usual ones" {
+  abroad = parse(ann_with(`"zone": "Asia/Tokyo"`)).people[Id(0)].schedule
+  expect abroad.zone.name() == "Asia/Tokyo" and abroad.shifts.map(shift => shift.start) == [8h]
+  late = parse(ann_with(`"hours": ["mon 12:00-20:00"]`)).people[Id(0)].schedule
+  expect late.zone.name() == "Europe/Oslo" and late.shifts.map(shift => shift.start) == [12h]
+}
+
+test "an unknown zone or unreadable hours are refused" {
+  expect refusal(ann_with(`"zone": "Atlantis"`)) == "unknown time zone Atlantis"
+  expect refusal(ann_with(`"hours": ["9 to 5"]`)).starts_with(`can't read the hours "9 to 5"`)
 }

@@ -1,0 +1,64 @@
+// A person's usual week: which hours they work, on the clocks of which time zone.
+import time { Date, TimeOfDay }
+import zone { LocalTime, Zone }
+
+const weekday_names = ["mon", "tue", "wed", "thu", "fri", "sat", "sun"]
+
+// Times on the clock, counted from the midnight that begins each of `weekdays` (1 is Monday). A
+// night shift's `end` is over 24 hours.
+pub data Shift { weekdays: List<Int>, start: Duration, end: Duration }
+
+pub data Schedule { zone: Frozen<Zone> = Frozen.of(Zone.new_utc()), shifts: List<Shift> = [] }
+
+// The time from `start` up to but not including `end`.
+pub data Span { start: Moment, end: Moment }
+
+// Reads a shift such as "mon-thu,sat 09:00-17:30".
+pub fn parse_shift(text: Str) -> Shift? {
+  [days, times] = text.words().list() else return none
+  (from, to) = times.cut('-')
+  start = try parse_time(from)
+  end = if to == some("24:00") { 24h } else { try parse_time(try to) }
+  if start == end { return none }
+
+  var weekdays = List<Int>()
+  for range in days.split(',') { weekdays.append(try parse_weekdays(range)) }
+  Shift { weekdays, start, end: if end < start { end + 24h } else { end } }
+}
+
+fn parse_time(text: Str) -> Duration? {
+  (hours, some(minutes)) = text.cut(':') else return none
+  if minutes.size != 2 { return none }
+  clock = try TimeOfDay.of(try hours.parse_digits(10), try minutes.parse_digits(10), 0)
+  Duration.from_ms(clock.ms_since_midnight())
+}
+
+// Reads one day, or a range that may wrap around the week, such as "sun-thu".
+fn parse_weekdays(range: Str) -> List<Int>? {
+  (from, to) = range.cut('-')
+  first = try weekday_names.find_where(name => name.equals_no_case_ascii(from))
+  last = try weekday_names.find_where(name => name.equals_no_case_ascii(to else from))
+  List.filled_by((last - first).floor_mod(7) + 1, i => (first + i) % 7 + 1)
+}
+
+// Returns the shifts that begin on this date of the person's own calendar.
+pub fn Schedule.shifts_on(self, day: Date) -> List<Span> {
+  @shifts
+    .filter(shift => shift.weekdays.has(day.weekday()))
+    .map(shift => Span { start: @moment(day, shift.start), end: @moment(day, shift.end) })
+}
+
+// This isn't 24 hours long if the clocks change.
+pub fn Schedule.whole_day(self, day: Date) -> Span {
+  Span { start: @moment(day, 0h), end: @moment(day, 24h) }
+}
+
+// Returns when the person's clock first reaches or jumps past that time.
+fn Schedule.moment(self, day: Date, since_midnight: Duration) -> Moment {
+  midnight = LocalTime { date: day, time: TimeOfDay.from_ms_since_midnight(0) }
+  wall = midnight.plus(since_midnight) else panic("the calendar's last days can't be chosen")
+  match @zone.to_moment(wall) {
+    :unique(first) | :ambiguous(first, _) => first
+    :skipped(earlier, _) => @zone.next_change(earlier) else panic("the clocks jumped")
+  }
+}
