@@ -18,3 +18,5 @@
 - A file with a mistake is refused whole: an unknown field, team or person, a repeated id, or managers who lead in a circle.
 - An absence takes whole days, and is compared with the chosen day by date, whatever the person's time zone. Where absences overlap, the first in the file that names a substitute decides.
 - When the clocks change, a shift begins or ends the first time that the clock reaches or jumps past its time.
+- Shared hours cover the chosen day on the user's clock. A shift belongs to the date on which it begins for its worker, so an absence on that date cancels all of it, and an absence on the next date cancels none.
+- A day can be chosen in the years 1 to 9998.

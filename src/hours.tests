@@ -1,0 +1,98 @@
+import tzdata
+import ./directory { Absence }
+import ./schedule { Schedule, Shift }
+
+fn date(text: Str) -> Date { Date.parse(text) else panic("that's a date") }
+
+fn worker(place: Str, hours: [Str]) -> Person {
+  zone = Frozen.of(tzdata.load(place) else panic("that's a zone"))
+  shifts = hours.map(text => schedule.parse_shift(text) else panic("that's a shift"))
+  Person { handle: "w", name: "Worker", schedule: Schedule { zone, shifts } }
+}
+
+fn office(place: Str) -> Person { worker(place, ["mon-fri 09:00-17:00"]) }
+
+fn shared(me: Person, colleague: Person, day: Str = "2027-01-06") -> Text {
+  clock = me.schedule.zone
+  compare(me, colleague, date(day)).both
+    .map(span => "{clock.format("%R", span.start)}-{clock.format("%R", span.end)}")
+    .join(" ")
+}
+
+test "shared hours follow each country's own change to summer time" {
+  expect shared(office("Europe/Berlin"), office("America/New_York")) == "15:00-17:00"
+  expect shared(office("Europe/Berlin"), office("America/New_York"), "2027-03-17") == "14:00-17:00"
+}
+
+test "a break is left out, and shifts that only touch share nothing" {
+  split = worker("UTC", ["wed 13:00-15:00", "wed 08:00-12:00", "wed 14:00-18:00"])
+  expect shared(office("UTC"), split) == "09:00-12:00 13:00-17:00"
+  expect shared(office("UTC"), worker("UTC", ["wed 17:00-23:00"])) == ""
+}
+
+test "across the date line, my morning is their yesterday" {
+  var colleague = office("America/Los_Angeles")
+  expect shared(office("Asia/Tokyo"), colleague) == "09:00-10:00"
+  expect shared(office("Asia/Tokyo"), colleague, "2027-01-04") == ""
+  colleague.absences.push(Absence { first_day: date("2027-01-05"), last_day: date("2027-01-05") })
+  expect shared(office("Asia/Tokyo"), colleague) == ""
+}
+
+test "the first and last days that can be chosen work" {
+  nights = worker("Pacific/Kiritimati", ["mon-sun 23:00-22:00"])
+  expect shared(nights, nights, each("0001-01-01", "9998-12-31")) != ""
+}
+
+table Place  | zone_name: Str {
+  berlin     | "Europe/Berlin"
+  kolkata    | "Asia/Kolkata"
+  kiritimati | "Pacific/Kiritimati"
+  pago_pago  | "Pacific/Pago_Pago"
+}
+
+type Weekday = Int where 1 <= it <= 7
+type Hour = Int where 0 <= it < 24
+data Sketch { place: Place, shifts: List<(List<Weekday>, Hour, Hour)>, away_on: Weekday }
+
+// Berlin's clocks go forward on the fourth of these days.
+fn spring_day(number: Weekday) -> Date { date("2027-03-{24 + number}") }
+
+fn Sketch.person(self) -> Person {
+  var person = worker(@place.zone_name, [])
+  for (weekdays, start, length) in @shifts {
+    person.schedule.shifts.push(Shift {
+      weekdays,
+      start: 1h * start,
+      end: 1h * (start + length + 1),
+    })
+  }
+
+  person.absences.push(Absence { first_day: spring_day(@away_on), last_day: spring_day(@away_on) })
+  person
+}
+
+// The model looks at the person's wall clock, and asks whether a shift from today or yesterday is
+// on.
+fn is_working(person: Person, moment: Moment) -> Bool {
+  wall = person.schedule.zone.to_local(moment)
+  [0, 1].any(days_ago => {
+    began = wall.date.plus_days(-days_ago) else panic("it's 2027")
+    elapsed = Duration.from_ms(wall.time.ms_since_midnight()) + 24h * days_ago
+    began != person.absences[0].first_day and person.schedule.shifts.any(shift => {
+      shift.weekdays.has(began.weekday()) and shift.start <= elapsed < shift.end
+    })
+  })
+}
+
+test "shared hours agree with the wall clocks" (one: Sketch, other: Sketch, number: Weekday) {
+  (me, colleague, day) = (one.person(), other.person(), spring_day(number))
+  both = compare(me, colleague, day).both
+  for step in -48..96 {
+    moment = day.start_of_day() + 30m * step
+    is_that_day = me.schedule.zone.to_local(moment).date == day
+    expect both.any(span => span.start <= moment < span.end)
+      == (is_that_day and is_working(me, moment) and is_working(colleague, moment))
+  }
+
+  for i in 1..both.size { expect both[i - 1].end < both[i].start }
+}
