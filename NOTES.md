@@ -20,3 +20,4 @@
 - When the clocks change, a shift begins or ends the first time that the clock reaches or jumps past its time.
 - Shared hours cover the chosen day on the user's clock. A shift belongs to the date on which it begins for its worker, so an absence on that date cancels all of it, and an absence on the next date cancels none.
 - A day can be chosen in the years 1 to 9998.
+- A match is exact when each typed word is a whole word of the name, in any order, ignoring case, accents and apostrophes. The whole name in order comes first, and equally good matches are in alphabetical order.

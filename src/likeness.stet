@@ -1,0 +1,41 @@
+// How closely one typed word matches one word of a name.
+
+// The best kind comes first.
+pub table Kind | label: Str {
+  exact        | "exact"
+  same_letters | "same letters"
+  prefix       | "starts with"
+  inside       | "contains"
+}
+
+// Within one kind, a smaller distance is a better match.
+pub data Likeness { kind: Kind, distance: Int = 0 }
+
+pub fn Likeness.rank(self) -> (Int, Int) { (Int(@kind), @distance) }
+
+// Several words together match only as well as the worst of them.
+pub fn Likeness.plus(self, other: Likeness) -> Likeness {
+  Likeness {
+    kind: if Int(@kind) < Int(other.kind) { other.kind } else { @kind },
+    distance: @distance + other.distance,
+  }
+}
+
+// A plain word, with all that's needed to compare it worked out ahead.
+pub type Word { text: Text }
+
+pub fn Word.new(text: Str) -> Word { Word { text } }
+
+// One or two Latin letters are inside too many names, but a single Chinese character isn't.
+const min_inside_bytes = 3
+
+// This is never `:exact`, which is a fact about a whole name.
+pub fn between(typed: Word, known: Word) -> Likeness? {
+  if typed.text == known.text { return Likeness { kind: :same_letters } }
+  if known.text.starts_with(typed.text) { return Likeness { kind: :prefix } }
+  if typed.text.size >= min_inside_bytes and known.text.contains(typed.text) {
+    return Likeness { kind: :inside }
+  }
+
+  none
+}

@@ -1,0 +1,73 @@
+import ./directory { Person }
+
+fn index_of(people: [Str]) -> Index {
+  Index.new(Directory.new(people.map(name => Person { handle: name, name })))
+}
+
+fn found(query: Str, people: [Str]) -> Text {
+  index_of(people)
+    .find(query)
+    .map(hit => "{people[Int(hit.id)]} ({hit.likeness.kind.label})")
+    .join(", ")
+}
+
+test "a whole name comes first, then whole words, then beginnings, then middles" {
+  expect found("ann lee", ["Ann Leeson", "Ann Ashlee", "Ann Bo Lee", "Bo Ek", "Ann Lee"])
+    == "Ann Lee (exact), Ann Bo Lee (exact), Ann Leeson (starts with), Ann Ashlee (contains)"
+}
+
+test "words may come in any order, with or without their accents" {
+  expect found("nunez jose", ["José Núñez"]) == "José Núñez (exact)"
+  expect found("ZOË", ["Zoe Hall"]) == "Zoe Hall (exact)"
+}
+
+test "spaces may be added or left out" {
+  expect found("vanderberg", ["Els van der Berg"]) == "Els van der Berg (same letters)"
+  expect found("o brien", ["Pat O'Brien"]) == "Pat O'Brien (same letters)"
+}
+
+test "a second word prefers another part of the name" {
+  expect found("dana d", ["Dana Abel", "Dana Diaz"]).starts_with("Dana Diaz")
+}
+
+test "part of a name that has no spaces is found" {
+  expect found("伟", ["王伟", "李娜"]) == "王伟 (contains)"
+}
+
+test "with no words typed, everyone is listed by name" {
+  hits = index_of(["Zed", "Émile", "Fay", "?"]).find(each("", " - "))
+  expect hits.map(hit => Int(hit.id)) == [3, 1, 2, 0]
+}
+
+table Part | plain: Str | accented: Str {
+  sean     | "Sean"     | "Seán"
+  shawn    | "Shawn"    | "Šhawn"
+  jon      | "Jon"      | "Jo\u{301}n"
+  john     | "John"     | "Jøhn"
+  jonas    | "Jonas"    | "Jonáš"
+  jack     | "Jack"     | "Jäçk"
+}
+
+fn plain(parts: [Part]) -> Text { parts.map(part => part.plain).join(" ") }
+fn accented(parts: [Part]) -> Text { parts.map(part => part.accented).join(" ") }
+
+test "accents change nothing, and exact matches lead" (
+  people: List<[Part; 2]>,
+  first: Part,
+  second: Part?,
+) {
+  typed: List<Part> = if second is some(part) { [first, part] } else { [first] }
+  (plain_names, accented_names) =
+    (people.map(name => plain(name)), people.map(name => accented(name)))
+  plain_index = index_of(plain_names.map(name => name[..]))
+  hits = plain_index.find(plain(typed))
+  expect plain_index.find(accented(typed)) == hits
+  expect index_of(accented_names.map(name => name[..])).find(plain(typed)) == hits
+
+  exact_count = people.count(name => typed.all(part => name.has(part)))
+  expect hits.size >= exact_count and Set.of(hits.map(hit => hit.id)).size == hits.size
+  for position, hit in hits {
+    expect typed.all(part => people[Int(hit.id)].has(part)) == (position < exact_count)
+    expect (hit.likeness.kind is :exact) == (position < exact_count)
+  }
+}
