@@ -1,10 +1,14 @@
 // How closely one typed word matches one word of a name.
+import ./nicknames
+import ./typos
 
 // The best kind comes first.
 pub table Kind | label: Str {
   exact        | "exact"
   same_letters | "same letters"
+  nickname     | "nickname"
   prefix       | "starts with"
+  spelling     | "spelled like"
   inside       | "contains"
 }
 
@@ -22,9 +26,17 @@ pub fn Likeness.plus(self, other: Likeness) -> Likeness {
 }
 
 // A plain word, with all that's needed to compare it worked out ahead.
-pub type Word { text: Text }
+pub type Word { text: Text, letters: List<Char>, families: List<Int> }
 
-pub fn Word.new(text: Str) -> Word { Word { text } }
+pub fn Word.new(text: Str) -> Word {
+  Word { text, letters: text.char_list(), families: nicknames.families_of(text) }
+}
+
+table typos_allowed(letter_count: Size) -> Size {
+  0..=3 => 0
+  4..=6 => 1
+  else  => 2
+}
 
 // One or two Latin letters are inside too many names, but a single Chinese character isn't.
 const min_inside_bytes = 3
@@ -32,7 +44,15 @@ const min_inside_bytes = 3
 // This is never `:exact`, which is a fact about a whole name.
 pub fn between(typed: Word, known: Word) -> Likeness? {
   if typed.text == known.text { return Likeness { kind: :same_letters } }
+  if typed.families.any(family => known.families.has(family)) {
+    return Likeness { kind: :nickname }
+  }
+
   if known.text.starts_with(typed.text) { return Likeness { kind: :prefix } }
+  if typos.count(typed.letters, known.letters, typos_allowed(typed.letters.size)) is some(slips) {
+    return Likeness { kind: :spelling, distance: slips }
+  }
+
   if typed.text.size >= min_inside_bytes and known.text.contains(typed.text) {
     return Likeness { kind: :inside }
   }

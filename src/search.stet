@@ -14,13 +14,18 @@ type WordId = index of Index.vocabulary
 data Entry { name: List<Text>, terms: List<Term> }
 
 // `part` says at which word of the name this term begins.
-data Term { word: WordId, part: Size }
+data Term { word: WordId, part: Size, is_nickname: Bool }
 
 pub fn Index.new(staff: Directory) -> Index {
   var ids = Map<Text, WordId>()
   entries = staff.people.map(person => {
     name = names.words(person.name)
-    Entry { name, terms: terms_of(name, edit ids) }
+    var terms = terms_of(name, edit ids)
+    for nickname in person.nicknames {
+      terms.append(terms_of(names.words(nickname), edit ids, is_nickname: true))
+    }
+
+    Entry { name, terms }
   })
 
   Index { vocabulary: ids.keys().map(text => Word.new(text)), entries }
@@ -29,14 +34,14 @@ pub fn Index.new(staff: Directory) -> Index {
 const max_joined_words = 4
 
 // Spaces can't be heard, so "van der Berg" is also known as "vanderberg".
-fn terms_of(words: [Text], edit ids: Map<Text, WordId>) -> List<Term> {
+fn terms_of(words: [Text], edit ids: Map<Text, WordId>, is_nickname: Bool = false) -> List<Term> {
   var terms = List<Term>()
   for part in 0..words.size {
     var joined = ""
     for word in words[part..].first_items(max_joined_words) {
       joined.add(word)
       next = WordId(ids.size)
-      terms.push(Term { word: ids.get_or_insert(joined, next), part })
+      terms.push(Term { word: ids.get_or_insert(joined, next), part, is_nickname })
     }
   }
 
@@ -124,6 +129,7 @@ fn Index.advance(self, candidate: Candidate, scores: [Likeness?]) -> Candidate? 
   var best: Candidate? = none
   for term in @entries[Int(candidate.hit.id)].terms {
     var total = candidate.hit.likeness.plus(scores[Int(term.word)] else continue)
+    if term.is_nickname { total = total.plus(Likeness { kind: :nickname }) }
     if candidate.last_part == some(term.part) { total.distance += reused_part_distance }
     if best is some(rival) and rival.hit.likeness.rank() <= total.rank() { continue }
     best = Candidate { hit: Hit { id: candidate.hit.id, likeness: total }, last_part: term.part }

@@ -39,6 +39,26 @@ test "with no words typed, everyone is listed by name" {
   expect hits.map(hit => Int(hit.id)) == [3, 1, 2, 0]
 }
 
+test "well-known nicknames work in both directions, but don't chain" {
+  expect found("bob", ["Robert Ek", "Bob Ng", "Rita Li"]) == "Bob Ng (exact), Robert Ek (nickname)"
+  expect found("margaret li", ["Peggy Li", "Peggy Ek"]) == "Peggy Li (nickname)"
+  expect found("pepe", ["José Paz"]) == "José Paz (nickname)"
+  expect found("edward", ["Ted Ek", "Theodore Li"]) == "Ted Ek (nickname)"
+}
+
+test "a personal nickname is found after a real name" {
+  staff = Directory.new([
+    Person { handle: "a", name: "Ada Ek", nicknames: ["Dr. Zigzag"] },
+    Person { handle: "b", name: "Zigzag Li" },
+  ])
+  hits = Index.new(staff).find("zigzag").map(hit => (Int(hit.id), hit.likeness.kind))
+  expect hits == [(1, :exact), (0, :nickname)]
+}
+
+test "a slip of the finger is forgiven" {
+  expect found("matrin", ["Martin Ek", "Bo Li"]) == "Martin Ek (spelled like)"
+}
+
 table Part | plain: Str | accented: Str {
   sean     | "Sean"     | "Seán"
   shawn    | "Shawn"    | "Šhawn"
