@@ -1,5 +1,6 @@
 // How closely one typed word matches one word of a name.
 import ./nicknames
+import ./sounds { Sound }
 import ./typos
 
 // The best kind comes first.
@@ -8,6 +9,7 @@ pub table Kind | label: Str {
   same_letters | "same letters"
   nickname     | "nickname"
   prefix       | "starts with"
+  sound        | "sounds like"
   spelling     | "spelled like"
   inside       | "contains"
 }
@@ -26,10 +28,15 @@ pub fn Likeness.plus(self, other: Likeness) -> Likeness {
 }
 
 // A plain word, with all that's needed to compare it worked out ahead.
-pub type Word { text: Text, letters: List<Char>, families: List<Int> }
+pub type Word { text: Text, letters: List<Char>, families: List<Int>, sounds: List<Sound> }
 
 pub fn Word.new(text: Str) -> Word {
-  Word { text, letters: text.char_list(), families: nicknames.families_of(text) }
+  Word {
+    text,
+    letters: text.char_list(),
+    families: nicknames.families_of(text),
+    sounds: sounds.of(text),
+  }
 }
 
 table typos_allowed(letter_count: Size) -> Size {
@@ -49,10 +56,14 @@ pub fn between(typed: Word, known: Word) -> Likeness? {
   }
 
   if known.text.starts_with(typed.text) { return Likeness { kind: :prefix } }
-  if typos.count(typed.letters, known.letters, typos_allowed(typed.letters.size)) is some(slips) {
-    return Likeness { kind: :spelling, distance: slips }
+
+  slips = typos.count(typed.letters, known.letters, typos_allowed(typed.letters.size))
+  if sounds.distance(typed.sounds, known.sounds) is some(distance) {
+    // Of two names that sound as near, one that's also spelled alike comes first.
+    return Likeness { kind: :sound, distance: 2 * distance + if slips is none { 1 } else { 0 } }
   }
 
+  if slips is some(distance) { return Likeness { kind: :spelling, distance } }
   if typed.text.size >= min_inside_bytes and known.text.contains(typed.text) {
     return Likeness { kind: :inside }
   }

@@ -59,6 +59,16 @@ test "a slip of the finger is forgiven" {
   expect found("matrin", ["Martin Ek", "Bo Li"]) == "Martin Ek (spelled like)"
 }
 
+test "sound-alikes follow the exact match, nearest first" {
+  expect found("shawn", ["Ed Shin", "Seán Daly", "Mark Ek", "Zoe Shawn"])
+    == "Zoe Shawn (exact), Seán Daly (sounds like), Ed Shin (sounds like)"
+}
+
+test "each typed word may match in its own way" {
+  expect found("bill shmit", ["William Schmidt", "William Ek"]) == "William Schmidt (sounds like)"
+  expect found("shiv awn", ["Siobhán Daly"]) == "Siobhán Daly (sounds like)"
+}
+
 table Part | plain: Str | accented: Str {
   sean     | "Sean"     | "Seán"
   shawn    | "Shawn"    | "Šhawn"
