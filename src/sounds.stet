@@ -178,7 +178,7 @@ pub fn of(word: Str) -> List<Sound> {
 
   var sounds = List<Sound>(), at = 0
   while at < word.size {
-    rule = rules.first_where(each => each.fits(word, at))
+    rule: read Rule? = rules.first_where(each => each.fits(word, at))
     length = rule?.letters.size else 1
     is_doubled = length == 1 and word.get(at + 1) == some(word[at])
     if not is_doubled {

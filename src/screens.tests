@@ -1,0 +1,20 @@
+// Helpers for tests that type into the sample directory, and read the screen.
+import extra/term_ui as ui
+import ./app { App }
+import ./staff_file
+import ./view
+
+pub const sample: [u8] = embed "../sample.json"
+
+// Returns the screen after `me` has typed these keys.
+pub fn screen_after(keys: Str, me: Str = "priya") -> Text {
+  staff = staff_file.parse(sample)
+  var app = App.new(staff, staff.find(me)), session = ui.Session.new((80, 24))
+  session.send_keys(keys, uses_alt: false)
+  session.render((edit provider) => with ui.View = edit provider { view.show(edit app) }).text()
+}
+
+// Returns whether one line has all of these parts.
+pub fn has_line(screen: Str, parts: [Str]) -> Bool {
+  screen.lines().any(line => parts.all(part => line.contains(part)))
+}
