@@ -1,5 +1,6 @@
 // The state of the interface, and what the user can do to it.
 import ./directory { Directory, Id, Person }
+import ./page { Page }
 import ./search { Hit, Index }
 
 // The state is copied for each event, so the large parts are frozen.
@@ -11,6 +12,8 @@ pub data App {
   query: Text = "",
   hits: Frozen<List<Hit>>,
   selected_hit: Size = 0,
+  // The pages that have been walked through. The last is shown, or the search if there are none.
+  trail: List<Page> = [],
 }
 
 pub fn App.new(take staff: Directory, me: Id?) -> App {
@@ -21,6 +24,11 @@ pub fn App.new(take staff: Directory, me: Id?) -> App {
 
 pub fn App.person(self, id: Id) -> read Person { @staff.people[id] }
 
+pub fn App.name_of(self, id: Id) -> Text {
+  name = @person(id).name
+  if @me == some(id) { "{name} (you)" } else { name }
+}
+
 pub fn App.search_for(edit self, query: Str) {
   @query = query
   @hits = Frozen.of(@index.find(query))
@@ -29,8 +37,22 @@ pub fn App.search_for(edit self, query: Str) {
 
 pub fn App.accept_hit(edit self) {
   id = @hits.get(@selected_hit)?.id else return
-  if @me is none {
-    @me = id
-    @search_for("")
-  }
+  if @me is not none { return @open(id) }
+  @me = id
+  @start_new_search()
 }
+
+pub fn App.start_new_search(edit self) {
+  @trail.clear()
+  @search_for("")
+}
+
+pub fn App.open(edit self, id: Id) {
+  if @trail.last()?.id != some(id) { @trail.push(Page.new(@staff, id)) }
+}
+
+pub fn App.select_link(edit self, row: Size) {
+  if edit @trail.last() is some(page) { page.selected = row }
+}
+
+pub fn App.go_back(edit self) { _ = @trail.pop() }

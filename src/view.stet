@@ -3,12 +3,18 @@ import extra/term_ui as ui
 import extra/tui { Style }
 import ./app { App }
 import ./names
+import ./person_view
 
 const muted = Style { dim: true }
 
 pub fn show(edit app: App) {
   title_bar(app)
-  search_page(edit app)
+  if app.me is some(me) and app.trail.last() is some(page) {
+    person_view.show(edit app, me, page)
+  } else {
+    search_page(edit app)
+  }
+
   ui.key_help()
 }
 

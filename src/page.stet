@@ -1,0 +1,21 @@
+// One person's page, with the people that the user can walk on to from it.
+import ./directory { Directory, Id }
+
+pub type Relation = manager | subject | report | teammate
+pub data Link { id: Id, relation: Relation }
+pub data Page { id: Id, links: Frozen<List<Link>>, selected: Size }
+
+// The links run down the reporting line from the top, and then through the rest of the team.
+pub fn Page.new(staff: Directory, id: Id) -> Page {
+  managers = staff.managers_above(id)
+  var links = managers.reversed().map(each => Link { id: each, relation: :manager })
+  links.push(Link { id, relation: :subject })
+  for each in staff.direct_reports(id) { links.push(Link { id: each, relation: :report }) }
+
+  listed = Set.of(links.map(link => link.id))
+  for each in staff.members_of(staff.people[id].team) {
+    if not listed.has(each) { links.push(Link { id: each, relation: :teammate }) }
+  }
+
+  Page { id, links: Frozen.of(links), selected: managers.size }
+}
