@@ -1,5 +1,6 @@
 // The state of the interface, and what the user can do to it.
 import ./directory { Directory, Id, Person }
+import ./hours { Day }
 import ./page { Page }
 import ./search { Hit, Index }
 
@@ -9,6 +10,10 @@ pub data App {
   index: Frozen<Index>,
   // This is none until the user has said who they are.
   me: Id?,
+  // While this is none, the day follows the user's clock.
+  chosen_day: Day? = none,
+  // What's in the dialog that asks for a day, if that's open.
+  typed_day: Text? = none,
   query: Text = "",
   hits: Frozen<List<Hit>>,
   selected_hit: Size = 0,
@@ -56,3 +61,15 @@ pub fn App.select_link(edit self, row: Size) {
 }
 
 pub fn App.go_back(edit self) { _ = @trail.pop() }
+
+// There's no day until it's known whose clock to read.
+pub fn App.today(self, now: Moment) -> Day? {
+  Day.of(@person(try @me).schedule.zone.to_local(now).date)
+}
+
+pub fn App.day(self, now: Moment) -> Day? { @chosen_day else @today(now) }
+
+// At either end of the calendar, the day stays as it is.
+pub fn App.step_day(edit self, from: Day, days: Int) {
+  if from.plus_days(days) is some(date) and Day.of(date) is some(day) { @chosen_day = day }
+}

@@ -1,10 +1,12 @@
-// staff FILE [--me ID]
+// staff FILE [--me ID] [--day DATE]
 import cli
 import io
 import screen_io { ScreenIo }
 import terminal
 import extra/term_ui as ui
 import ./app { App }
+import ./directory { Id }
+import ./hours { Day }
 import ./staff_file
 import ./view
 
@@ -12,9 +14,10 @@ import ./view
 data Options {
   file: cli.File,  // the directory, in JSON
   me: Text?,       // your own id in the file (you're asked if it's left out)
+  day: Day?,       // the day to show, such as 2027-03-01 (today if it's left out)
 }
 
-Options is cli.Cli { file as "FILE", me as "--me ID" }
+Options is cli.Cli { file as "FILE", me as "--me ID", day as "--day DATE" }
 
 // How long the program has to finish after a signal such as SIGTERM.
 const time_to_stop = 5s
@@ -26,7 +29,7 @@ const ui_options = ui.Options { uses_alt: false }
 fn run_on_screen(edit app: App) -> ui.Ending {
   (ending, received) = terminal.full_screen(time_to_stop, screen => with ScreenIo = screen.io() {
     ui.run(edit app, ui_options, (edit draft, edit provider) => with ui.View = edit provider {
-      view.show(edit draft)
+      view.show(edit draft, Clock.now())
     })
   })
 
@@ -42,12 +45,13 @@ fn main() -> u8 {
     return io.report(1, "staff: {options.file}: {e.message}")
   }
 
-  var app = App.new(staff, none)
+  var me: Id? = none
   if options.me is some(handle) {
-    id = app.staff.find(handle) else return io.report(2, "staff: nobody has the id {handle}")
-    app.me = id
+    id = staff.find(handle) else return io.report(2, "staff: nobody has the id {handle}")
+    me = id
   }
 
+  var app = App { ..App.new(staff, me), chosen_day: options.day }
   ending = run_on_screen(edit app) catch e {
     return io.report(1, "staff: can't use the terminal: {e}")
   }

@@ -56,3 +56,12 @@ test "an unknown --me is refused" {
   Env.arguments = ["staff.json", "--me", "zed"]
   expect main() == 2 and Log.lines == ["staff: nobody has the id zed"]
 }
+
+test "--day chooses the day, within the calendar" {
+  run_as_written()
+  Env.arguments = ["staff.json", "--me", "priya", "--day", "9999-12-31"]
+  expect main() == 2
+  Env.arguments = ["staff.json", "--me", "priya", "--day", "2027-06-07"]
+  Stdin.after(1s, "\x11")
+  expect main() == 0 and Stdout.out.contains("Mon 7 Jun 2027")
+}

@@ -1,4 +1,5 @@
 // Helpers for tests that type into the sample directory, and read the screen.
+import time
 import extra/term_ui as ui
 import ./app { App }
 import ./staff_file
@@ -7,11 +8,14 @@ import ./view
 pub const sample: [u8] = embed "../sample.json"
 
 // Returns the screen after `me` has typed these keys.
-pub fn screen_after(keys: Str, me: Str = "priya") -> Text {
+pub fn screen_after(keys: Str, me: Str = "priya", at: Str = "2027-01-06T12:00:00Z") -> Text {
+  now = time.parse(at) else panic("that's a time")
   staff = staff_file.parse(sample)
   var app = App.new(staff, staff.find(me)), session = ui.Session.new((80, 24))
   session.send_keys(keys, uses_alt: false)
-  session.render((edit provider) => with ui.View = edit provider { view.show(edit app) }).text()
+  session
+    .render((edit provider) => with ui.View = edit provider { view.show(edit app, now) })
+    .text()
 }
 
 // Returns whether one line has all of these parts.

@@ -1,29 +1,70 @@
-// The frame of the screen, and the search page.
+// The frame of the screen, the choice of day, and the search page.
+import time { Date }
+import zone
 import extra/term_ui as ui
 import extra/tui { Style }
 import ./app { App }
+import ./hours { Day }
 import ./names
 import ./person_view
 
 const muted = Style { dim: true }
 
-pub fn show(edit app: App) {
-  title_bar(app)
-  if app.me is some(me) and app.trail.last() is some(page) {
+pub fn show(edit app: App, now: Moment) {
+  // The timer only makes the view run again, so that the day changes at midnight.
+  _ = ui.every("clock", 30s)
+  day = app.day(now)
+  title_bar(app, now)
+  if app.me is some(me) and day is some(shown) and app.trail.last() is some(page) {
     person_view.show(edit app, me, page)
+    day_keys(edit app, shown)
   } else {
     search_page(edit app)
   }
 
   ui.key_help()
+  day_dialog(edit app)
 }
 
-fn title_bar(app: App) {
+fn title_bar(app: App, now: Moment) {
   ui.row(gap: 2, padding: (1, 0), () => {
     ui.label("Staff directory", style: Style { bold: true })
     if app.me is some(me) { ui.label(app.person(me).name, style: muted, width: :fill) }
+    if app.day(now) is some(day) {
+      date = zone.format("%a %-d %b %Y", day.start_of_day())
+      if app.today(now) == some(day) {
+        ui.label("Today, {date}")
+      } else {
+        ui.label(date, style: Style { color: :yellow, bold: true })
+      }
+    }
   })
 }
+
+fn day_keys(edit app: App, shown: Day) {
+  if ui.is_pressed(:left) { app.step_day(shown, -1) }
+  if ui.is_pressed(:right) { app.step_day(shown, 1) }
+  if ui.is_pressed(:char('t')) { app.chosen_day = none }
+  if ui.is_pressed(:char('d'), help: "day (←→)") { app.typed_day = "" }
+}
+
+fn day_dialog(edit app: App) {
+  var typed = app.typed_day else return
+  ui.dialog("day", "Which day?", () => {
+    is_submitted =
+      ui.text_input("date", edit typed, placeholder: "YYYY-MM-DD, or nothing for today")
+    app.typed_day = typed
+    is_valid = typed.is_blank() or parse_day(typed) is not none
+    ui.label(
+      if is_valid { "Press Enter to go there." } else { "That isn't a date like 2027-03-01." },
+      style: muted,
+    )
+    if is_submitted and is_valid { (app.chosen_day, app.typed_day) = (parse_day(typed), none) }
+    if ui.is_pressed(:escape, help: "cancel") { app.typed_day = none }
+  })
+}
+
+fn parse_day(typed: Str) -> Day? { Day.of(try Date.parse(typed.trim())) }
 
 fn search_page(edit app: App) {
   title = if app.me is none { "Who are you?" } else { "Find a colleague" }
@@ -38,6 +79,10 @@ fn search_page(edit app: App) {
   })
 
   if not app.query.is_empty() and ui.is_pressed(:escape, help: "clear") { app.search_for("") }
+  if app.me is not none and ui.is_pressed(:char('d'), mods: :ctrl, help: "day") {
+    app.typed_day = ""
+  }
+
   if ui.is_pressed(:char('q'), mods: :ctrl, help: "quit") { ui.quit() }
 }
 
