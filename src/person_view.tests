@@ -34,3 +34,31 @@ test "Esc retraces the walk, and / starts again" {
   expect screen_after("sean\r\r\x1b") == screen_after("sean")
   expect screen_after("sean\rmm/") == screen_after("")
 }
+
+test "someone who is away is marked, and their substitutes are followed" {
+  expect has_line(screen_after("shivawn"), ["Siobhán", "away"])
+  screen = screen_after("shivawn\r")
+  expect screen.contains("Away through Fri 15 Jan 2027 (Vacation)")
+  expect screen.contains("Also away: Krzysztof Wałęsa")
+  expect screen.contains("Ask Nguyễn Thị Linh, who is covering.")
+  expect is_page_of(screen_after("shivawn\rc"), "Nguyễn Thị Linh")
+}
+
+test "the cover follows the chosen day" {
+  expect screen_after("shivawn\r\x1b[C").contains("Ask Krzysztof Wałęsa, who is covering.")
+  expect screen_after("shivawn\rd2027-01-09\r").contains("no working hours that day")
+  back = screen_after("shivawn\rd2027-01-18\r")
+  expect back.contains("Present") and not back.contains("Ask ")
+}
+
+test "a circle is reported, and a manager who is away is passed over" {
+  screen = screen_after("neev\r")
+  expect screen.contains("The substitutes lead in a circle")
+  expect screen.contains("Ask Robert Schmidt, the nearest present")
+  expect screen_after("neev\rd2027-01-08\r").contains("Ask François Lefèvre, the nearest present")
+}
+
+test "a manager is offered if no substitute is named" {
+  screen = screen_after("soren\r")
+  expect screen.contains("No substitute is named.") and screen.contains("Ask Zoë van der Berg")
+}

@@ -1,12 +1,12 @@
 // The frame of the screen, the choice of day, and the search page.
 import time { Date }
-import zone
 import extra/term_ui as ui
 import extra/tui { Style }
 import ./app { App }
 import ./hours { Day }
 import ./names
 import ./person_view
+import ./wording
 
 const muted = Style { dim: true }
 
@@ -16,10 +16,10 @@ pub fn show(edit app: App, now: Moment) {
   day = app.day(now)
   title_bar(app, now)
   if app.me is some(me) and day is some(shown) and app.trail.last() is some(page) {
-    person_view.show(edit app, me, page)
+    person_view.show(edit app, me, page, shown)
     day_keys(edit app, shown)
   } else {
-    search_page(edit app)
+    search_page(edit app, day)
   }
 
   ui.key_help()
@@ -31,7 +31,7 @@ fn title_bar(app: App, now: Moment) {
     ui.label("Staff directory", style: Style { bold: true })
     if app.me is some(me) { ui.label(app.person(me).name, style: muted, width: :fill) }
     if app.day(now) is some(day) {
-      date = zone.format("%a %-d %b %Y", day.start_of_day())
+      date = wording.date(day)
       if app.today(now) == some(day) {
         ui.label("Today, {date}")
       } else {
@@ -66,7 +66,7 @@ fn day_dialog(edit app: App) {
 
 fn parse_day(typed: Str) -> Day? { Day.of(try Date.parse(typed.trim())) }
 
-fn search_page(edit app: App) {
+fn search_page(edit app: App, day: Day?) {
   title = if app.me is none { "Who are you?" } else { "Find a colleague" }
   ui.panel(title, padding: (1, 0), () => {
     var typed = copy app.query
@@ -74,7 +74,7 @@ fn search_page(edit app: App) {
     is_submitted = ui.text_input("query", edit typed, placeholder: hint)
     if typed != app.query { app.search_for(typed) }
     ui.separator()
-    hit_list(edit app)
+    hit_list(edit app, day)
     if is_submitted { app.accept_hit() }
   })
 
@@ -93,7 +93,7 @@ const hit_columns = [
   ui.TableColumn { title: "Match", width: :fixed(12) },
 ]
 
-fn hit_list(edit app: App) {
+fn hit_list(edit app: App, day: Day?) {
   if app.hits.is_empty() {
     ui.label("Nobody matches.", style: muted)
     return ui.spacer()
@@ -110,7 +110,7 @@ fn hit_list(edit app: App) {
       hit = app.hits[row]
       person = app.person(hit.id)
       match column {
-        0 => ui.label(person.name)
+        0 => person_view.name_label(app, hit.id, day)
         1 => ui.label(person.title)
         2 => ui.label(person.team)
         else => if has_words { ui.label(hit.likeness.kind.label, style: muted) }

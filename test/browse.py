@@ -4,8 +4,9 @@ from pathlib import Path
 from pty_program import Program
 
 sample = Path(__file__).resolve().parent.parent / "sample.json"
-with Program(str(sample)) as program:
+with Program(str(sample), "--day", "2027-01-06") as program:
     program.wait_for("Who are you?")
     program.press("preeya\r", "Find a colleague")
     program.press("shivawn", "Siobhán O'Connor", "sounds like")
+    program.press("\r", "Ask Nguyễn Thị Linh, who is covering.")
     program.quit()
