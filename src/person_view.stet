@@ -5,19 +5,25 @@ import ./app { App }
 import ./cover
 import ./directory { Id }
 import ./hours { Day }
+import ./hours_view
 import ./page { Link, Page, Relation }
 import ./wording
 
 const muted = Style { dim: true }
 const warning = Style { color: :yellow }
 
+// On a shorter screen, the card needs the room.
+const min_rows_for_timeline = 20
+
 pub fn show(edit app: App, me: Id, page: Page, day: Day) {
-  ui.component("page {app.trail.size}", () => {
+  ui.component("page {app.trail.size}", () => ui.with_size((_, rows) => {
     ui.row(height: :fill, () => {
       card(app, me, page.id, day)
       link_list(edit app, page, day)
     })
-  })
+
+    hours_view.show(app, me, page.id, day, has_timeline: rows >= min_rows_for_timeline)
+  }))
 
   shortcut(edit app, 'c', "cover", cover.find(app.staff, page.id, day)?.suggested())
   shortcut(edit app, 'm', "manager", app.person(page.id).manager)

@@ -1,4 +1,5 @@
-import ./screens { has_line, screen_after }
+import ./screens { has_line, sample, screen_after }
+import ./staff_file
 
 test "the list narrows with each key, and says why each person matched" {
   expect screen_after("").contains("Xiao Zhang")
@@ -39,4 +40,14 @@ test "a day can be typed, from either page" {
 test "a day that doesn't exist is refused" {
   expect screen_after("\x042027-02-30\r").contains("That isn't a date")
   expect screen_after("\x042027-02-30\r\x1b") == screen_after("")
+}
+
+test "no walk on a screen of any size panics" (choices: List<u8>, columns: u8, rows: u8) {
+  keys = ["neev\r", "s", "\r", "c", "m", "d", "t", "/", "\x1b", "\x1b[A", "\x1b[B", "\x1b[C", "\t"]
+  now = time.parse("2027-01-06T12:00:00Z") else panic("that's a time")
+  var app = App.new(staff_file.parse(sample), none), session = ui.Session.new((columns, rows % 50))
+  for choice in choices.first_items(20) {
+    session.send_keys(keys[choice % keys.size], uses_alt: false)
+    _ = session.render((edit provider) => with ui.View = edit provider { show(edit app, now) })
+  }
 }

@@ -9,4 +9,5 @@ with Program(str(sample), "--day", "2027-01-06") as program:
     program.press("preeya\r", "Find a colleague")
     program.press("shivawn", "Siobhán O'Connor", "sounds like")
     program.press("\r", "Ask Nguyễn Thị Linh, who is covering.")
+    program.press("c", "Both at work 09:00–12:00")
     program.quit()

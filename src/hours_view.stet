@@ -1,0 +1,92 @@
+// Shows the hours that the user shares with a colleague, in words and on a timeline.
+import zone { Zone }
+import extra/term_ui as ui
+import extra/tui { Run, Style }
+import ./app { App }
+import ./directory { Id, Person }
+import ./hours { Day, SharedDay }
+import ./schedule { Span }
+
+const muted = Style { dim: true }
+const cell_time = 30m
+const cells_per_mark = 6
+const caption_width = 6
+
+pub fn show(app: App, me: Id, id: Id, day: Day, has_timeline: Bool) {
+  user = app.person(me)
+  colleague = app.person(id)
+  shared = hours.compare(user, colleague, day)
+  ui.panel("Hours, on your clock", padding: (1, 0), () => {
+    ui.text(
+      if id == me { own_summary(user, shared, day) } else { summary(user, colleague, shared, day) }
+    )
+    if has_timeline {
+      axis(shared.whole, user.schedule.zone)
+      bar("You", user, shared.mine, shared)
+      if id != me { bar("Them", colleague, shared.theirs, shared) }
+    }
+  })
+}
+
+fn own_summary(user: Person, shared: SharedDay, day: Day) -> Text {
+  if not shared.mine.is_empty() { return "You work {times(shared.mine, user.schedule.zone)}" }
+  if user.is_away(day) { "You're away that day." } else { "You don't work that day." }
+}
+
+fn summary(user: Person, colleague: Person, shared: SharedDay, day: Day) -> Text {
+  if shared.mine.is_empty() {
+    return "No hours in common. {own_summary(user, shared, day)}"
+  }
+
+  if shared.both.is_empty() { return "No hours in common." }
+
+  their_clock = colleague.schedule.zone
+  is_other_date = shared.both.any(span => their_clock.to_local(span.start).date != day)
+  mine = times(shared.both, user.schedule.zone)
+  theirs = times(shared.both, their_clock, has_weekday: is_other_date)
+  if mine == theirs { "Both at work {mine}" } else { "Both at work {mine} ({theirs} for them)" }
+}
+
+fn times(spans: [Span], clock: Zone, has_weekday: Bool = false) -> Text {
+  start_pattern = if has_weekday { "%a %R" } else { "%R" }
+  spans
+    .map(span => "{clock.format(start_pattern, span.start)}–{clock.format("%R", span.end)}")
+    .join(", ")
+}
+
+fn cell_starts(whole: Span) -> List<Moment> {
+  count = (whole.end - whole.start).ms().ceil_div(cell_time.ms())
+  List.filled_by(count, cell => whole.start + cell_time * cell)
+}
+
+fn axis(whole: Span, clock: Zone) {
+  marks = cell_starts(whole)
+    .chunks(cells_per_mark)
+    .map(cells => clock.format("%H", cells[0]).pad_end(cells_per_mark))
+  ui.label(" ".repeat(caption_width) + marks.join(""), style: muted)
+}
+
+fn bar(caption: Str, person: Person, at_work: [Span], shared: SharedDay) {
+  var runs: List<Run> = [Run { text: caption.pad_end(caption_width) }]
+  for start in cell_starts(shared.whole) {
+    runs.push(
+      if touches_cell(shared.both, start) {
+        Run { text: "█", style: Style { color: :green } }
+      } else if touches_cell(at_work, start) {
+        Run { text: "░" }
+      } else {
+        Run { text: "·", style: muted }
+      }
+    )
+  }
+
+  if person.schedule.zone.name() is some(place) {
+    runs.push(Run { text: " {place}", style: muted })
+  }
+
+  ui.styled_text(runs, wraps: false)
+}
+
+fn touches_cell(spans: [Span], start: Moment) -> Bool {
+  spans.any(span => span.start < start + cell_time and start < span.end)
+}
