@@ -51,3 +51,13 @@ test "no walk on a screen of any size panics" (choices: List<u8>, columns: u8, r
     _ = session.render((edit provider) => with ui.View = edit provider { show(edit app, now) })
   }
 }
+
+test "control characters in the file don't reach the screen" {
+  staff = staff_file.parse(sample.replace("Priya Raman", `Priya \u001b[2JRaman`))
+  var app = App.new(staff, none), session = ui.Session.new((80, 24))
+  frame = session.render((edit provider) => with ui.View = edit provider {
+    show(edit app, Moment.epoch())
+  })
+
+  expect frame.text().contains("Raman") and not frame.text().contains("\x1b")
+}
