@@ -22,3 +22,6 @@
 - A day can be chosen in the years 1 to 9998.
 - A match is exact when each typed word is a whole word of the name, in any order, ignoring case, accents and apostrophes. The whole name in order comes first, and equally good matches are in alphabetical order.
 - A typed word of 4 to 6 letters may have one typo, and a longer one two.
+- "Today" is the date in the user's own time zone, as the file gives it.
+- "Away through" gives the end of the last of any absences that follow each other with no day between. A chain of more than four substitutes is shown by its ends and a count.
+- The exit code is 1 for a file or a terminal that can't be used, 2 for a wrong option or an unknown `--me`, and 130 after Ctrl-C.
