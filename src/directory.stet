@@ -81,6 +81,8 @@ pub fn Directory.managers_above(self, id: Id) -> List<Id> {
   while @people[current].manager is some(manager) {
     invariant current == (line.last() else id)
     invariant line.is_empty() or @people[id].manager == some(line[0])
+
+    // Each manager so far reports to the next.
     invariant every i in 0..line.size - 1 {
       Int(line[i]) < @people.size and @people[line[i]].manager == some(line[i + 1])
     }

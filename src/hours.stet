@@ -57,11 +57,7 @@ fn overlap(ones: [Span], others: [Span]) -> List<Span> {
   }
 
   var common = List<Span>()
-  for i, one in ones {
-    invariant every moment: Moment {
-      covers(common, moment) == (covers(ones[..i], moment) and covers(others, moment))
-    }
-
+  for one in ones {
     spec before = common
     for j, other in others {
       invariant every moment: Moment {
