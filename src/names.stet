@@ -6,7 +6,7 @@ import unicode
 // words.
 pub fn words(name: Str) -> List<Text> {
   var plain = ""
-  for char in unicode.fold_full(text_search.fold(unicode.nfkd(name))).chars {
+  for char in folded(name).chars {
     match char {
       'þ' => plain.add("th")
       'ẜ' | 'ẝ' => plain.push('s')
@@ -20,10 +20,37 @@ pub fn words(name: Str) -> List<Text> {
   plain.words().map(word => "{word}")
 }
 
-// The range has the apostrophe-like letters, such as the Hawaiian ʻokina, and free-standing
-// accents.
+// Free-standing accents have to go first, since NFKD turns most of them into a space and a mark.
+fn folded(name: Str) -> Text {
+  var kept = ""
+  for char in name.chars {
+    if not is_free_standing_accent(char) { kept.push_char(char) }
+  }
+
+  unicode.fold_full(text_search.fold(unicode.nfkd(kept)))
+}
+
+// Unicode files most of them as modifier symbols. The rest are overlines, a Greek subscript and
+// Arabic vowel signs.
+fn is_free_standing_accent(char: Char) -> Bool {
+  unicode.category(char) is :modifier_symbol
+    or char is '~' | '‗' | '‾' | '\u{fe49}'..='\u{fe4c}'
+    or char is '\u{37a}' | '\u{fc5e}'..='\u{fc63}' | '\u{fe70}'..='\u{fe7f}'
+}
+
 fn is_ignored(char: Char) -> Bool {
-  char is '\'' | '`' | '‘' | '’' | '·' | '\u{2b9}'..='\u{2ff}' or unicode.is_default_ignorable(char)
+  is_like_apostrophe(char) or is_rare_accent(char) or unicode.is_default_ignorable(char)
+}
+
+// The range has the apostrophe-like letters, such as the Hawaiian ʻokina.
+fn is_like_apostrophe(char: Char) -> Bool {
+  char is '\'' | '‘' | '’' | '‛' | '·' | '\u{2b9}'..='\u{2ff}'
+}
+
+// These are the combining accents that `text_search.fold` leaves in.
+fn is_rare_accent(char: Char) -> Bool {
+  char is '\u{483}'..='\u{489}' | '\u{1ab0}'..='\u{1aff}' | '\u{1dc0}'..='\u{1dff}'
+    or char is '\u{20d0}'..='\u{20ff}' | '\u{fe20}'..='\u{fe2f}'
 }
 
 // The marks that are left after folding belong to the spelling, as Hindi's vowel signs do.

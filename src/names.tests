@@ -13,11 +13,39 @@ test "other scripts keep their letters" {
   expect words("Ἀθηνᾶ Фёдор 王伟 प्रिया") == ["αθηνα", "федор", "王伟", "प्रिया"]
 }
 
+// These are Unicode's blocks of combining diacritical marks, and the Cyrillic ones.
 test "no combining accent changes a word" {
-  for code in 0x300..=0x36f {
+  (first, last) = each(
+    (0x300, 0x36f),
+    (0x483, 0x489),
+    (0x1ab0, 0x1add),
+    (0x1dc0, 0x1dff),
+    (0x20d0, 0x20f0),
+    (0xfe20, 0xfe2f),
+  )
+  for code in first..=last {
     accent = Char.of(u32(code)) else panic("that's a character")
     expect words("Jo{accent}se") == ["jose"]
   }
+}
+
+test "whatever a keyboard gives for an apostrophe or a lone accent is dropped" {
+  for mark in "'`´‘’‛′ʼʹ＇\u{ff40}¨^~¯¸˘˙˚˛˜\u{02dd}ˇ΄".chars {
+    expect words("O{mark}Neill") == ["oneill"]
+    expect words("{mark}Ana{mark} {mark}Li") == ["ana", "li"]
+  }
+}
+
+// Unicode spells a free-standing accent as a space with marks on it.
+test "no free-standing accent splits a word" {
+  for code in 0..=0xffff {
+    char = Char.of(u32(code)) else continue
+    if unicode.nfkd("{char}").char_list() is [' ', _, ..] { expect words("Jo{char}se") == ["jose"] }
+  }
+}
+
+test "spaces and other punctuation still separate words" {
+  for mark in " \u{a0}\u{3000}-–_.,/(".chars { expect words("Ana{mark}Li") == ["ana", "li"] }
 }
 
 test "every accented letter of Europe and Vietnam can be typed in ASCII" {

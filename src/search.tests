@@ -21,6 +21,12 @@ test "words may come in any order, with or without their accents" {
   expect found("ZOË", ["Zoe Hall"]) == "Zoe Hall (exact)"
 }
 
+test "a free-standing accent counts as an apostrophe, in the file or typed" {
+  zed = each("Zed O´Neill", "Zed O'Neill")
+  expect found(each("o'neill", "o´neill", "oneill"), ["Al O Neill", zed])
+    == "{zed} (exact), Al O Neill (same letters)"
+}
+
 test "spaces may be added or left out" {
   expect found("vanderberg", ["Els van der Berg"]) == "Els van der Berg (same letters)"
   expect found("o brien", ["Pat O'Brien"]) == "Pat O'Brien (same letters)"
@@ -76,6 +82,7 @@ table Part | plain: Str | accented: Str {
   john     | "John"     | "Jøhn"
   jonas    | "Jonas"    | "Jonáš"
   jack     | "Jack"     | "Jäçk"
+  joel     | "Joel"     | "Jo¨el"
 }
 
 fn plain(parts: [Part]) -> Text { parts.map(part => part.plain).join(" ") }
