@@ -16,15 +16,19 @@ pub fn show(app: App, me: Id, id: Id, day: Day, has_timeline: Bool) {
   user = app.person(me)
   colleague = app.person(id)
   shared = hours.compare(user, colleague, day)
+  in_words = if id == me {
+    own_summary(user, shared, day)
+  } else {
+    summary(user, colleague, shared, day)
+  }
+
+  if not has_timeline { return ui.text(in_words) }
+
   ui.panel("Hours, on your clock", padding: (1, 0), () => {
-    ui.text(
-      if id == me { own_summary(user, shared, day) } else { summary(user, colleague, shared, day) }
-    )
-    if has_timeline {
-      axis(shared.whole, user.schedule.zone)
-      bar("You", user, shared.mine, shared)
-      if id != me { bar("Them", colleague, shared.theirs, shared) }
-    }
+    ui.text(in_words)
+    axis(shared.whole, user.schedule.zone)
+    bar("You", user, shared.mine, shared)
+    if id != me { bar("Them", colleague, shared.theirs, shared) }
   })
 }
 

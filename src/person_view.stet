@@ -1,6 +1,6 @@
 // Shows the person who has been opened, and handles the keys that lead on to other people.
 import extra/term_ui as ui
-import extra/tui { Style }
+import extra/tui { Run, Style }
 import ./app { App }
 import ./cover
 import ./directory { Id }
@@ -12,17 +12,30 @@ import ./wording
 const muted = Style { dim: true }
 const warning = Style { color: :yellow }
 
-// On a shorter screen, the card needs the room.
-const min_rows_for_timeline = 20
+// With less room than this, the page does without the card's border, and gives its sentences the
+// whole width. Either way, whom to ask comes first, since what doesn't fit is cut from the end.
+const min_columns_for_card = 80
+const min_rows_for_card = 20
 
 pub fn show(edit app: App, me: Id, page: Page, day: Day) {
-  ui.component("page {app.trail.size}", () => ui.with_size((_, rows) => {
-    ui.row(height: :fill, () => {
-      card(app, me, page.id, day)
-      link_list(edit app, page, day)
-    })
+  ui.component("page {app.trail.size}", () => ui.with_size((columns, rows) => {
+    is_tall = rows >= min_rows_for_card
+    if is_tall and columns >= min_columns_for_card {
+      ui.row(height: :fill, () => {
+        card(app, me, page.id, day)
+        link_list(edit app, page, day)
+      })
 
-    hours_view.show(app, me, page.id, day, has_timeline: rows >= min_rows_for_timeline)
+      hours_view.show(app, me, page.id, day, has_timeline: true)
+    } else {
+      ui.label(app.name_of(page.id), style: Style { bold: true, underline: true })
+      presence(app, page.id, day, columns)
+      hours_view.show(app, me, page.id, day, has_timeline: is_tall)
+      ui.row(height: :fill, () => {
+        ui.column(width: :fill, () => details(app, me, page.id))
+        link_list(edit app, page, day)
+      })
+    }
   }))
 
   shortcut(edit app, 'c', "cover", cover.find(app.staff, page.id, day)?.suggested())
@@ -42,29 +55,44 @@ fn shortcut(edit app: App, key: Char, help: Str, target: Id?) {
 }
 
 fn card(app: App, me: Id, id: Id, day: Day) {
-  person = app.person(id)
-  ui.panel(app.name_of(id), width: :fill, padding: (1, 0), () => {
-    field("Known as", person.nicknames.join(", "))
-    field("Title", person.title)
-    field("Team", person.team)
-    field("Contact", person.contact)
-    if id != me { field("Shared manager", shared_manager_text(app, me, id)) }
+  ui.panel(app.name_of(id), width: :fill, padding: (1, 0), () => ui.with_size((columns, _) => {
+    presence(app, id, day, columns)
     ui.separator()
-    presence(app, id, day)
+    details(app, me, id)
+  }))
+}
+
+fn details(app: App, me: Id, id: Id) {
+  person = app.person(id)
+  field("Team", person.team)
+  if id != me { field("Shared manager", shared_manager_text(app, me, id)) }
+
+  // These only get the room that's left over.
+  ui.column(height: :fill, () => {
+    field("Title", person.title)
+    field("Contact", person.contact)
+    field("Known as", person.nicknames.join(", "))
   })
 }
 
-fn presence(app: App, id: Id, day: Day) {
+// A paragraph may be cut down to its first row, so those here begin with what matters most.
+fn presence(app: App, id: Id, day: Day, columns: Size) {
   person = app.person(id)
   if cover.find(app.staff, id, day) is some(found) {
     ui.text(wording.away(person, day), style: warning)
     if wording.route(app, found) is some(route) { ui.text(route) }
-    ui.text(wording.suggestion(app, found, day), style: Style { bold: true })
+    uncut_text(wording.suggestion(app, found, day), Style { bold: true }, columns)
   } else if person.schedule.shifts_on(day).is_empty() {
     ui.text("Not away, but has no working hours that day")
   } else {
     ui.text("Present", style: Style { color: :green })
   }
+}
+
+// This keeps all of its rows when the paragraphs around it have to shrink.
+fn uncut_text(text: Str, style: Style, columns: Size) {
+  rows = tui.wrap([Run { text }], columns).size
+  ui.column(height: :fixed(rows), () => ui.text(text, style: style))
 }
 
 fn field(name: Str, value: Str) {

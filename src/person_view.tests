@@ -1,4 +1,4 @@
-import ./screens { has_line, screen_after }
+import ./screens { has_line, sample, screen_after }
 
 const up = "\x1b[A"
 const down = "\x1b[B"
@@ -61,4 +61,60 @@ test "a circle is reported, and a manager who is away is passed over" {
 test "a manager is offered if no substitute is named" {
   screen = screen_after("soren\r")
   expect screen.contains("No substitute is named.") and screen.contains("Ask Zoë van der Berg")
+}
+
+// Returns whether the left of the page has all of this, however it's wrapped.
+fn says(screen: Str, sentence: Str) -> Bool {
+  left = screen.lines().map(line => line.trim_prefix("│").replace("╭", "│").replace("╰", "│"))
+  left
+    .map(line => line.cut_text("│").0)
+    .join("")
+    .replace(" ", "")
+    .contains(sentence.replace(" ", ""))
+}
+
+// The sizes include both sides of each change of layout.
+fn each_size_from(columns: Int, rows: Int) -> (Int, Int) {
+  (each(columns, columns + 7, 79, 80, 120), each(rows..=24))
+}
+
+test "from 40x10 up, a page says that someone is away, that there's a circle, and whom to ask" {
+  screen = screen_after("neev\r", size: each_size_from(40, 10))
+  expect screen.contains("Wed 6 Jan 2027") and screen.contains("Niamh Byrne")
+  expect says(screen, "Away through Fri 8 Jan 2027")
+  expect says(screen, "The substitutes lead in a circle")
+  expect says(screen, "Ask Robert Schmidt, the nearest present manager.")
+}
+
+test "long names and notes don't push those out of view" {
+  file = sample
+    .replace("Trade fair", "Trade fair ".repeat(60))
+    .replace("Account Manager", "Account Manager ".repeat(60))
+    .replace("Joaquín Peña", "Joaquín Peña ".repeat(20))
+    .replace("Robert Schmidt", "Robert Maximilian Schmidt-Wolfeschlegel")
+  screen = screen_after("neev\r", size: each_size_from(40, 10), file: file)
+  expect says(screen, "Away through Fri 8 Jan 2027")
+  expect says(screen, "The substitutes lead in a circle")
+  expect says(screen, "Ask Robert Maximilian Schmidt-Wolfeschlegel, the nearest present manager.")
+}
+
+test "the warning about a substitute's day off stays in view too" {
+  screen = screen_after("shivawn\rd2027-01-09\r", size: each_size_from(40, 10))
+  expect says(screen, "Ask Krzysztof Wałęsa, who is covering. They have no working hours that day.")
+}
+
+test "from 60x12 up, a page also has the team, the shared manager and the shared hours" {
+  size = each_size_from(60, 12)
+  away = screen_after("neev\r", size: size)
+  expect says(away, "Team Sales Shared manager Margaret Okafor")
+    and says(away, "No hours in common.")
+  present = screen_after("linh\r", size: size)
+  expect says(present, "Present") and says(present, "Team Platform Shared manager José Núñez")
+  expect says(present, "Both at work 09:00–12:00 (16:00–19:00 for them)")
+}
+
+test "the keys work on a small screen" {
+  size = each((40, 10), (60, 16), (80, 12))
+  expect screen_after("neev\rc", size: size) == screen_after("robert\r", size: size)
+  expect screen_after("neev\r{down}\r", size: size) == screen_after("joaquin\r", size: size)
 }

@@ -8,10 +8,16 @@ import ./view
 pub const sample: [u8] = embed "../sample.json"
 
 // Returns the screen after `me` has typed these keys.
-pub fn screen_after(keys: Str, me: Str = "priya", at: Str = "2027-01-06T12:00:00Z") -> Text {
+pub fn screen_after(
+  keys: Str,
+  me: Str = "priya",
+  at: Str = "2027-01-06T12:00:00Z",
+  size: (Int, Int) = (80, 24),
+  file: [u8] = sample,
+) -> Text {
   now = time.parse(at) else panic("that's a time")
-  staff = staff_file.parse(sample)
-  var app = App.new(staff, staff.find(me)), session = ui.Session.new((80, 24))
+  staff = staff_file.parse(file)
+  var app = App.new(staff, staff.find(me)), session = ui.Session.new(size)
   session.send_keys(keys, uses_alt: false)
   session
     .render((edit provider) => with ui.View = edit provider { view.show(edit app, now) })

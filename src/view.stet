@@ -31,12 +31,10 @@ fn title_bar(app: App, now: Moment) {
     ui.label("Staff directory", style: Style { bold: true })
     if app.me is some(me) { ui.label(app.person(me).name, style: muted, width: :fill) }
     if app.day(now) is some(day) {
-      date = wording.date(day)
-      if app.today(now) == some(day) {
-        ui.label("Today, {date}")
-      } else {
-        ui.label(date, style: Style { color: :yellow, bold: true })
-      }
+      is_today = app.today(now) == some(day)
+      date = if is_today { "Today, {wording.date(day)}" } else { wording.date(day) }
+      style = if is_today { Style {} } else { Style { color: :yellow, bold: true } }
+      ui.label(date, style: style, width: :fixed(tui.display_width(date)))
     }
   })
 }

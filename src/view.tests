@@ -8,6 +8,12 @@ test "the list narrows with each key, and says why each person matched" {
   expect not screen.contains("Xiao Zhang")
 }
 
+test "on a small screen, the exact match is in view, above the sound-alike" {
+  screen = screen_after("shawn", size: each((40, 10), (60, 16), (80, 12)))
+  expect has_line(screen, ["Shawn", "exact"]) and has_line(screen, ["Seán", "sounds like"])
+  expect not screen.cut_text("exact").0.contains("sounds like")
+}
+
 test "Enter does nothing if nobody matches, and Esc clears the search" {
   expect screen_after("plktrsk\r").contains("Nobody matches.")
   expect screen_after("plktrsk\x1b") == screen_after("")
