@@ -31,35 +31,126 @@ pub fn Person.substitute_on(self, day: Date) -> Id? {
   naming?.substitute else @substitute
 }
 
-pub type Directory { pub readonly people: List<Person> }
+pub type Directory { pub readonly people: List<Person>, ranks: ProofOnly<List<Rank>> }
+  // **No circle of managers.** Each manager is in the directory, and outranks those who report to
+  // them.
+  claim is_hierarchy(@people, @ranks)
+
+// Ranks exist only in proofs, to show that a walk up the line can't come back to where it was. One
+// says which climb of `check_for_circle` passed a person, and how many people were left by then.
+data Rank { climb: Size, unvisited: Size }
+
+spec fn outranks(one: Rank, other: Rank) -> Bool {
+  one.climb < other.climb or one.climb == other.climb and one.unvisited < other.unvisited
+}
+
+spec fn is_hierarchy(people: [Person], ranks: [Rank]) -> Bool {
+  ranks.size == people.size and every i in 0..people.size {
+    if people[i].manager is some(manager) {
+      Int(manager) < people.size and outranks(ranks[Int(manager)], ranks[i])
+    }
+  }
+}
+
+// Each person in `chain` reports to the next, and the last of them to `end`.
+spec fn leads_to(people: [Person], chain: [Id], end: Id?) -> Bool {
+  every i in 0..chain.size {
+    Int(chain[i]) < people.size
+      and people[Int(chain[i])].manager == if i + 1 < chain.size { some(chain[i + 1]) } else { end }
+  }
+}
+
+spec data Circle { members: List<Id> }
+
+spec fn is_circle_from(people: [Person], handle: Str, circle: Circle) -> Bool {
+  first = circle.members.first() else return false
+  leads_to(people, circle.members, first) and people[Int(first)].handle == handle
+}
 
 // This person would be their own manager, directly or through others.
 pub data ManagerCircle { handle: Text }
 
 pub fn Directory.new(take people: List<Person>) -> Directory {
-  directory = Directory { people }
-  if directory.find_manager_circle() is some(id) {
-    fail ManagerCircle { handle: directory.people[id].handle }
+  claim terminates
+  claim if succeeds { identical(result.people, old people) }
+
+  // People are only refused for a real circle, and the one who is named is in it.
+  claim if fails ManagerCircle(refused) {
+    any circle: Circle { is_circle_from(old people, refused.handle, circle) }
   }
 
-  directory
+  ranks = check_for_circle(people)
+  Directory { people, ranks }
 }
 
 // Climbs from each person in turn, and stops at anyone whom a climb has already passed. If that was
 // the same climb, they're in a circle.
-fn Directory.find_manager_circle(self) -> Id? {
-  var climbed_from = SideTable<Id, Id?>.filled(@people, none)
-  for start: Id, _ in @people {
-    var next: Id? = start
-    while next is some(id) and climbed_from[id] is none {
-      climbed_from[id] = start
-      next = @people[id].manager
-    }
-
-    if next is some(id) and climbed_from[id] == some(start) { return id }
+fn check_for_circle(people: [Person]) -> ProofOnly<List<Rank>> {
+  claim if succeeds { is_hierarchy(people, result) }
+  claim if fails ManagerCircle(refused) {
+    any circle: Circle { is_circle_from(people, refused.handle, circle) }
   }
 
-  none
+  var climbed_from = List<Size?>.filled(people.size, none)
+  spec var ranks = people.map(_ => Rank { climb: 0, unvisited: 0 })
+  for start in 0..people.size {
+    invariant ranks.size == people.size and climbed_from.size == people.size
+    invariant every i in 0..start { climbed_from[i] is not none }
+    invariant every i in 0..people.size {
+      if climbed_from[i] is some(climb) {
+        climb < start and ranks[i].climb == climb and is_settled(people, climbed_from, ranks, i)
+      }
+    }
+
+    var next: Id? = Id(start)
+    spec var path = List<Id>()
+    while next is some(id) and climbed_from[Int(id)] is none {
+      spec unvisited = climbed_from.count(climb => climb is none)
+
+      decreases unvisited
+      invariant ranks.size == people.size and climbed_from.size == people.size
+      invariant every i in 0..start { climbed_from[i] is not none }
+      invariant climbed_from[start] is not none or next == some(Id(start))
+      invariant leads_to(people, path, next)
+      invariant every i in 0..people.size {
+        if climbed_from[i] == some(start) { path.has(Id(i)) and ranks[i].unvisited > unvisited }
+      }
+
+      // Everyone who has been passed is settled, except for the latest.
+      invariant every i in 0..people.size {
+        if climbed_from[i] is some(climb) {
+          is_latest = climb == start
+            and next is not none
+            and people[i].manager == next
+            and ranks[i].unvisited == unvisited + 1
+          climb <= start
+            and ranks[i].climb == climb
+            and (is_latest or is_settled(people, climbed_from, ranks, i))
+        }
+      }
+
+      spec ranks[Int(id)] = Rank { climb: start, unvisited }
+      spec path = path + [id]
+      climbed_from[Int(id)] = start
+      next = people[Int(id)].manager
+    }
+
+    if next is some(id) and climbed_from[Int(id)] == some(start) {
+      handle = people[Int(id)].handle
+      prove is_circle_from(people, handle, Circle { members: path[path.find(id) else 0..] })
+      fail ManagerCircle { handle }
+    }
+  }
+
+  proof_only(ranks)
+}
+
+// If this person has a manager, a climb has passed them too, and given them a higher rank.
+spec fn is_settled(people: [Person], climbed_from: [Size?], ranks: [Rank], i: Int) -> Bool {
+  manager = people[i].manager else return true
+  Int(manager) < people.size
+    and climbed_from[Int(manager)] is not none
+    and outranks(ranks[Int(manager)], ranks[i])
 }
 
 pub fn Directory.find(self, handle: Str) -> Id? {
@@ -76,9 +167,20 @@ pub spec fn is_line_above(directory: Directory, id: Id, line: [Id]) -> Bool {
 // Returns the person's managers, nearest first.
 pub fn Directory.managers_above(self, id: Id) -> List<Id> {
   claim is_line_above(self, id, result)
+  claim terminates
+
+  // Nobody is above themselves.
+  claim not result.has(id)
 
   var line = List<Id>(), current = id
   while @people[current].manager is some(manager) {
+    spec rank = @ranks.get(Int(current)) else Rank { climb: 0, unvisited: 0 }
+
+    decreases (rank.climb, rank.unvisited)
+    invariant every above in line {
+      Int(above) < @people.size and outranks(@ranks[Int(above)], @ranks[Int(id)])
+    }
+
     invariant current == (line.last() else id)
     invariant line.is_empty() or @people[id].manager == some(line[0])
 
@@ -107,6 +209,9 @@ pub fn Directory.shared_manager(self, one: Id, other: Id) -> Id? {
       ours[i] == shared and every nearer in 0..i { not theirs.has(ours[nearer]) }
     }
   }
+
+  claim result != some(one) and result != some(other)
+  claim terminates
 
   above_other = Set.of(@managers_above(other))
   @managers_above(one).first_where(manager => above_other.has(manager))
