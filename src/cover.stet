@@ -1,6 +1,6 @@
 // Finds who is covering for someone who is away.
 import time { Date }
-import ./directory { Directory, Id }
+import ./directory { Absence, Directory, Id }
 
 pub data Cover {
   // The person who was asked for, and then each substitute who turned out to be away too.
@@ -13,6 +13,9 @@ pub type Outcome = substitute(Id) | circle(back_to: Id, manager: Id?) | nobody_n
 
 // Returns the person to ask instead.
 pub fn Cover.suggested(self) -> Id? {
+  claim if @outcome is :substitute(id) { result == some(id) }
+  claim if @outcome is :circle(_, manager) | :nobody_named(manager) { result == manager }
+
   match @outcome {
     :substitute(id) => id
     :circle(_, manager) | :nobody_named(manager) => manager
@@ -21,29 +24,48 @@ pub fn Cover.suggested(self) -> Id? {
 
 // This is written apart from `Person.is_away`, so that a slip in that can't satisfy the claims.
 spec fn is_absent(staff: Directory, id: Id, day: Date) -> Bool {
-  Int(id) < staff.people.size and any absence in staff.people[id].absences {
-    not (day < absence.first_day) and not (absence.last_day < day)
+  Int(id) < staff.people.size
+    and any absence in staff.people[id].absences { falls_on(absence, day) }
+}
+
+spec fn falls_on(absence: Absence, day: Date) -> Bool {
+  not (day < absence.first_day) and not (absence.last_day < day)
+}
+
+// This is written apart from `Person.substitute_on`, for the same reason. Of the absences on that
+// day, the first that names a substitute decides. If none does, it's the usual one.
+spec fn has_named(staff: Directory, id: Id, day: Date, named: Id?) -> Bool {
+  person = staff.people.get(Int(id)) else return false
+  absences = person.absences
+  if every absence in absences { not names_someone(absence, day) } {
+    return named == person.substitute
+  }
+
+  any i in 0..absences.size {
+    names_someone(absences[i], day)
+      and named == absences[i].substitute
+      and every earlier in 0..i { not names_someone(absences[earlier], day) }
   }
 }
 
-spec fn named_by(staff: Directory, id: Id, day: Date) -> Id? {
-  if Int(id) < staff.people.size { staff.people[id].substitute_on(day) } else { none }
+spec fn names_someone(absence: Absence, day: Date) -> Bool {
+  falls_on(absence, day) and absence.substitute is not none
 }
 
 // The chain begins at `start`, everyone in it is absent, and each named the next.
 spec fn is_absent_chain(staff: Directory, start: Id, chain: [Id], day: Date) -> Bool {
   chain.get(0) == some(start)
     and (every id in chain { is_absent(staff, id, day) })
-    and every i in 1..chain.size { named_by(staff, chain[i - 1], day) == some(chain[i]) }
+    and every i in 1..chain.size { has_named(staff, chain[i - 1], day, chain[i]) }
 }
 
 // The outcome is the right one for whoever the last person in the chain named.
 spec fn ends_rightly(staff: Directory, cover: Cover, day: Date) -> Bool {
   last = cover.away.last() else return false
   match cover.outcome {
-    :substitute(id) => named_by(staff, last, day) == some(id)
-    :circle(id, _) => named_by(staff, last, day) == some(id) and cover.away.has(id)
-    :nobody_named(_) => named_by(staff, last, day) is none
+    :substitute(id) => has_named(staff, last, day, id)
+    :circle(id, _) => has_named(staff, last, day, id) and cover.away.has(id)
+    :nobody_named(_) => has_named(staff, last, day, none)
   }
 }
 
@@ -60,13 +82,24 @@ pub fn find(staff: Directory, id: Id, day: Date) -> Cover? {
   }
 
   claim if result?.outcome is some(:circle(_, manager) | :nobody_named(manager)) {
-    manager == nearest_present_manager(staff, id, day)
+    manager == staff.managers_above(id).filter(each => not is_absent(staff, each, day)).get(0)
   }
+
+  // Nobody is left without a suggestion while one of their managers is present.
+  claim if result is some(cover) and cover.suggested() is none {
+    every manager in staff.managers_above(id) { is_absent(staff, manager, day) }
+  }
+
+  claim if result is some(cover) { cover.away.all_distinct(each => each) }
+  claim terminates
 
   if not staff.people[id].is_away(day) { return none }
 
   var away: List<Id> = [id], seen = Set.of([id]), current = id
   while staff.people[current].substitute_on(day) is some(next) {
+    decreases staff.people.size - away.size
+    invariant away.all_distinct(each => each) and away.size <= staff.people.size
+    invariant every passed in away { seen.has(passed) }
     invariant is_absent_chain(staff, id, away, day) and away.last() == some(current)
     invariant every passed in seen { away.has(passed) }
 
@@ -77,6 +110,7 @@ pub fn find(staff: Directory, id: Id, day: Date) -> Cover? {
 
     seen.add(next)
     away.push(next)
+    proof pigeonhole_in_range(away, each => Int(each), 0, staff.people.size)
     current = next
   }
 

@@ -66,6 +66,17 @@ test "an absence's own substitute replaces the usual one, even inside a longer a
   expect find(staff, ann, june(12))?.outcome == :substitute(bo)
 }
 
+test "of overlapping absences, the first in the file that names a substitute decides" {
+  var people = team([ann], [(ann, lead)])
+  people[0].absences.append([
+    Absence { first_day: june(11), last_day: june(12), substitute: cy },
+    Absence { first_day: june(1), last_day: june(30), substitute: bo },
+  ])
+  staff = Directory.new(people)
+  expect find(staff, ann, june(11))?.suggested() == cy
+  expect find(staff, ann, june(10))?.suggested() == bo
+}
+
 test "every small team agrees with a plain walk" {
   everyone = [ann, bo, cy, lead, chief]
   for absent_bits in 0..16 {
