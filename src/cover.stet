@@ -1,6 +1,6 @@
 // Finds who is covering for someone who is away.
 import time { Date }
-import ./directory { Absence, Directory, Id }
+import ./directory { Absence, Directory, Id, falls_on }
 
 pub data Cover {
   // The person who was asked for, and then each substitute who turned out to be away too.
@@ -26,10 +26,6 @@ pub fn Cover.suggested(self) -> Id? {
 spec fn is_absent(staff: Directory, id: Id, day: Date) -> Bool {
   Int(id) < staff.people.size
     and any absence in staff.people[id].absences { falls_on(absence, day) }
-}
-
-spec fn falls_on(absence: Absence, day: Date) -> Bool {
-  not (day < absence.first_day) and not (absence.last_day < day)
 }
 
 // This is written apart from `Person.substitute_on`, for the same reason. Of the absences on that

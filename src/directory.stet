@@ -23,6 +23,11 @@ pub data Absence { first_day: Date, last_day: Date, reason: Text = "", substitut
 
 pub fn Absence.includes(self, day: Date) -> Bool { @first_day <= day <= @last_day }
 
+// Claims use this and not `includes`, so that one slip can't change both them and the code.
+pub spec fn falls_on(absence: Absence, day: Date) -> Bool {
+  not (day < absence.first_day) and not (absence.last_day < day)
+}
+
 pub fn Person.is_away(self, day: Date) -> Bool { @absences.any(absence => absence.includes(day)) }
 
 pub fn Person.substitute_on(self, day: Date) -> Id? {

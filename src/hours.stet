@@ -1,7 +1,7 @@
 // Works out when people are at work, and when two of them both are.
 import time { Date }
-import ./directory { Person }
-import ./schedule { Span }
+import ./directory { Person, falls_on }
+import ./schedule { Span, covers }
 
 // A day that can be chosen. The days around it have to be on the calendar too.
 pub type Day = Date where 1 <= it.year <= 9998, "must be in the years 1 to 9998"
@@ -13,10 +13,45 @@ const days_around = 3
 // One day on my clock. Each list is in order, and its spans don't touch.
 pub data SharedDay { whole: Span, mine: List<Span>, theirs: List<Span>, both: List<Span> }
 
+// The person is on a shift from a date near this day, and has no absence on that date.
+spec fn is_at_work(person: Person, day: Day, moment: Moment) -> Bool {
+  any offset in -3..=3 { works_shift_from(person, day.plus_days(offset), moment) }
+}
+
+spec fn works_shift_from(person: Person, began: Date?, moment: Moment) -> Bool {
+  date = began else return false
+  person.schedule.is_on_shift(date, moment)
+    and every absence in person.absences { not falls_on(absence, date) }
+}
+
+spec fn is_during(person: Person, day: Day, moment: Moment) -> Bool {
+  person.schedule.moment(day, 0h) <= moment < person.schedule.moment(day, 24h)
+}
+
 pub fn compare(me: Person, colleague: Person, day: Day) -> SharedDay {
+  // **Shared hours.** They're exactly the moments of my day when we're both at work.
+  claim every moment: Moment {
+    covers(result.both, moment)
+      == (is_during(me, day, moment)
+        and is_at_work(me, day, moment)
+        and is_at_work(colleague, day, moment))
+  }
+
+  claim every moment: Moment {
+    covers(result.mine, moment) == (is_during(me, day, moment) and is_at_work(me, day, moment))
+  }
+
+  claim every moment: Moment {
+    covers(result.theirs, moment)
+      == (is_during(me, day, moment) and is_at_work(colleague, day, moment))
+  }
+
   claim every moment: Moment {
     covers(result.both, moment) == (covers(result.mine, moment) and covers(result.theirs, moment))
   }
+
+  // No span is empty, so nobody is told of shared hours that take no time.
+  claim every span in result.both { span.start < span.end }
 
   whole = me.schedule.whole_day(day)
   mine = overlap(work_around(me, day), [whole])
@@ -24,13 +59,17 @@ pub fn compare(me: Person, colleague: Person, day: Day) -> SharedDay {
   SharedDay { whole, mine, theirs, both: overlap(mine, theirs) }
 }
 
-pub spec fn covers(spans: [Span], moment: Moment) -> Bool {
-  any span in spans { span.start <= moment < span.end }
-}
-
 fn work_around(person: Person, day: Day) -> List<Span> {
+  claim every moment: Moment { covers(result, moment) == is_at_work(person, day, moment) }
+
   var spans = List<Span>()
-  for offset in -days_around..=days_around {
+  for offset in -days_around..days_around + 1 {
+    invariant every moment: Moment {
+      covers(spans, moment) == any done in -days_around..offset {
+        works_shift_from(person, day.plus_days(done), moment)
+      }
+    }
+
     date = day.plus_days(offset) else panic("a Day is far from the calendar's ends")
     if not person.is_away(date) { spans.append(person.schedule.shifts_on(date)) }
   }
@@ -39,8 +78,16 @@ fn work_around(person: Person, day: Day) -> List<Span> {
 }
 
 fn merged(spans: [Span]) -> List<Span> {
+  claim every moment: Moment { covers(result, moment) == covers(spans, moment) }
+
+  in_order = spans.sorted_by(each => each.start)
   var joined = List<Span>()
-  for span in spans.sorted_by(each => each.start) {
+  for at, span in in_order {
+    invariant every moment: Moment { covers(joined, moment) == covers(in_order[..at], moment) }
+    invariant if joined.last() is some(last) {
+      every later in at..in_order.size { last.start <= in_order[later].start }
+    }
+
     if edit joined.last() is some(last) and span.start <= last.end {
       last.end = max(last.end, span.end)
     } else {
@@ -55,6 +102,8 @@ fn overlap(ones: [Span], others: [Span]) -> List<Span> {
   claim every moment: Moment {
     covers(result, moment) == (covers(ones, moment) and covers(others, moment))
   }
+
+  claim every span in result { span.start < span.end }
 
   var common = List<Span>()
   for one in ones {

@@ -41,8 +41,21 @@ fn parse_weekdays(range: Str) -> List<Int>? {
   List.filled_by((last - first).floor_mod(7) + 1, i => (first + i) % 7 + 1)
 }
 
+pub spec fn covers(spans: [Span], moment: Moment) -> Bool {
+  any span in spans { span.start <= moment < span.end }
+}
+
+// A shift that began on this date of the person's own calendar is under way.
+pub spec fn Schedule.is_on_shift(self, day: Date, now: Moment) -> Bool {
+  any shift in @shifts {
+    shift.weekdays.has(day.weekday()) and @moment(day, shift.start) <= now < @moment(day, shift.end)
+  }
+}
+
 // Returns the shifts that begin on this date of the person's own calendar.
 pub fn Schedule.shifts_on(self, day: Date) -> List<Span> {
+  claim every now: Moment { covers(result, now) == @is_on_shift(day, now) }
+
   @shifts
     .filter(shift => shift.weekdays.has(day.weekday()))
     .map(shift => Span { start: @moment(day, shift.start), end: @moment(day, shift.end) })
@@ -54,7 +67,7 @@ pub fn Schedule.whole_day(self, day: Date) -> Span {
 }
 
 // Returns when the person's clock first reaches or jumps past that time.
-fn Schedule.moment(self, day: Date, since_midnight: Duration) -> Moment {
+pub fn Schedule.moment(self, day: Date, since_midnight: Duration) -> Moment {
   midnight = LocalTime { date: day, time: TimeOfDay.from_ms_since_midnight(0) }
   wall = midnight.plus(since_midnight) else panic("the calendar's last days can't be chosen")
   match @zone.to_moment(wall) {
