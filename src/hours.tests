@@ -38,6 +38,20 @@ test "across the date line, my morning is their yesterday" {
   expect shared(office("Asia/Tokyo"), colleague) == ""
 }
 
+test "a night shift reaches my day from three dates back" {
+  me = worker("Pacific/Kiritimati", ["wed 00:00-24:00"])
+  expect shared(me, worker("Pacific/Pago_Pago", ["sun 23:59-23:30"])) == "00:00-00:30"
+  expect shared(
+    worker("Pacific/Pago_Pago", ["wed 00:00-24:00"]),
+    worker("Pacific/Kiritimati", ["fri 00:00-08:00"]),
+  ) == "23:00-00:00"
+}
+
+test "a shift that the clocks jump over is no time at work" {
+  skipped = worker("Europe/Berlin", ["sun 02:10-02:50"])
+  expect shared(worker("UTC", ["sun 00:00-24:00"]), skipped, "2027-03-28") == ""
+}
+
 test "the first and last days that can be chosen work" {
   nights = worker("Pacific/Kiritimati", ["mon-sun 23:00-22:00"])
   expect shared(nights, nights, each("0001-01-01", "9998-12-31")) != ""

@@ -1,4 +1,4 @@
-import ./screens { screen_after }
+import ./screens { sample, screen_after }
 
 test "shared hours are given on both clocks, and drawn" {
   screen = screen_after("linh\r")
@@ -11,6 +11,19 @@ test "shared hours are given on both clocks, and drawn" {
 test "their clock is left out if it's the same as mine" {
   expect screen_after("sean\r").contains("Both at work 09:00–17:00  ")
   expect screen_after("priya\r").contains("You work 09:00–17:00")
+}
+
+test "their weekday is given if it's another date for them" {
+  expect screen_after("lakshmi\r", me: "shawn")
+    .contains("Both at work 09:30–17:00 (21:00–04:30 for them)")
+  file = sample.replace("America/Chicago", "America/Los_Angeles")
+  expect screen_after("shawn\r", me: "xiao", file: file.replace("Asia/Singapore", "Asia/Tokyo"))
+    .contains("Both at work 09:00–10:00 (Tue 16:00–17:00 for them)")
+}
+
+test "each stretch of shared hours is given" {
+  expect screen_after("jose\r")
+    .contains("Both at work 09:00–13:00, 14:30–17:00 (10:00–14:00, 15:30–18:00 for them)")
 }
 
 test "a day with nothing in common says so" {

@@ -13,8 +13,17 @@ pub data Schedule { zone: Frozen<Zone> = Frozen.of(Zone.new_utc()), shifts: List
 // The time from `start` up to but not including `end`.
 pub data Span { start: Moment, end: Moment }
 
+spec fn is_shift_time(since_midnight: Duration) -> Bool {
+  0h <= since_midnight < 48h and since_midnight.micros() % 1000 == 0
+}
+
 // Reads a shift such as "mon-thu,sat 09:00-17:30".
 pub fn parse_shift(text: Str) -> Shift? {
+  // A shift isn't empty, and is over before the end of the next day.
+  claim if result is some(shift) {
+    shift.start < shift.end and is_shift_time(shift.start) and is_shift_time(shift.end)
+  }
+
   [days, times] = text.words().list() else return none
   (from, to) = times.cut('-')
   start = try parse_time(from)
@@ -66,8 +75,23 @@ pub fn Schedule.whole_day(self, day: Date) -> Span {
   Span { start: @moment(day, 0h), end: @moment(day, 24h) }
 }
 
+// At this moment, the person's clock shows that much time since the day's midnight.
+spec fn Schedule.clock_shows(self, now: Moment, day: Date, since_midnight: Duration) -> Bool {
+  now.micros() + 1_000_000 * @zone.offset_at(now).seconds
+    == day.start_of_day().micros() + since_midnight.micros()
+}
+
 // Returns when the person's clock first reaches or jumps past that time.
 pub fn Schedule.moment(self, day: Date, since_midnight: Duration) -> Moment {
+  // If the clock ever shows that time, this is the first moment when it does.
+  claim if 1 <= day.year <= 9997 and is_shift_time(since_midnight) {
+    every now: Moment {
+      if @clock_shows(now, day, since_midnight) {
+        result <= now and @clock_shows(result, day, since_midnight)
+      }
+    }
+  }
+
   midnight = LocalTime { date: day, time: TimeOfDay.from_ms_since_midnight(0) }
   wall = midnight.plus(since_midnight) else panic("the calendar's last days can't be chosen")
   match @zone.to_moment(wall) {
