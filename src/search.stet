@@ -6,7 +6,14 @@ import ./names
 pub data Hit { id: Id, likeness: Likeness }
 
 // Many people share a word, so each distinct one is stored, and compared, just once.
-pub type Index { vocabulary: List<Word>, entries: List<Entry> }
+pub type Index {
+  vocabulary: List<Word>,
+  entries: List<Entry>,
+  pub readonly staff: ProofOnly<Directory>,
+}
+  // Each person in the directory has an entry, with the words of their own name.
+  claim @entries.size == @staff.people.size
+  claim every i in 0..@entries.size { @entries[i].name == names.words(@staff.people[i].name) }
 
 type WordId = index of Index.vocabulary
 
@@ -17,6 +24,8 @@ data Entry { name: List<Text>, terms: List<Term> }
 data Term { word: WordId, part: Size, is_nickname: Bool }
 
 pub fn Index.new(staff: Directory) -> Index {
+  claim identical(result.staff, staff)
+
   var ids = Map<Text, WordId>()
   entries = staff.people.map(person => {
     name = names.words(person.name)
@@ -28,7 +37,7 @@ pub fn Index.new(staff: Directory) -> Index {
     Entry { name, terms }
   })
 
-  Index { vocabulary: ids.keys().map(text => Word.new(text)), entries }
+  Index { vocabulary: ids.keys().map(text => Word.new(text)), entries, staff: proof_only(staff) }
 }
 
 const max_joined_words = 4
@@ -49,36 +58,72 @@ fn terms_of(words: [Text], edit ids: Map<Text, WordId>, is_nickname: Bool = fals
 }
 
 // Something was typed, and each word of it is a whole word of the person's name.
-pub spec fn is_exact_match(index: Index, id: Id, typed: [Text]) -> Bool {
-  typed.size > 0
-    and Int(id) < index.entries.size
-    and every word in typed { index.entries[Int(id)].name.has(word) }
+pub spec fn is_exact_match(staff: Directory, id: Id, typed: [Text]) -> Bool {
+  person = staff.people.get(Int(id)) else return false
+  typed.size > 0 and every word in typed { names.words(person.name).has(word) }
+}
+
+spec fn is_whole_name(staff: Directory, id: Id, typed: [Text]) -> Bool {
+  person = staff.people.get(Int(id)) else return false
+  typed.size > 0 and names.words(person.name) == typed
 }
 
 // If no words were typed, this lists everyone.
 pub fn Index.find(self, query: Str) -> List<Hit> {
   // **Exact first.** No exact match is left out, and none comes after another kind of match.
   spec words = names.words(query)
-  claim every i in 0..@entries.size {
-    if is_exact_match(self, Id(i), words) {
+  claim every i in 0..@staff.people.size {
+    if is_exact_match(@staff, Id(i), words) {
       any hit in result { hit.id == Id(i) }
     }
   }
 
   claim every later in 0..result.size {
-    if is_exact_match(self, result[later].id, words) {
-      every earlier in 0..later { is_exact_match(self, result[earlier].id, words) }
+    if is_exact_match(@staff, result[later].id, words) {
+      every earlier in 0..later { is_exact_match(@staff, result[earlier].id, words) }
     }
   }
+
+  // Those whose whole name was typed, in order, come before even the other exact matches.
+  claim every later in 0..result.size {
+    if is_whole_name(@staff, result[later].id, words) {
+      every earlier in 0..later { is_whole_name(@staff, result[earlier].id, words) }
+    }
+  }
+
+  // The exact matches are labeled as such, and no others are.
+  claim every hit in result {
+    (hit.likeness.kind is :exact) == is_exact_match(@staff, hit.id, words)
+  }
+
+  // Each hit is someone in the directory, and nobody is listed twice.
+  claim every hit in result { Int(hit.id) < @staff.people.size }
+  claim result.all_distinct(hit => hit.id)
 
   typed = names.words(query)
   everyone = List.filled_by(@entries.size, i => Id(i))
   exact = everyone.filter(id => @is_exact(id, typed)).map(id => @exact_hit(id, typed))
   similar = @similar_hits(everyone, typed).filter(hit => not @is_exact(hit.id, typed))
+
+  // These steps keep the proofs of the order and the labels quick.
+  prove every hit in exact {
+    hit.likeness.kind is :exact and is_exact_match(@staff, hit.id, words)
+  }
+
+  prove every hit in exact {
+    hit.likeness.distance == if is_whole_name(@staff, hit.id, words) { 0 } else { 1 }
+  }
+
+  prove every hit in similar {
+    hit.likeness.kind is not :exact and not is_exact_match(@staff, hit.id, words)
+  }
+
   @best_first(exact) + @best_first(similar)
 }
 
 fn Index.is_exact(self, id: Id, typed: [Text]) -> Bool {
+  claim result == is_exact_match(@staff, id, typed)
+
   not typed.is_empty() and typed.all(word => @entries[Int(id)].name.has(word))
 }
 
@@ -89,12 +134,29 @@ fn Index.exact_hit(self, id: Id, typed: [Text]) -> Hit {
 }
 
 fn Index.best_first(self, take hits: List<Hit>) -> List<Hit> {
+  claim is_permutation(result, old hits)
+  claim every later in 0..result.size {
+    every earlier in 0..later {
+      if result[earlier].likeness.kind == result[later].likeness.kind {
+        result[earlier].likeness.distance <= result[later].likeness.distance
+      }
+    }
+  }
+
   hits.sort_by(hit => (hit.likeness.rank(), @entries[Int(hit.id)].name[..]))
   hits
 }
 
+// Each is one of `everyone`, and isn't labeled exact. They repeat nobody, unless `everyone` does.
+spec fn are_similar_hits(hits: [Hit], everyone: [Id]) -> Bool {
+  (every hit in hits { everyone.has(hit.id) and hit.likeness.kind is not :exact })
+    and if everyone.all_distinct(id => id) { hits.all_distinct(hit => hit.id) }
+}
+
 // The typed words are tried apart and run together, so that "mc donald" finds McDonald.
 fn Index.similar_hits(self, everyone: [Id], typed: [Text]) -> List<Hit> {
+  claim are_similar_hits(result, everyone)
+
   var hits = @matching_every_word(everyone, typed)
   if typed.size > 1 {
     hits.append(@matching_every_word(everyone, [typed.join("")]))
@@ -112,9 +174,19 @@ data Candidate { hit: Hit, last_part: Size? = none }
 const reused_part_distance = 100
 
 fn Index.matching_every_word(self, everyone: [Id], typed: [Text]) -> List<Hit> {
+  claim are_similar_hits(result, everyone)
+
   var candidates =
     everyone.map(id => Candidate { hit: Hit { id, likeness: Likeness { kind: :same_letters } } })
   for text in typed {
+    invariant every candidate in candidates {
+      everyone.has(candidate.hit.id) and candidate.hit.likeness.kind is not :exact
+    }
+
+    invariant if everyone.all_distinct(id => id) {
+      candidates.all_distinct(candidate => candidate.hit.id)
+    }
+
     if candidates.is_empty() { break }
     word = Word.new(text)
     scores = @vocabulary.map(known => likeness.between(word, known))
@@ -126,6 +198,11 @@ fn Index.matching_every_word(self, everyone: [Id], typed: [Text]) -> List<Hit> {
 
 // Matches one more typed word, given how it scored against each word of the vocabulary.
 fn Index.advance(self, candidate: Candidate, scores: [Likeness?]) -> Candidate? {
+  claim if result is some(next) {
+    next.hit.id == candidate.hit.id
+      and (next.hit.likeness.kind is not :exact or candidate.hit.likeness.kind is :exact)
+  }
+
   var best: Candidate? = none
   for term in @entries[Int(candidate.hit.id)].terms {
     var total = candidate.hit.likeness.plus(scores[Int(term.word)] else continue)
