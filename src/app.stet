@@ -5,21 +5,24 @@ import ./page { Page }
 import ./search { Hit, Index }
 
 // The state is copied for each event, so the large parts are frozen.
-pub data App {
-  staff: Frozen<Directory>,
-  index: Frozen<Index>,
+pub type App {
+  pub readonly staff: Frozen<Directory>,
+  pub readonly index: Frozen<Index>,
   // This is none until the user has said who they are.
-  me: Id?,
+  pub me: Id?,
   // While this is none, the day follows the user's clock.
-  chosen_day: Day? = none,
+  pub chosen_day: Day? = none,
   // What's in the dialog that asks for a day, if that's open.
-  typed_day: Text? = none,
-  query: Text = "",
-  hits: Frozen<List<Hit>>,
-  selected_hit: Size = 0,
+  pub typed_day: Text? = none,
+  pub readonly query: Text = "",
+  pub readonly hits: Frozen<List<Hit>>,
+  pub selected_hit: Size = 0,
   // The pages that have been walked through. The last is shown, or the search if there are none.
-  trail: List<Page> = [],
+  pub trail: List<Page> = [],
 }
+  // The list is never stale: it's this directory's answer to what's typed now.
+  claim identical(@index.staff, @staff)
+  claim @hits == @index.find(@query)
 
 pub fn App.new(take staff: Directory, me: Id?) -> App {
   index = Index.new(staff)

@@ -51,7 +51,8 @@ fn main() -> u8 {
     me = id
   }
 
-  var app = App { ..App.new(staff, me), chosen_day: options.day }
+  var app = App.new(staff, me)
+  app.chosen_day = options.day
   ending = run_on_screen(edit app) catch e {
     return io.report(1, "staff: can't use the terminal: {e}")
   }
