@@ -223,14 +223,20 @@ pub fn Directory.shared_manager(self, one: Id, other: Id) -> Id? {
 }
 
 pub fn Directory.direct_reports(self, id: Id) -> List<Id> {
+  claim every i in 0..@people.size { result.has(Id(i)) == (@people[i].manager == some(id)) }
+
   @ids_where(person => person.manager == some(id))
 }
 
 pub fn Directory.members_of(self, team: Str) -> List<Id> {
+  claim every i in 0..@people.size { result.has(Id(i)) == (@people[i].team == team) }
+
   @ids_where(person => person.team == team)
 }
 
 fn Directory.ids_where(self, is_wanted: fn(Person) -> Bool) -> List<Id> {
+  claim every i in 0..@people.size { result.has(Id(i)) == is_wanted(@people[i]) }
+
   var ids = List<Id>()
   for id: Id, person in @people {
     if is_wanted(person) { ids.push(id) }

@@ -7,13 +7,31 @@ pub data Page { id: Id, links: Frozen<List<Link>>, selected: Size }
 
 // The links run down the reporting line from the top, and then through the rest of the team.
 pub fn Page.new(staff: Directory, id: Id) -> Page {
+  // The page opens on the person, and leaves out nobody in their team.
+  claim result.id == id
+    and result.links.get(result.selected) == some(Link { id, relation: :subject })
+  claim every i in 0..staff.people.size {
+    if staff.people[i].team == staff.people[id].team {
+      any link in result.links { link.id == Id(i) }
+    }
+  }
+
   managers = staff.managers_above(id)
   var links = managers.reversed().map(each => Link { id: each, relation: :manager })
   links.push(Link { id, relation: :subject })
   for each in staff.direct_reports(id) { links.push(Link { id: each, relation: :report }) }
 
   listed = Set.of(links.map(link => link.id))
-  for each in staff.members_of(staff.people[id].team) {
+  team = staff.members_of(staff.people[id].team)
+  for at, each in team {
+    invariant every other in listed {
+      any link in links { link.id == other }
+    }
+
+    invariant every member in team[..at] {
+      any link in links { link.id == member }
+    }
+
     if not listed.has(each) { links.push(Link { id: each, relation: :teammate }) }
   }
 
