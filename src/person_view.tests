@@ -1,4 +1,4 @@
-import ./screens { has_line, sample, screen_after }
+import ./screens { has_line, sample, says, screen_after }
 
 const up = "\x1b[A"
 const down = "\x1b[B"
@@ -63,14 +63,9 @@ test "a manager is offered if no substitute is named" {
   expect screen.contains("No substitute is named.") and screen.contains("Ask Zoë van der Berg")
 }
 
-// Returns whether the left of the page has all of this, however it's wrapped.
-fn says(screen: Str, sentence: Str) -> Bool {
-  left = screen.lines().map(line => line.trim_prefix("│").replace("╭", "│").replace("╰", "│"))
-  left
-    .map(line => line.cut_text("│").0)
-    .join("")
-    .replace(" ", "")
-    .contains(sentence.replace(" ", ""))
+test "substitutes who are all away are named, and then a manager is offered" {
+  screen = screen_after("neev\r", file: sample.replace(`"substitute": "niamh",`, ""))
+  expect says(screen, "Every substitute is away: Joaquín Peña Ask Robert Schmidt, the nearest")
 }
 
 // The sizes include both sides of each change of layout.

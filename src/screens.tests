@@ -28,3 +28,13 @@ pub fn screen_after(
 pub fn has_line(screen: Str, parts: [Str]) -> Bool {
   screen.lines().any(line => parts.all(part => line.contains(part)))
 }
+
+// Returns whether the left of a person's page has all of this, however it's wrapped.
+pub fn says(screen: Str, sentence: Str) -> Bool {
+  left = screen.lines().map(line => line.trim_prefix("│").replace("╭", "│").replace("╰", "│"))
+  left
+    .map(line => line.cut_text("│").0)
+    .join("")
+    .replace(" ", "")
+    .contains(sentence.replace(" ", ""))
+}
