@@ -100,7 +100,8 @@ fn check_for_circle(people: [Person]) -> ProofOnly<List<Rank>> {
   spec var ranks = people.map(_ => Rank { climb: 0, unvisited: 0 })
   for start in 0..people.size {
     invariant ranks.size == people.size and climbed_from.size == people.size
-    invariant every i in 0..start { climbed_from[i] is not none }
+
+    // Between climbs, everyone who has been passed is outranked by their manager, if they have one.
     invariant every i in 0..people.size {
       if climbed_from[i] is some(climb) {
         climb < start and ranks[i].climb == climb and is_settled(people, climbed_from, ranks, i)

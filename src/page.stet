@@ -24,10 +24,6 @@ pub fn Page.new(staff: Directory, id: Id) -> Page {
   listed = Set.of(links.map(link => link.id))
   team = staff.members_of(staff.people[id].team)
   for at, each in team {
-    invariant every other in listed {
-      any link in links { link.id == other }
-    }
-
     invariant every member in team[..at] {
       any link in links { link.id == member }
     }
