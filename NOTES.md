@@ -7,12 +7,13 @@
 - **Can a person name several substitutes?** One at a time: a usual one, which each absence may replace.
 
 ## Rules that must always hold
-1. If I type a name exactly, everyone who has that name is listed, before anyone whose name only resembles it.
+1. If I type a name exactly, everyone who has that name is listed, before anyone whose name only resembles it. Only exact matches are labeled exact, and nobody is listed twice.
 2. Accents never keep me from finding someone, whether I type them or leave them out.
 3. The person I'm told to ask instead is never away on the day I chose.
 4. If the substitutes lead to someone who is present, I get the first such person. If they lead in a circle, I'm told so and get the nearest manager who is present.
 5. The manager we're said to share is above us both, and no nearer one is.
 6. The hours we're said to share are exactly those when we're both at work.
+7. Nobody is their own manager, directly or through others.
 
 ## Other rules
 - A file with a mistake is refused whole: an unknown field, team or person, a repeated id, or managers who lead in a circle.

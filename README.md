@@ -13,7 +13,7 @@ Try `shivawn` (her substitute is away too), `neev` (a circle of substitutes), `b
 | A person | ↑ ↓ and Enter walk the reporting line and team. `m` opens their manager, `s` the manager you share, `c` whoever is covering |
 | | ← → change the day, `d` asks for one, `t` is today. Esc goes back, `/` searches again, `q` quits |
 
-Matches are listed in this order: exact, the same letters with other spaces, nickname, beginning, sound, typo, and the middle of a word. On the timeline, each cell is half an hour: ░ means that one of you is at work, and █ that both are.
+Matches are listed in this order: exact, the same letters with other spaces, nickname, beginning, sound, typo, and the middle of a word. On the timeline, each cell is half an hour: ░ means that one of you is at work, and █ that both are. A screen of under 22 rows leaves the timeline out.
 
 ## The file
 
@@ -37,17 +37,36 @@ A person needs only `id`, `name` and `team`. The `zone` and `hours` at the top a
 
 ## What's proved
 
-For any directory, whenever the program gives an answer:
+These hold for any directory, whenever the program gives an answer. They begin once the file has been read, and end before the answer is put into words on the screen.
 
-- Everyone whose name has all the typed words is found, and is listed before everyone else. Reducing names to plain words and indexing them is only tested.
-- Whoever is suggested as cover, substitute or manager, has no absence on the chosen day.
-- A suggested substitute is the first present one along the chain. Otherwise the chain really does circle or end, as reported, and the nearest present manager is offered if there is one. Choosing between an absence's substitute and the usual one is only tested.
-- The shared manager is the nearest of your managers who is also one of theirs, and there's none only if you have none in common.
-- The shared hours are exactly the overlap of your working hours and theirs. Working those out from shifts, absences and time zones is only tested, against a model.
+**Search**
+- Everyone in the directory whose name has all the typed words is found, and is listed before everyone else. Those whose whole name was typed, in order, lead.
+- Just those people are labeled exact, and nobody is listed twice.
+- The list is always the answer to the current query, from the directory that was loaded.
+- The proof takes "the words of a name" from the code. Reducing a name to plain words is only tested, and so is who else gets listed.
+
+**Cover**
+- Cover is looked for just when the person is absent. Whoever is suggested, substitute or manager, has no absence on the chosen day.
+- A suggested substitute is the first present one along the chain. Each link is the substitute of the first absence on that day that names one, or else the usual one.
+- Otherwise the chain really does circle or end, as reported, and the nearest present manager is offered if there is one.
+- Following the chain always ends.
+
+**Managers and teams**
+- Managers who lead in a circle are caught as the directory is loaded. That check is proved to let no circle through, and to complain only of a real one. So nobody is above themselves, and every walk up the line ends.
+- The shared manager is the nearest of your managers who is also one of theirs, and is neither of you. There's none only if you have none in common.
+- A person's page lists everyone in their team.
+
+**Hours**
+- The shared hours are exactly the moments of your day when each of you is on a shift, and has no absence on the date when that shift began. The same goes for each person's own hours on the timeline.
+- That counts the shifts that begin within three days of the chosen one. That no others can reach it is only tested, with the zones that are furthest apart.
+- A shift's start and end, and your day's, are the first moment when that person's clock shows that time, in the years 1 to 9997. A time that the clocks skip is only tested. The time zones' rules are taken on trust.
 
 ## What's only tested
 
-- That accents never prevent a match: on all the basic combining accents, the accented Latin letters of Europe and Vietnam, and generated directories.
-- Matching by sound, nickname and typo. Sounds are guessed by rules, and only for names in the Latin alphabet. For a name that the rules miss, add how it sounds to `nicknames`.
-- Reading and refusing files, that the walks along managers and substitutes end, and the screens and keys.
-- Size: 100,000 people load in under a second, and a search among them takes about 30 ms a key.
+- That accents never prevent a match: on Unicode's combining and free-standing accents, the accented Latin letters of Europe and Vietnam, and generated directories.
+- Matching by sound, nickname and typo, and the order of those matches. Sounds are guessed by rules, and only for names in the Latin alphabet. For a name that the rules miss, add how it sounds to `nicknames`.
+- Reading and refusing files, and the screens and keys. Generated files of four people are followed all the way to the screen, and the cover, shared manager and shared hours there are compared with a plain model.
+- What stays in view. From 40x10 up, a page shows that someone is away, that their substitutes lead in a circle, and whom to ask, even beside long names and notes. From 60x12 up, the pages that were tried also have room for the shared hours, the team and the shared manager.
+- Size: 100,000 people can be browsed. Measured by hand, they load in under a second, and a search among them takes about 30 ms a key.
+
+It isn't proved that the program never panics. Indexes and arithmetic that the compiler can't show to be safe are checked at run time.
