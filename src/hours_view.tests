@@ -1,4 +1,4 @@
-import ./screens { sample, screen_after }
+import ./screens { sample, says, screen_after }
 
 test "shared hours are given on both clocks, and drawn" {
   screen = screen_after("linh\r")
@@ -30,4 +30,18 @@ test "a day with nothing in common says so" {
   expect screen_after("shivawn\r").contains("No hours in common.  ")
   expect screen_after("sean\r", me: "zoe").contains("No hours in common. You don't work that day.")
   expect screen_after("sean\r", me: "niamh").contains("No hours in common. You're away that day.")
+}
+
+test "someone whose shift reaches into their day off isn't said to have no hours" {
+  friday = screen_after("lakshmi\rd2027-01-08\r", me: "lakshmi")
+  expect says(friday, "You work 00:00–05:00")
+  expect says(friday, "Not away, but only works 00:00–05:00 that day, your time")
+}
+
+test "a substitute who isn't at work until my day is over comes with a warning" {
+  file = sample
+    .replace("America/Chicago", "America/Anchorage")
+    .replace(`"from": "2027-01-05"`, `"from": "2027-01-04"`)
+  monday = screen_after("francois\rd2027-01-04\r", me: "xiao", file: file)
+  expect says(monday, "Ask Shawn Wright, who is covering. They have no working hours that day.")
 }
