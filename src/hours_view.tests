@@ -45,3 +45,54 @@ test "a substitute who isn't at work until my day is over comes with a warning" 
   monday = screen_after("francois\rd2027-01-04\r", me: "xiao", file: file)
   expect says(monday, "Ask Shawn Wright, who is covering. They have no working hours that day.")
 }
+
+// Bo has one shift a week, on a `day` from 4 to 8 January, and may be away on one date. His clock
+// is `offset` hours ahead of mine.
+data Week { offset: Int, day: Int, start: Int, length: Int, away_on: Int? }
+
+fn each_week() -> Week {
+  day = each(4..=8)
+  Week {
+    offset: each(-12, -8, 0, 9),
+    day,
+    start: each(0, 9, 22),
+    length: each(2, 8, 23),
+    away_on: if day != 6 and each(false, true) { day } else { none },
+  }
+}
+
+// I work around the clock in UTC. Ann is away, and Bo is her substitute.
+fn Week.file(self) -> Text {
+  zone = if @offset > 0 { "Etc/GMT-{@offset}" } else { "Etc/GMT+{-@offset}" }
+  weekday = ["mon", "tue", "wed", "thu", "fri"][@day - 4]
+  shift = "{weekday} {@start}:00-{(@start + @length) % 24}:00"
+  absence = @away_on.map(day => "\{\"from\": \"2027-01-0{day}\", \"to\": \"2027-01-0{day}\"}")
+  """
+    \{"zone": "UTC", "hours": ["mon-sun 00:00-24:00"], "teams": ["All"], "people": [
+      \{"id": "me", "name": "Me", "team": "All"},
+      \{"id": "ann", "name": "Ann", "team": "All", "substitute": "bo",
+        "absences": [\{"from": "2027-01-01", "to": "2027-01-31"}]},
+      \{"id": "bo", "name": "Bo", "team": "All", "zone": "{zone}", "hours": ["{shift}"],
+        "absences": [{absence else ""}]}]}
+    """
+}
+
+// Returns from when until when Bo works in my 6 January, if he does.
+fn Week.hours_worked(self) -> (Int, Int)? {
+  if @away_on == some(@day) { return none }
+  start = 24 * (@day - 6) + @start - @offset
+  (from, until) = (max(start, 0), min(start + @length, 24))
+  if from < until { (from, until) } else { none }
+}
+
+test "what's said of someone's day agrees with the hours that they work in mine" {
+  week = each_week()
+  worked = week.hours_worked()
+  for keys in ["bo\r", "ann\r"] {
+    screen = screen_after(keys, me: "me", file: week.file())
+    expect says(screen, "no working hours") == (worked is none)
+
+    // On their day off, a shift from another date may still reach into my day.
+    expect says(screen, "only work") == (worked is not none and week.day != 6)
+  }
+}
