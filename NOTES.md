@@ -20,6 +20,7 @@
 - An absence takes whole days, and is compared with the chosen day by date, whatever the person's time zone. Where absences overlap, the first in the file that names a substitute decides.
 - When the clocks change, a shift begins or ends the first time that the clock reaches or jumps past its time.
 - Shared hours cover the chosen day on the user's clock. A shift belongs to the date on which it begins for its worker, so an absence on that date cancels all of it, and an absence on the next date cancels none.
+- A page warns of someone who isn't away but has no working hours in the chosen day, on the user's clock. If no shift of theirs begins on that date but another reaches into the day, it gives those hours.
 - A day can be chosen in the years 1 to 9998.
 - A match is exact when each typed word is a whole word of the name, in any order, ignoring case, accents and apostrophes. An accent that stands alone, such as ´, ^ or ~, is ignored too, and doesn't separate words. The whole name in order comes first, and equally good matches are in alphabetical order.
 - A typed word of 4 to 6 letters may have one typo, and a longer one two.

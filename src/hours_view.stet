@@ -6,6 +6,7 @@ import ./app { App }
 import ./directory { Id, Person }
 import ./hours { Day, SharedDay }
 import ./schedule { Span }
+import ./wording { times }
 
 const muted = Style { dim: true }
 const cell_time = 30m
@@ -49,13 +50,6 @@ fn summary(user: Person, colleague: Person, shared: SharedDay, day: Day) -> Text
   mine = times(shared.both, user.schedule.zone)
   theirs = times(shared.both, their_clock, has_weekday: is_other_date)
   if mine == theirs { "Both at work {mine}" } else { "Both at work {mine} ({theirs} for them)" }
-}
-
-fn times(spans: [Span], clock: Zone, has_weekday: Bool = false) -> Text {
-  start_pattern = if has_weekday { "%a %R" } else { "%R" }
-  spans
-    .map(span => "{clock.format(start_pattern, span.start)}–{clock.format("%R", span.end)}")
-    .join(", ")
 }
 
 fn cell_starts(whole: Span) -> List<Moment> {

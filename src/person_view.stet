@@ -29,7 +29,7 @@ pub fn show(edit app: App, me: Id, page: Page, day: Day) {
       hours_view.show(app, me, page.id, day, has_timeline: true)
     } else {
       ui.label(app.name_of(page.id), style: Style { bold: true, underline: true })
-      presence(app, page.id, day, columns)
+      presence(app, me, page.id, day, columns)
       hours_view.show(app, me, page.id, day, has_timeline: is_tall)
       ui.row(height: :fill, () => {
         ui.column(width: :fill, () => details(app, me, page.id))
@@ -56,7 +56,7 @@ fn shortcut(edit app: App, key: Char, help: Str, target: Id?) {
 
 fn card(app: App, me: Id, id: Id, day: Day) {
   ui.panel(app.name_of(id), width: :fill, padding: (1, 0), () => ui.with_size((columns, _) => {
-    presence(app, id, day, columns)
+    presence(app, me, id, day, columns)
     ui.separator()
     details(app, me, id)
   }))
@@ -76,14 +76,14 @@ fn details(app: App, me: Id, id: Id) {
 }
 
 // A paragraph may be cut down to its first row, so those here begin with what matters most.
-fn presence(app: App, id: Id, day: Day, columns: Size) {
+fn presence(app: App, me: Id, id: Id, day: Day, columns: Size) {
   person = app.person(id)
   if cover.find(app.staff, id, day) is some(found) {
     ui.text(wording.away(person, day), style: warning)
     if wording.route(app, found) is some(route) { ui.text(route) }
-    uncut_text(wording.suggestion(app, found, day), Style { bold: true }, columns)
-  } else if person.schedule.shifts_on(day).is_empty() {
-    ui.text("Not away, but has no working hours that day")
+    uncut_text(wording.suggestion(app, me, found, day), Style { bold: true }, columns)
+  } else if wording.day_off(app, me, id, day) is some(sentence) {
+    ui.text(sentence)
   } else {
     ui.text("Present", style: Style { color: :green })
   }

@@ -1,11 +1,40 @@
-// Puts absences and cover into sentences.
+// Puts absences, cover and hours into sentences.
 import time { Date }
-import zone
+import zone { Zone }
 import ./app { App }
 import ./cover { Cover }
 import ./directory { Id, Person }
+import ./hours { Day }
+import ./schedule { Span }
 
 pub fn date(day: Date) -> Text { zone.format("%a %-d %b %Y", day.start_of_day()) }
+
+pub fn times(spans: [Span], clock: Zone, has_weekday: Bool = false) -> Text {
+  start_pattern = if has_weekday { "%a %R" } else { "%R" }
+  spans
+    .map(span => "{clock.format(start_pattern, span.start)}–{clock.format("%R", span.end)}")
+    .join(", ")
+}
+
+// `only` is for a day off, which a shift from another of the person's dates reaches into.
+type WorkingDay = usual | only(Text) | no_hours
+
+// The day is the one on my clock, as it is on the timeline.
+fn working_day(app: App, me: Id, id: Id, day: Day) -> WorkingDay {
+  at_work = hours.compare(app.person(me), app.person(id), day).theirs
+  if at_work.is_empty() { return :no_hours }
+  if not app.person(id).schedule.shifts_on(day).is_empty() { return :usual }
+  :only(times(at_work, app.person(me).schedule.zone))
+}
+
+// This is for someone who isn't away, and is none on an ordinary working day.
+pub fn day_off(app: App, me: Id, id: Id, day: Day) -> Text? {
+  match working_day(app, me, id, day) {
+    :usual => none
+    :only(when) => "Not away, but only works {when} that day, your time"
+    :no_hours => "Not away, but has no working hours that day"
+  }
+}
 
 // One absence may run straight into another, and the date given is the end of the last.
 pub fn away(person: Person, day: Date) -> Text {
@@ -24,7 +53,7 @@ pub fn away(person: Person, day: Date) -> Text {
   "Away through {date(last_day)}{why}"
 }
 
-pub fn suggestion(app: App, cover: Cover, day: Date) -> Text {
+pub fn suggestion(app: App, me: Id, cover: Cover, day: Day) -> Text {
   id = cover.suggested() else return "No manager is present either."
   role = if cover.outcome is :substitute(_) {
     "who is covering"
@@ -32,8 +61,12 @@ pub fn suggestion(app: App, cover: Cover, day: Date) -> Text {
     "the nearest present manager"
   }
 
-  is_day_off = app.person(id).schedule.shifts_on(day).is_empty()
-  caveat = if is_day_off { " They have no working hours that day." } else { "" }
+  caveat = match working_day(app, me, id, day) {
+    :usual => ""
+    :only(when) => " They only work {when} that day, your time."
+    :no_hours => " They have no working hours that day."
+  }
+
   "Ask {app.name_of(id)}, {role}.{caveat}"
 }
 

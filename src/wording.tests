@@ -16,5 +16,5 @@ test "a long circle is shortened, and may leave nobody to ask" {
   app = App.new(Directory.new(List.filled_by(9, i => Person { handle: "{i}", name: "P{i}" })), none)
   cover = Cover { away: List.filled_by(9, i => Id(i)), outcome: :circle(Id(0), none) }
   expect route(app, cover) == "The substitutes lead in a circle: P0 → 8 others → P0"
-  expect suggestion(app, cover, june(8)) == "No manager is present either."
+  expect suggestion(app, Id(0), cover, june(8)) == "No manager is present either."
 }
