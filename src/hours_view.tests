@@ -46,6 +46,11 @@ test "a substitute who isn't at work until my day is over comes with a warning" 
   expect says(monday, "Ask Shawn Wright, who is covering. They have no working hours that day.")
 }
 
+test "hours around the clock don't read as no time at all" {
+  file = sample.replace("mon-fri 09:00-17:00", "mon-sun 00:00-24:00")
+  expect says(screen_after("sean\r", file: file), "Both at work 00:00–24:00")
+}
+
 // Bo has one shift a week, on a `day` from 4 to 8 January, and may be away on one date. His clock
 // is `offset` hours ahead of mine.
 data Week { offset: Int, day: Int, start: Int, length: Int, away_on: Int? }
