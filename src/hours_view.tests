@@ -101,3 +101,13 @@ test "what's said of someone's day agrees with the hours that they work in mine"
     expect says(screen, "only work") == (worked is not none and week.day != 6)
   }
 }
+
+test "shared hours are given as the hours of my day when they begin and end" {
+  week = each_week()
+  expected = match week.hours_worked() {
+    some((from, until)) => "Both at work {from.zero_pad(2)}:00–{until.zero_pad(2)}:00"
+    none => "No hours in common."
+  }
+
+  expect says(screen_after("bo\r", me: "me", file: week.file()), expected)
+}
