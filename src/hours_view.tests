@@ -49,6 +49,10 @@ test "a substitute who isn't at work until my day is over comes with a warning" 
 test "hours around the clock don't read as no time at all" {
   file = sample.replace("mon-fri 09:00-17:00", "mon-sun 00:00-24:00")
   expect says(screen_after("sean\r", file: file), "Both at work 00:00–24:00")
+
+  // This day ends when the clocks jump from midnight to 01:00.
+  in_chile = file.replace("Europe/London", "America/Santiago")
+  expect says(screen_after("priya\rd2027-09-04\r", file: in_chile), "You work 00:00–24:00")
 }
 
 // Bo has one shift a week, on a `day` from 4 to 8 January, and may be away on one date. His clock

@@ -12,8 +12,14 @@ pub fn date(day: Date) -> Text { zone.format("%a %-d %b %Y", day.start_of_day())
 pub fn times(spans: [Span], clock: Zone, has_weekday: Bool = false) -> Text {
   start_pattern = if has_weekday { "%a %R" } else { "%R" }
   spans
-    .map(span => "{clock.format(start_pattern, span.start)}–{clock.format("%R", span.end)}")
+    .map(span => "{clock.format(start_pattern, span.start)}–{end_time(span.end, clock)}")
     .join(", ")
+}
+
+// The end of a day is 24:00, as in the file, even if the clocks jump at that moment.
+fn end_time(end: Moment, clock: Zone) -> Text {
+  ends_day = clock.to_local(end - 1ms).date < clock.to_local(end).date
+  if ends_day { "24:00" } else { clock.format("%R", end) }
 }
 
 // `only` is for a day off, which a shift from another of the person's dates reaches into.
