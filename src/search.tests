@@ -36,6 +36,13 @@ test "a second word prefers another part of the name" {
   expect found("dana d", ["Dana Abel", "Dana Diaz"]).starts_with("Dana Diaz")
 }
 
+test "a word that's typed twice is only exact for those who have it twice" {
+  expect found("maria garcia garcia", ["María García López", "María José García García"])
+    == "María José García García (exact), María García López (starts with)"
+  expect found("li li", ["Amy Li", "Li Lin", "Lili Chen"])
+    == "Lili Chen (same letters), Li Lin (starts with), Amy Li (starts with)"
+}
+
 test "part of a name that has no spaces is found" {
   expect found("伟", ["王伟", "李娜"]) == "王伟 (contains)"
 }
