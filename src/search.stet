@@ -57,10 +57,13 @@ fn terms_of(words: [Text], edit ids: Map<Text, WordId>, is_nickname: Bool = fals
   terms
 }
 
-// Something was typed, and each word of it is a whole word of the person's name.
+// Something was typed, and each word of it is a different whole word of the person's name.
 pub spec fn is_exact_match(staff: Directory, id: Id, typed: [Text]) -> Bool {
   person = staff.people.get(Int(id)) else return false
-  typed.size > 0 and every word in typed { names.words(person.name).has(word) }
+  name = names.words(person.name)
+  typed.size > 0 and every word in typed {
+    name.has(word) and typed.count(each => each == word) <= name.count(each => each == word)
+  }
 }
 
 spec fn is_whole_name(staff: Directory, id: Id, typed: [Text]) -> Bool {
