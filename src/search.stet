@@ -127,7 +127,10 @@ pub fn Index.find(self, query: Str) -> List<Hit> {
 fn Index.is_exact(self, id: Id, typed: [Text]) -> Bool {
   claim result == is_exact_match(@staff, id, typed)
 
-  not typed.is_empty() and typed.all(word => @entries[Int(id)].name.has(word))
+  name = @entries[Int(id)].name
+  not typed.is_empty() and typed.all(word => {
+    name.has(word) and name.count(each => each == word) >= typed.count(each => each == word)
+  })
 }
 
 // The whole name, in order, beats a part of a longer one.
@@ -170,11 +173,12 @@ fn Index.similar_hits(self, everyone: [Id], typed: [Text]) -> List<Hit> {
   hits
 }
 
-// Someone who has matched the typed words so far, the latest of them at `last_part` of their name.
-data Candidate { hit: Hit, last_part: Size? = none }
+// Someone who has matched the typed words so far, the latest of them by `last_term`.
+data Candidate { hit: Hit, last_term: Term? = none }
 
-// This puts Dana Diaz before Dana Smith for "dana d".
-const reused_part_distance = 100
+// The best that it can be when two typed words match one word of the name. This puts Dana Diaz
+// before Dana Smith for "dana d", and Li Lin before Amy Li for "li li".
+const reused_part = Likeness { kind: :prefix, distance: 100 }
 
 fn Index.matching_every_word(self, everyone: [Id], typed: [Text]) -> List<Hit> {
   claim are_similar_hits(result, everyone)
@@ -210,9 +214,13 @@ fn Index.advance(self, candidate: Candidate, scores: [Likeness?]) -> Candidate? 
   for term in @entries[Int(candidate.hit.id)].terms {
     var total = candidate.hit.likeness.plus(scores[Int(term.word)] else continue)
     if term.is_nickname { total = total.plus(Likeness { kind: :nickname }) }
-    if candidate.last_part == some(term.part) { total.distance += reused_part_distance }
+    if candidate.last_term is some(last)
+        and (last.part, last.is_nickname) == (term.part, term.is_nickname) {
+      total = total.plus(reused_part)
+    }
+
     if best is some(rival) and rival.hit.likeness.rank() <= total.rank() { continue }
-    best = Candidate { hit: Hit { id: candidate.hit.id, likeness: total }, last_part: term.part }
+    best = Candidate { hit: Hit { id: candidate.hit.id, likeness: total }, last_term: term }
   }
 
   best

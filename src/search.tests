@@ -66,6 +66,7 @@ test "a personal nickname is found after a real name" {
   ])
   hits = Index.new(staff).find("zigzag").map(hit => (Int(hit.id), hit.likeness.kind))
   expect hits == [(1, :exact), (0, :nickname)]
+  expect Index.new(staff).find("dr ada").map(hit => hit.likeness.kind) == [:nickname]
 }
 
 test "a slip of the finger is forgiven" {
@@ -95,6 +96,12 @@ table Part | plain: Str | accented: Str {
 fn plain(parts: [Part]) -> Text { parts.map(part => part.plain).join(" ") }
 fn accented(parts: [Part]) -> Text { parts.map(part => part.accented).join(" ") }
 
+// One word of the name was typed, or both of them in either order.
+fn is_named(name: [Part; 2], typed: [Part]) -> Bool {
+  [first, second] = typed else return name.has(typed[0])
+  name == [first, second] or name == [second, first]
+}
+
 test "accents change nothing, and exact matches lead" (
   people: List<[Part; 2]>,
   first: Part,
@@ -108,10 +115,10 @@ test "accents change nothing, and exact matches lead" (
   expect plain_index.find(accented(typed)) == hits
   expect index_of(accented_names.map(name => name[..])).find(plain(typed)) == hits
 
-  exact_count = people.count(name => typed.all(part => name.has(part)))
+  exact_count = people.count(name => is_named(name, typed))
   expect hits.size >= exact_count and Set.of(hits.map(hit => hit.id)).size == hits.size
   for position, hit in hits {
-    expect typed.all(part => people[Int(hit.id)].has(part)) == (position < exact_count)
+    expect is_named(people[Int(hit.id)], typed) == (position < exact_count)
     expect (hit.likeness.kind is :exact) == (position < exact_count)
   }
 }
