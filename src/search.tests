@@ -27,6 +27,13 @@ test "a free-standing accent counts as an apostrophe, in the file or typed" {
     == "{zed} (exact), Al O Neill (same letters)"
 }
 
+test "a hook, a stroke, a dot or a vowel point doesn't hide someone" {
+  (name, plain) =
+    each(("Мұқан", "Мукан"), ("ज़फ़र", "जफर"), ("ܫܲܪܒܹܠ", "ܫܪܒܠ"), ("Ɦan", "Han"), ("ג׳ורג׳", "ג'ורג'"))
+  expect found(plain, [name]) == "{name} (exact)"
+  expect found(name, [plain]) == "{plain} (exact)"
+}
+
 test "spaces may be added or left out" {
   expect found("vanderberg", ["Els van der Berg"]) == "Els van der Berg (same letters)"
   expect found("o brien", ["Pat O'Brien"]) == "Pat O'Brien (same letters)"
