@@ -23,6 +23,7 @@
 - A page warns of someone who isn't away but has no working hours in the chosen day, on the user's clock. If no shift of theirs begins on that date but another reaches into the day, it gives those hours.
 - A day can be chosen in the years 1 to 9998.
 - A match is exact when each typed word is a different whole word of the name, in any order, ignoring case, accents and apostrophes. An accent that stands alone, such as ´, ^ or ~, is ignored too, and doesn't separate words. The whole name in order comes first, and equally good matches are in alphabetical order.
+- A hook or a stroke on a Latin or Cyrillic letter counts as an accent, and so do the vowel points of Hebrew, Arabic and Syriac, and the nukta of India's scripts. Other marks belong to the spelling, such as Hindi's vowel signs, Thai tones, Japanese voicing marks and the breve of й.
 - A typed word of 4 to 6 letters may have one typo, and a longer one two.
 - "Today" is the date in the user's own time zone, as the file gives it.
 - "Away through" gives the end of the last of any absences that follow each other with no day between. A chain of more than four substitutes is shown by its ends and a count.

@@ -7,17 +7,36 @@ import unicode
 pub fn words(name: Str) -> List<Text> {
   var plain = ""
   for char in folded(name).chars {
-    match char {
-      'þ' => plain.add("th")
-      'ẜ' | 'ẝ' => plain.push('s')
-      'ẟ' => plain.push('d')
-      _ if is_ignored(char) => {}
-      _ if is_part_of_word(char) => plain.push_char(char)
-      else => plain.push(' ')
+    if is_ignored(char) { continue }
+    if plain_letters.get(char) is some(letters) {
+      plain.add(letters)
+    } else {
+      plain.push_char(if is_part_of_word(char) { char } else { ' ' })
     }
   }
 
   plain.words().map(word => "{word}")
+}
+
+// Unicode can't split a hook or a stroke from its letter, and `text_search.fold` only knows the
+// common ones. Each group is a plain spelling, and then the other letters that it stands for.
+const letter_groups = """
+  a:ᶏ b:ᵬᶀꞗ c:ɕꞓꞔ d:ẟȡᵭᶁᶑꟈ e:ᶒⱸꬴɚᶕᶓ f:ᵮᶂꞙ g:ᶃꞡ h:ɦⱨꞕ i:ᶖ j:ʝ k:ᶄⱪꝁꝃꝅꞣ l:ȴɫɬɭᶅⱡꝉꞎꬷꬸꬹ
+  m:ɱᵯᶆꬺ n:ȵɳᵰᶇꞑꞥꬻꬼ o:ⱺꝋꝍᶗꬿ p:ᵱᵽᶈꝑꝓꝕ q:ʠꝗꝙ r:ɼɽɾᵲᵳᶉꞧꭉ s:ẜẝȿʂᵴᶊꞩꟊꟍʆᶋᶘ t:ƫȶᵵ th:þꝥꝧ
+  u:ᶙꞹꭎꭒ v:ᶌⱱⱴꝟ w:ⱳ x:ᶍꭖꭗꭘꭙ y:ỿꭚ z:ɀʐʑᵶᶎⱬƺʓᶚ
+  г:ғҕӷӻ ж:җ з:ҙ й:ҋ к:қҝҟӄ л:ӆԓԡԯ м:ӎ н:ңӈӊԣԩ о:ө п:ҧԥ р:ҏ с:ҫ т:ҭꚋ у:үұ х:ҳӽӿ ч:ҷҹ ы:ꙑ һ:ԧ
+  """
+
+const plain_letters: Map<Char, Text> = read_letter_groups()
+
+fn read_letter_groups() -> Map<Char, Text> {
+  var by_letter = Map<Char, Text>()
+  for group in letter_groups.words() {
+    (plain, some(letters)) = group.cut(':') else panic("a group has a colon")
+    for letter in letters.chars { by_letter[letter] = plain }
+  }
+
+  by_letter
 }
 
 // Free-standing accents have to go first, since NFKD turns most of them into a space and a mark.
@@ -39,18 +58,30 @@ fn is_free_standing_accent(char: Char) -> Bool {
 }
 
 fn is_ignored(char: Char) -> Bool {
-  is_like_apostrophe(char) or is_rare_accent(char) or unicode.is_default_ignorable(char)
+  is_like_apostrophe(char) or is_optional_mark(char) or unicode.is_default_ignorable(char)
 }
 
-// The range has the apostrophe-like letters, such as the Hawaiian ʻokina.
+// The range has the apostrophe-like letters, such as the Hawaiian ʻokina. After it come those of
+// Armenian, Hebrew and N'Ko, and the saltillo.
 fn is_like_apostrophe(char: Char) -> Bool {
-  char is '\'' | '‘' | '’' | '‛' | '·' | '\u{2b9}'..='\u{2ff}'
+  char is '\'' | '‘' | '’' | '‚' | '‛' | '·' | '\u{2b9}'..='\u{2ff}'
+    or char is '\u{55a}' | '\u{5f3}' | '\u{7f4}' | '\u{7f5}' | '\u{a78c}'
 }
 
-// These are the combining accents that `text_search.fold` leaves in.
-fn is_rare_accent(char: Char) -> Bool {
-  char is '\u{483}'..='\u{489}' | '\u{1ab0}'..='\u{1aff}' | '\u{1dc0}'..='\u{1dff}'
-    or char is '\u{20d0}'..='\u{20ff}' | '\u{fe20}'..='\u{fe2f}'
+// The accents that any script may use are `inherited`, but so are the voicing marks of Japanese.
+fn is_optional_mark(char: Char) -> Bool {
+  if unicode.category(char) is not :nonspacing_mark | :enclosing_mark { return false }
+  match unicode.script(char) {
+    :inherited => char is not '\u{3099}' | '\u{309a}'
+    :cyrillic | :hebrew | :arabic | :syriac => true
+    else => is_nukta(char)
+  }
+}
+
+// The dot that India's scripts put by a letter for a borrowed sound, and that's often left out.
+fn is_nukta(char: Char) -> Bool {
+  char is '\u{93c}' | '\u{9bc}' | '\u{a3c}' | '\u{abc}' | '\u{afd}'..='\u{aff}'
+    or char is '\u{b3c}' | '\u{c3c}' | '\u{cbc}' | '\u{1c37}'
 }
 
 // The marks that are left after folding belong to the spelling, as Hindi's vowel signs do.

@@ -11,6 +11,7 @@ test "letters that aren't a base and an accent are made plain too" {
 
 test "other scripts keep their letters" {
   expect words("Ἀθηνᾶ Фёдор 王伟 प्रिया") == ["αθηνα", "федор", "王伟", "प्रिया"]
+  expect words("ゴトウ") != words("コトウ") and words("ป้อม") != words("ปอม")
 }
 
 // These are Unicode's blocks of combining diacritical marks, and the Cyrillic ones.
