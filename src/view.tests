@@ -14,6 +14,13 @@ test "on a small screen, the exact match is in view, above the sound-alike" {
   expect not screen.cut_text("exact").0.contains("sounds like")
 }
 
+test "on a narrow screen, people with one first name can be told apart" {
+  file =
+    sample.replace("Priya Raman", "Christopher Adams").replace("Seán Murphy", "Christopher Baker")
+  screen = screen_after("christopher", me: "zoe", size: (40, 10), file: file)
+  expect screen.contains("Christopher Adams") and screen.contains("Christopher Baker")
+}
+
 test "Enter does nothing if nobody matches, and Esc clears the search" {
   expect screen_after("plktrsk\r").contains("Nobody matches.")
   expect screen_after("plktrsk\x1b") == screen_after("")
