@@ -21,6 +21,11 @@ test "on a narrow screen, people with one first name can be told apart" {
   expect screen.contains("Christopher Adams") and screen.contains("Christopher Baker")
 }
 
+test "from 40 columns up, the list has room for a name of 16 letters, \"away\" and the match" {
+  screen = screen_after("s", size: (each(40..=120), 12))
+  expect has_line(screen, ["Siobhán O'Connor", "away", "starts with"])
+}
+
 test "Enter does nothing if nobody matches, and Esc clears the search" {
   expect screen_after("plktrsk\r").contains("Nobody matches.")
   expect screen_after("plktrsk\x1b") == screen_after("")
