@@ -28,4 +28,5 @@
 - "Today" is the date in the user's own time zone, as the file gives it.
 - "Away through" gives the end of the last of any absences that follow each other with no day between. A chain of more than four substitutes is shown by its ends and a count.
 - On a screen of 40x10 or more, a page always shows the day, that the person is away, that their substitutes lead in a circle, and whom to ask, in a sentence that is whole if it fits in four rows. Shared hours, the team and the shared manager get the next rows. A long reason or chain of substitutes may be cut short, and the title, contact and nicknames get only the room that's left.
+- The search list leaves out titles on a screen of under 70 columns, and teams under 54.
 - The exit code is 1 for a file or a terminal that can't be used, 2 for a wrong option or an unknown `--me`, and 130 after Ctrl-C.

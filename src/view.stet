@@ -72,7 +72,7 @@ fn search_page(edit app: App, day: Day?) {
     is_submitted = ui.text_input("query", edit typed, placeholder: hint)
     if typed != app.query { app.search_for(typed) }
     ui.separator()
-    hit_list(edit app, day)
+    ui.with_size((width, _) => hit_list(edit app, day, width))
     if is_submitted { app.accept_hit() }
   })
 
@@ -84,34 +84,36 @@ fn search_page(edit app: App, day: Day?) {
   if ui.is_pressed(:char('q'), mods: :ctrl, help: "quit") { ui.quit() }
 }
 
-const hit_columns = [
-  ui.TableColumn { title: "Name" },
-  ui.TableColumn { title: "Title", width: :percent(24) },
-  ui.TableColumn { title: "Team", width: :percent(15) },
-  ui.TableColumn { title: "Match", width: :fixed(12) },
-]
+// A narrow list does without the title and then the team, to leave room for the name.
+table HitColumn | heading: Str | width: ui.Length | min_list_width: Size {
+  person        | "Name"       | :fill            | 0
+  title         | "Title"      | :percent(24)     | 66
+  team          | "Team"       | :percent(15)     | 50
+  likeness      | "Match"      | :fixed(12)       | 0
+}
 
-fn hit_list(edit app: App, day: Day?) {
+fn hit_list(edit app: App, day: Day?, width: Size) {
   if app.hits.is_empty() {
     ui.label("Nobody matches.", style: muted)
     return ui.spacer()
   }
 
   has_words = not names.words(app.query).is_empty()
+  columns = HitColumn.all.filter(column => column.min_list_width <= width)
   app.selected_hit = ui.table_list(
     "hits",
-    hit_columns,
+    columns.map(column => ui.TableColumn { title: column.heading, width: column.width }),
     app.hits.size,
     app.selected_hit,
     takes_focus: false,
     (row, column) => {
       hit = app.hits[row]
       person = app.person(hit.id)
-      match column {
-        0 => person_view.name_label(app, hit.id, day)
-        1 => ui.label(person.title)
-        2 => ui.label(person.team)
-        else => if has_words { ui.label(hit.likeness.kind.label, style: muted) }
+      match columns[column] {
+        :person => person_view.name_label(app, hit.id, day)
+        :title => ui.label(person.title)
+        :team => ui.label(person.team)
+        :likeness => if has_words { ui.label(hit.likeness.kind.label, style: muted) }
       }
     },
   )
