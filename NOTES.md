@@ -4,7 +4,10 @@
 - **Is someone absent on a weekday that they never work?** Taken as no: only a recorded absence makes a person absent, or else nobody could cover on a Sunday. So a part-timer can be suggested on their day off, and the page then says that they don't work that day.
 - **Whose manager is offered when substitutes lead in a circle?** The nearest present one above the person who was opened. The same goes when the substitutes just run out. If every manager is away too, nobody is suggested.
 - **Which manager do you share with your own manager?** The one above you both. Nobody counts as their own manager.
-- **Can a person name several substitutes?** One at a time: a usual one, which each absence may replace.
+- **Can a person name several substitutes?** One at a time: a usual one, which each absence may replace. If the replacement is away too, their substitutes are followed, and the usual one isn't tried.
+- **Whose calendar says that someone is away?** Absences are compared with the chosen day by date, whatever the person's time zone. So on Wednesday afternoon in Los Angeles, a substitute in Tokyo is suggested though their leave began on Thursday, which it already is there. The page then warns that they have no working hours that day. The alternative is to pass over anyone whose absence overlaps the user's day.
+- **Should "Away through" look past a weekend?** It doesn't. Leave that's entered a week at a time, Monday to Friday, reads as ending on the first Friday. The alternative is to join absences that have no working day between them.
+- **How small a screen has to show everything?** The answers in words come first. At 40 columns the reporting line's names are cut to a few letters, or to none beside "away", and at 10 rows it may have no room, though its keys work. Under 58 columns the timeline loses the end of the day. The alternative is to give each a screen of its own.
 
 ## Rules that must always hold
 1. If I type a name exactly, everyone who has that name is listed, before anyone whose name only resembles it. Only exact matches are labeled exact, and nobody is listed twice.
@@ -14,13 +17,14 @@
 5. The manager we're said to share is above us both, and no nearer one is.
 6. The hours we're said to share are exactly those when we're both at work.
 7. Nobody is their own manager, directly or through others.
+8. I'm told that someone who isn't away has no working hours just when they have none in my day.
 
 ## Other rules
 - A file with a mistake is refused whole: an unknown field, team or person, a repeated id, or managers who lead in a circle.
-- An absence takes whole days, and is compared with the chosen day by date, whatever the person's time zone. Where absences overlap, the first in the file that names a substitute decides.
+- An absence takes whole days. Where absences overlap, the first in the file that names a substitute decides.
 - When the clocks change, a shift begins or ends the first time that the clock reaches or jumps past its time.
 - Shared hours cover the chosen day on the user's clock. A shift belongs to the date on which it begins for its worker, so an absence on that date cancels all of it, and an absence on the next date cancels none.
-- A page warns of someone who isn't away but has no working hours in the chosen day, on the user's clock. If no shift of theirs begins on that date but another reaches into the day, it gives those hours.
+- If no shift of someone's begins on the chosen date, but another of theirs reaches into the user's day, the page says that they only work those hours.
 - A day can be chosen in the years 1 to 9998.
 - A match is exact when each typed word is a different whole word of the name, in any order, ignoring case, accents and apostrophes. An accent that stands alone, such as ´, ^ or ~, is ignored too, and doesn't separate words. The whole name in order comes first, and equally good matches are in alphabetical order.
 - A hook or a stroke on a Latin or Cyrillic letter counts as an accent, and so do the vowel points of Hebrew, Arabic and Syriac, and the nukta of India's scripts. Other marks belong to the spelling, such as Hindi's vowel signs, Thai tones, Japanese voicing marks and the breve of й.

@@ -40,7 +40,7 @@ A person needs only `id`, `name` and `team`. The `zone` and `hours` at the top a
 These hold for any directory, whenever the program gives an answer. They begin once the file has been read, and end before the answer is put into words on the screen.
 
 **Search**
-- Everyone in the directory whose name has all the typed words is found, and is listed before everyone else. Those whose whole name was typed, in order, lead.
+- Everyone in the directory whose name has all the typed words is found, and is listed before everyone else. A word that's typed twice has to be there twice. Those whose whole name was typed, in order, lead.
 - Just those people are labeled exact, and nobody is listed twice.
 - The list is always the answer to the current query, from the directory that was loaded.
 - The proof takes "the words of a name" from the code. Reducing a name to plain words is only tested, and so is who else gets listed.
@@ -54,7 +54,7 @@ These hold for any directory, whenever the program gives an answer. They begin o
 **Managers and teams**
 - Managers who lead in a circle are caught as the directory is loaded. That check is proved to let no circle through, and to complain only of a real one. So nobody is above themselves, and every walk up the line ends.
 - The shared manager is the nearest of your managers who is also one of theirs, and is neither of you. There's none only if you have none in common.
-- A person's page lists everyone in their team.
+- A person's page lists everyone in their team. The reporting line in that list is only tested.
 
 **Hours**
 - The shared hours are exactly the moments of your day when each of you is on a shift, and has no absence on the date when that shift began. The same goes for each person's own hours on the timeline.
@@ -63,10 +63,11 @@ These hold for any directory, whenever the program gives an answer. They begin o
 
 ## What's only tested
 
-- That accents never prevent a match: on Unicode's combining and free-standing accents, the accented Latin letters of Europe and Vietnam, and generated directories.
+- That accents never prevent a match: on Unicode's combining and free-standing accents, the Latin and Cyrillic letters that it names as accented, the vowel points of Hebrew, Arabic and Syriac, the nukta, and generated directories.
 - Matching by sound, nickname and typo, and the order of those matches. Sounds are guessed by rules, and only for names in the Latin alphabet. For a name that the rules miss, add how it sounds to `nicknames`.
 - Reading and refusing files, and the screens and keys. Generated files of four people are followed all the way to the screen, and the cover, shared manager and shared hours there are compared with a plain model.
+- The warning that someone has no working hours that day, and the times given for shared hours. Both are compared with a plain model, across zones and night shifts.
 - What stays in view. From 40x10 up, a page shows that someone is away, that their substitutes lead in a circle, and whom to ask, even beside long names and notes. From 60x12 up, the pages that were tried also have room for the shared hours, the team and the shared manager.
-- Size: 100,000 people can be browsed. Measured by hand, they load in under a second, and a search among them takes about 30 ms a key.
+- Size: 100,000 people can be browsed. Measured by hand, they load in under a second, and a search among them takes about 30 ms a key. With four words in every name, that's 2 seconds and 140 ms.
 
 It isn't proved that the program never panics. Indexes and arithmetic that the compiler can't show to be safe are checked at run time.
