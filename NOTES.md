@@ -7,7 +7,7 @@
 - **Can a person name several substitutes?** One at a time: a usual one, which each absence may replace. If the replacement is away too, their substitutes are followed, and the usual one isn't tried.
 - **Whose calendar says that someone is away?** Absences are compared with the chosen day by date, whatever the person's time zone. So on Wednesday afternoon in Los Angeles, a substitute in Tokyo is suggested though their leave began on Thursday, which it already is there. The page then warns that they have no working hours that day. The alternative is to pass over anyone whose absence overlaps the user's day.
 - **Should "Away through" look past a weekend?** It doesn't. Leave that's entered a week at a time, Monday to Friday, reads as ending on the first Friday. The alternative is to join absences that have no working day between them.
-- **How small a screen has to show everything?** The answers in words come first. At 40 columns the reporting line's names are cut to a few letters, or to none beside "away", and at 10 rows it may have no room, though its keys work. Under 58 columns the timeline loses the end of the day. The alternative is to give each a screen of its own.
+- **How small a screen has to show everything?** The answers in words come first. At 40 columns the reporting line's names are cut to a few letters, or to none beside "away", and at 10 rows it may have no room, though its keys work. Under 59 columns the timeline loses the end of the day. The alternative is to give each a screen of its own.
 
 ## Rules that must always hold
 1. If I type a name exactly, everyone who has that name is listed, before anyone whose name only resembles it. Only exact matches are labeled exact, and nobody is listed twice.
