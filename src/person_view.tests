@@ -113,3 +113,78 @@ test "the keys work on a small screen" {
   expect screen_after("neev\rc", size: size) == screen_after("robert\r", size: size)
   expect screen_after("neev\r{down}\r", size: size) == screen_after("joaquin\r", size: size)
 }
+
+test "when the person to ask isn't working, the page names someone who is" {
+  wednesday = screen_after("soren\r")
+  expect says(wednesday, "Ask Zoë van der Berg, the nearest present manager.")
+  expect says(wednesday, "They have no working hours that day. Working that day: José Núñez.")
+  expect wednesday.contains("w working")
+  expect is_page_of(screen_after("soren\rw"), "José Núñez")
+  expect is_page_of(screen_after("soren\rc"), "Zoë van der Berg")
+
+  thursday = screen_after("soren\r\x1b[C")
+  expect says(thursday, "Ask Zoë van der Berg") and not says(thursday, "no working hours")
+  expect not says(thursday, "Working that day") and not thursday.contains("w working")
+  expect screen_after("soren\r\x1b[Cw") == thursday
+}
+
+test "nobody is named if nobody is working" {
+  screen = screen_after("shivawn\rd2027-01-09\r")
+  expect says(screen, "Ask Krzysztof Wałęsa, who is covering. They have no working hours that day.")
+  expect not says(screen, "Working that day") and not screen.contains("w working")
+}
+
+const across_the_pacific = """
+  \{"zone": "America/Los_Angeles", "hours": ["mon-fri 09:00-17:00"], "teams": ["All"], "people": [
+    \{"id": "me", "name": "Me", "team": "All"},
+    \{"id": "dee", "name": "Dee", "team": "All"},
+    \{"id": "ann", "name": "Ann", "team": "All", "substitute": "ken",
+      "absences": [\{"from": "2027-01-04", "to": "2027-01-08"}]},
+    \{"id": "ken", "name": "Ken", "team": "All", "zone": "Asia/Tokyo", "substitute": "dee",
+      "absences": [\{"from": "2027-01-07", "to": "2027-01-08"}]}]}
+  """
+
+const ask_ken = "Ask Ken, who is covering. They have no working hours that day."
+
+test "a substitute whose leave has begun on their own clock is followed on to their substitute" {
+  wednesday = screen_after("ann\r", me: "me", file: across_the_pacific)
+  expect says(wednesday, "{ask_ken} Working that day: Dee.")
+  tuesday = screen_after("ann\r\x1b[D", me: "me", file: across_the_pacific)
+  expect says(tuesday, "Ask Ken, who is covering.") and not says(tuesday, "that day")
+}
+
+test "whoever is working may be me" {
+  screen = screen_after("ann\r", me: "dee", file: across_the_pacific)
+  expect says(screen, "{ask_ken} Working that day: Dee (you).")
+}
+
+test "substitutes who repeat past someone present lead to a manager, and aren't called a circle" {
+  file = across_the_pacific
+    .replace(`"substitute": "dee"`, `"substitute": "ann"`)
+    .replace(`"substitute": "ken"`, `"substitute": "ken", "manager": "dee"`)
+  screen = screen_after("ann\r", me: "me", file: file)
+  expect says(screen, "{ask_ken} Working that day: Dee.") and not says(screen, "circle")
+}
+
+test "who is working gets its room after whom to ask, and before the shared hours" {
+  size = each_size_from(40, 10)
+  expect says(
+    screen_after("soren\r", size: size),
+    "They have no working hours that day. Working that day: José Núñez.",
+  )
+
+  // At 40x10, the sentence about whom to ask now takes the last of the rows.
+  file = sample
+    .replace(`"Leave"`, "\"{"Leave ".repeat(60)}\"")
+    .replace("Zoë van der Berg", "Zoë Wilhelmina van der Berg-Oosterhuis tot Westerflier")
+    .replace("José Núñez", "José María Núñez de Balboa y Fernández")
+  screen = screen_after("soren\r", size: size, file: file)
+  expect says(screen, "Away through Fri 30 Apr 2027") and says(screen, "No substitute is named.")
+  expect says(
+    screen,
+    "Westerflier, the nearest present manager. They have no working hours that day.",
+  )
+  if size.1 >= 12 or says(screen, "No hours in common") {
+    expect says(screen, "Working that day: José María Núñez de Balboa y Fernández.")
+  }
+}
