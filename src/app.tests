@@ -12,6 +12,17 @@ type Trips = List<Trip> where it.size <= 3
 data Sketch { manager: Who, substitute: Who?, trips: Trips }
 type Company = [Sketch; 4]
 
+// Each has one shift, on the dates from `first` to `last`. 0 is Monday 31 May, and 1 is 1 June. The
+// clock is `offset` hours ahead of UTC.
+table Rota | weekdays: Str | first: Int | last: Int | offset: Int | start: Int | end: Int {
+  office   | "mon-fri"     | 0          | 4         | 0           | 9          | 17
+  weekends | "sat-sun"     | 5          | 6         | 0           | 9          | 17
+  midweek  | "wed"         | 2          | 2         | 0           | 9          | 17
+  far_east | "mon-fri"     | 0          | 4         | 14          | 0          | 8
+}
+
+type Rotas = [Rota; 4]
+
 fn Trip.first(self) -> Int { min(@one_end, @other_end) }
 fn Trip.last(self) -> Int { max(@one_end, @other_end) }
 
@@ -24,7 +35,7 @@ fn reference(role: Str, who: Who?) -> Text {
   who.map(each => ", \"{role}\": \"{people[each]}\"") else ""
 }
 
-fn file_of(company: Company) -> Text {
+fn file_of(company: Company, rotas: Rotas = [Rota.office; 4]) -> Text {
   entries = List.filled_by(4, who => {
     trips = company[who].trips.map(trip => {
       dates = "\"from\": \"2027-06-0{trip.first()}\", \"to\": \"2027-06-0{trip.last()}\""
@@ -34,18 +45,21 @@ fn file_of(company: Company) -> Text {
     identity = "\"id\": \"{people[who]}\", \"name\": \"{people[who]}\", \"team\": \"All\""
     links = reference("manager", manager_of(company, who))
       + reference("substitute", company[who].substitute)
-    "\{{identity}{links}, \"absences\": [{trips.join(", ")}]}"
+    rota = rotas[who]
+    shift = "{rota.weekdays} {rota.start}:00-{rota.end}:00"
+    week = "\"zone\": \"Etc/GMT-{rota.offset}\", \"hours\": [\"{shift}\"]"
+    "\{{identity}{links}, {week}, \"absences\": [{trips.join(", ")}]}"
   })
 
   usual = `"zone": "UTC", "hours": ["mon-fri 09:00-17:00"], "teams": ["All"]`
   "\{{usual}, \"people\": [{entries.join(", ")}]}"
 }
 
-fn trips_on(company: Company, who: Who, day: June) -> List<Trip> {
+fn trips_on(company: Company, who: Who, day: Int) -> List<Trip> {
   company[who].trips.filter(trip => trip.first() <= day <= trip.last())
 }
 
-fn is_away(company: Company, who: Who, day: June) -> Bool {
+fn is_away(company: Company, who: Who, day: Int) -> Bool {
   not trips_on(company, who, day).is_empty()
 }
 
@@ -56,13 +70,17 @@ fn line_above(company: Company, who: Who) -> List<Who> {
   line
 }
 
+fn named_by(company: Company, who: Who, day: June) -> Who? {
+  trips_on(company, who, day).filter_map(trip => trip.substitute).get(0)
+    else company[who].substitute
+}
+
 // After four steps among four people, anyone who is still away is in a circle.
 fn last_substitute(company: Company, who: Who, day: June) -> Who? {
   var reached = who
   for _ in people {
     if not is_away(company, reached, day) { break }
-    for_trip = trips_on(company, reached, day).filter_map(trip => trip.substitute).get(0)
-    reached = try (for_trip else company[reached].substitute)
+    reached = try named_by(company, reached, day)
   }
 
   reached
@@ -101,4 +119,82 @@ fn expect_page(company: Company, me: Who, opened: Who, day: June) {
 
 test "a page tells what a plain model finds in the file" (company: Company, me: Who, day: June) {
   for opened in 0..4 { expect_page(company, me, opened, day) }
+}
+
+fn has_hours(company: Company, rotas: Rotas, me: Who, who: Who, day: June) -> Bool {
+  rota = rotas[who]
+  for date in rota.first..=rota.last {
+    midnight = 24 * (date - day) + rotas[me].offset - rota.offset
+    is_in_my_day = midnight + rota.start < 24 and midnight + rota.end > 0
+    if is_in_my_day and not is_away(company, who, date) { return true }
+  }
+
+  false
+}
+
+// Four steps reach everyone in the chain, and going round again changes nobody's first place.
+fn in_asking_order(company: Company, opened: Who, day: June) -> List<Who> {
+  var order = List<Who>()
+  for _ in people {
+    order.push(named_by(company, order.last() else opened, day) else break)
+  }
+
+  order + line_above(company, opened)
+}
+
+fn expect_someone_working(company: Company, rotas: Rotas, me: Who, opened: Who, day: June) {
+  file = file_of(company, rotas)
+  (keys, at) = ("{people[opened]}\rd2027-06-0{day}\r", "2027-06-01T00:00:00Z")
+  screen = screen_after(keys, me: people[me], at: at, file: file)
+  is_stranded = [0, 1, 2, 3].any(who => {
+    says(screen, "Ask {people[who]}") and not has_hours(company, rotas, me, who, day)
+  })
+
+  working = in_asking_order(company, opened, day).first_where(who => {
+    is_stranded and not is_away(company, who, day) and has_hours(company, rotas, me, who, day)
+  })
+
+  expect says(screen, "Working that day") == (working is not none)
+  expect screen.contains("w working") == (working is not none)
+  if working is some(who) {
+    expect says(screen, "Working that day: {people[who]}{if who == me { " (you)" } else { "" }}.")
+  }
+
+  expect screen_after("{keys}w", me: people[me], at: at, file: file)
+    .contains("╭ {people[working else opened]}")
+}
+
+test "if whom to ask has no hours, I get the first who has" (
+  company: Company,
+  rotas: Rotas,
+  me: Who,
+  day: June,
+) {
+  for opened in 0..4 { expect_someone_working(company, rotas, me, opened, day) }
+}
+
+// A quick run draws too few companies to reach these, so they're listed. Ann is away and names Bo.
+test "every way on from a substitute who isn't working leads to the first who is" {
+  leave = Trip { one_end: 1, other_end: 3, substitute: none }
+  company: Company = [
+    Sketch { manager: 3, substitute: 1, trips: [leave] },
+    Sketch {
+      manager: 2,
+      substitute: if each(false, true) { each(0, 2) } else { none },
+      trips: [Trip { one_end: 3, other_end: 3, substitute: 3 }],
+    },
+    Sketch {
+      manager: 0,
+      substitute: each(1, 3),
+      trips: if each(false, true) { [leave] } else { [] },
+    },
+    Sketch { manager: 0, substitute: none, trips: [] },
+  ]
+  rotas: Rotas = [
+    :office,
+    each(Rota.weekends, :far_east),
+    each(Rota.all),
+    each(Rota.office, :weekends),
+  ]
+  expect_someone_working(company, rotas, 3, 0, 2)
 }
