@@ -18,10 +18,12 @@
 6. The hours we're said to share are exactly those when we're both at work.
 7. Nobody is their own manager, directly or through others.
 8. I'm told that someone who isn't away has no working hours just when they have none in my day.
+9. Whoever is named as working that day isn't away on it, and has working hours in my day. When the person I'm told to ask has none, I get the first such person, if there is one: first along the opened person's chain of substitutes, and then among their managers, nearest first.
 
 ## Other rules
 - A file with a mistake is refused whole: an unknown field, team or person, a repeated id, or managers who lead in a circle.
 - An absence takes whole days. Where absences overlap, the first in the file that names a substitute decides.
+- To find who is working that day, the chain goes on past anyone who isn't away by their usual substitute, until it ends or repeats. It may find me. If it finds nobody, the page adds nothing and doesn't offer `w`.
 - When the clocks change, a shift begins or ends the first time that the clock reaches or jumps past its time.
 - Shared hours cover the chosen day on the user's clock. A shift belongs to the date on which it begins for its worker, so an absence on that date cancels all of it, and an absence on the next date cancels none.
 - If no shift of someone's begins on the chosen date, but another of theirs reaches into the user's day, the page says that they only work those hours.
@@ -31,6 +33,6 @@
 - A typed word of 4 to 6 letters may have one typo, and a longer one two.
 - "Today" is the date in the user's own time zone, as the file gives it.
 - "Away through" gives the end of the last of any absences that follow each other with no day between. A chain of more than four substitutes is shown by its ends and a count.
-- On a screen of 40x10 or more, a page always shows the day, that the person is away, that their substitutes lead in a circle, and whom to ask, in a sentence that is whole if it fits in four rows. Shared hours, the team and the shared manager get the next rows. A long reason or chain of substitutes may be cut short, and the title, contact and nicknames get only the room that's left.
+- On a screen of 40x10 or more, a page always shows the day, that the person is away, that their substitutes lead in a circle, and whom to ask, in a sentence that is whole if it fits in four rows. Who is working that day, the shared hours, the team and the shared manager get the next rows, in that order. A long reason or chain of substitutes may be cut short, and the title, contact and nicknames get only the room that's left.
 - The search list leaves out titles on a screen of under 70 columns, and teams under 54.
 - The exit code is 1 for a file or a terminal that can't be used, 2 for a wrong option or an unknown `--me`, and 130 after Ctrl-C.

@@ -5,12 +5,12 @@ A full-screen terminal program that finds colleagues by how their names sound, w
     stet build
     tmp/main sample.json --me priya --day 2027-01-06
 
-Try `shivawn` (her substitute is away too), `neev` (a circle of substitutes), `bob shmit` or `win`, and press Enter. Without `--me`, it first asks who you are. Without `--day`, it shows today.
+Try `shivawn` (her substitute is away too), `neev` (a circle of substitutes), `soren` (his cover has the day off), `bob shmit` or `win`, and press Enter. Without `--me`, it first asks who you are. Without `--day`, it shows today.
 
 | Where | Keys |
 |-|-|
 | The search | Type a name. ↑ ↓ choose, Enter opens, Esc clears, Ctrl-D asks for a day, Ctrl-Q quits |
-| A person | ↑ ↓ and Enter walk the reporting line and team. `m` opens their manager, `s` the manager you share, `c` whoever is covering |
+| A person | ↑ ↓ and Enter walk the reporting line and team. `m` opens their manager, `s` the manager you share, `c` whoever is covering, `w` whoever is working if the cover isn't |
 | | ← → change the day, `d` asks for one, `t` is today. Esc goes back, `/` searches again, `q` quits |
 
 Matches are listed in this order: exact, the same letters with other spaces, nickname, beginning, sound, typo, and the middle of a word. On the timeline, each cell is half an hour: ░ means that one of you is at work, and █ that both are. A screen of under 22 rows leaves the timeline out.
@@ -49,6 +49,7 @@ These hold for any directory, whenever the program gives an answer. They begin o
 - Cover is looked for just when the person is absent. Whoever is suggested, substitute or manager, has no absence on the chosen day.
 - A suggested substitute is the first present one along the chain. Each link is the substitute of the first absence on that day that names one, or else the usual one.
 - Otherwise the chain really does circle or end, as reported, and the nearest present manager is offered if there is one.
+- Whoever is named as working that day has no absence on it, and has hours in your day. Someone is named just when the suggested person has no such hours and one of the substitutes or managers qualifies. It's the first who does, along the whole chain of substitutes and then up the opened person's managers. The answer that's kept between keys is never stale.
 - Following the chain always ends.
 
 **Managers and teams**
@@ -65,7 +66,7 @@ These hold for any directory, whenever the program gives an answer. They begin o
 
 - That accents never prevent a match: on Unicode's combining and free-standing accents, the Latin and Cyrillic letters that it names as accented, the vowel points of Hebrew, Arabic and Syriac, the nukta, and generated directories.
 - Matching by sound, nickname and typo, and the order of those matches. Sounds are guessed by rules, and only for names in the Latin alphabet. For a name that the rules miss, add how it sounds to `nicknames`.
-- Reading and refusing files, and the screens and keys. Generated files of four people are followed all the way to the screen, and the cover, shared manager and shared hours there are compared with a plain model.
+- Reading and refusing files, and the screens and keys. Generated files of four people are followed all the way to the screen, and the cover, who is working, the shared manager and shared hours there are compared with a plain model.
 - The warning that someone has no working hours that day, and the times given for shared hours. Both are compared with a plain model, across zones and night shifts.
 - What stays in view. From 40x10 up, a page shows that someone is away, that their substitutes lead in a circle, and whom to ask, even beside long names and notes. From 60x12 up, the pages that were tried also have room for the shared hours, the team and the shared manager.
 - Size: 100,000 people can be browsed. Measured by hand, they load in under a second, and a search among them takes about 30 ms a key. With four words in every name, that's 2 seconds and 140 ms.

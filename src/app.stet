@@ -1,8 +1,12 @@
 // The state of the interface, and what the user can do to it.
+import ./cover
 import ./directory { Directory, Id, Person }
 import ./hours { Day }
 import ./page { Page }
 import ./search { Hit, Index }
+
+// A question for `cover.find_working`, and its answer.
+data FoundWorking { me: Id, id: Id, day: Day, working: Id? }
 
 // The state is copied for each event, so the large parts are frozen.
 pub type App {
@@ -19,10 +23,14 @@ pub type App {
   pub selected_hit: Size = 0,
   // The pages that have been walked through. The last is shown, or the search if there are none.
   pub trail: List<Page> = [],
+  last_found: FoundWorking? = none,
 }
   // The list is never stale: it's this directory's answer to what's typed now.
   claim identical(@index.staff, @staff)
   claim @hits == @index.find(@query)
+  claim if @last_found is some(found) {
+    found.working == cover.find_working(@staff, found.me, found.id, found.day)
+  }
 
 pub fn App.new(take staff: Directory, me: Id?) -> App {
   index = Index.new(staff)
@@ -64,6 +72,19 @@ pub fn App.select_link(edit self, row: Size) {
 }
 
 pub fn App.go_back(edit self) { _ = @trail.pop() }
+
+// The answer is kept, since finding it may take everyone's hours, and a key runs the view often.
+pub fn App.find_working(edit self, me: Id, id: Id, day: Day) -> Id? {
+  claim result == cover.find_working(@staff, me, id, day)
+
+  if @last_found is some(found) and (found.me, found.id, found.day) == (me, id, day) {
+    return found.working
+  }
+
+  working = cover.find_working(@staff, me, id, day)
+  @last_found = FoundWorking { me, id, day, working }
+  working
+}
 
 // There's no day until it's known whose clock to read.
 pub fn App.today(self, now: Moment) -> Day? {

@@ -1,6 +1,7 @@
 // Finds who is covering for someone who is away.
 import time { Date }
 import ./directory { Absence, Directory, Id, falls_on }
+import ./hours { Day, works_in_my_day }
 
 pub data Cover {
   // The person who was asked for, and then each substitute who turned out to be away too.
@@ -117,4 +118,82 @@ fn nearest_present_manager(staff: Directory, id: Id, day: Date) -> Id? {
   claim result == staff.managers_above(id).filter(each => not is_absent(staff, each, day)).get(0)
 
   staff.managers_above(id).first_where(manager => not staff.people[manager].is_away(day))
+}
+
+spec fn can_answer(staff: Directory, me: Id, id: Id, day: Day) -> Bool {
+  user = staff.people.get(Int(me)) else return false
+  person = staff.people.get(Int(id)) else return false
+  not is_absent(staff, id, day) and works_in_my_day(user, person, day)
+}
+
+spec fn is_first_to_answer(staff: Directory, me: Id, ids: [Id], day: Day, named: Id?) -> Bool {
+  first = named else return every id in ids { not can_answer(staff, me, id, day) }
+  can_answer(staff, me, first, day) and any i in 0..ids.size {
+    ids[i] == first and every earlier in ids[..i] { not can_answer(staff, me, earlier, day) }
+  }
+}
+
+// Returns who else to try, if the person who is suggested in place of `id` has no hours in my day.
+pub fn find_working(staff: Directory, me: Id, id: Id, day: Day) -> Id? {
+  // **Really working.** Whoever is named isn't away that day, and has working hours in mine.
+  claim if result is some(working) { can_answer(staff, me, working, day) }
+
+  claim if find(staff, id, day)?.suggested() is some(asked)
+      and not can_answer(staff, me, asked, day) {
+    is_first_to_answer(staff, me, asking_order(staff, id, day), day, result)
+  } else {
+    result is none
+  }
+
+  suggested = try find(staff, id, day)?.suggested()
+  if hours.has_hours(staff.people[me], staff.people[suggested], day) { return none }
+
+  first_working(staff, me, asking_order(staff, id, day), day)
+}
+
+fn asking_order(staff: Directory, id: Id, day: Date) -> List<Id> {
+  claim result == substitute_chain(staff, id, day) + staff.managers_above(id)
+
+  substitute_chain(staff, id, day) + staff.managers_above(id)
+}
+
+fn first_working(staff: Directory, me: Id, ids: [Id], day: Day) -> Id? {
+  claim is_first_to_answer(staff, me, ids, day, result)
+
+  for at, id in ids {
+    invariant every passed in ids[..at] { not can_answer(staff, me, passed, day) }
+
+    person = staff.people[id]
+    if not person.is_away(day) and hours.has_hours(staff.people[me], person, day) { return id }
+  }
+
+  none
+}
+
+// Returns the person and then each substitute in turn, away or not, until they end or repeat.
+fn substitute_chain(staff: Directory, id: Id, day: Date) -> List<Id> {
+  claim result.get(0) == some(id)
+  claim every i in 1..result.size { has_named(staff, result[i - 1], day, result[i]) }
+  claim result.last() is some(last)
+    and (has_named(staff, last, day, none)
+      or any earlier in result { has_named(staff, last, day, earlier) })
+  claim terminates
+
+  var chain: List<Id> = [id], seen = Set.of([id]), current = id
+  while staff.people[current].substitute_on(day) is some(next) and not seen.has(next) {
+    decreases staff.people.size + 1 - chain.size
+    invariant chain.all_distinct(each => each) and chain.size <= staff.people.size + 1
+    invariant every passed in chain { seen.has(passed) }
+    invariant every passed in seen { chain.has(passed) }
+    invariant every passed in chain[..chain.size - 1] { Int(passed) < staff.people.size }
+    invariant chain.get(0) == some(id) and chain.last() == some(current)
+    invariant every i in 1..chain.size { has_named(staff, chain[i - 1], day, chain[i]) }
+
+    proof pigeonhole_in_range(chain, each => Int(each), 0, staff.people.size)
+    seen.add(next)
+    chain.push(next)
+    current = next
+  }
+
+  chain
 }

@@ -59,6 +59,20 @@ pub fn compare(me: Person, colleague: Person, day: Day) -> SharedDay {
   SharedDay { whole, mine, theirs, both: overlap(mine, theirs) }
 }
 
+pub spec fn works_in_my_day(me: Person, colleague: Person, day: Day) -> Bool {
+  any moment: Moment {
+    is_during(me, day, moment) and is_at_work(colleague, day, moment)
+  }
+}
+
+pub fn has_hours(me: Person, colleague: Person, day: Day) -> Bool {
+  claim result == works_in_my_day(me, colleague, day)
+
+  theirs = overlap(work_around(colleague, day), [me.schedule.whole_day(day)])
+  prove if theirs.first() is some(span) { covers(theirs, span.start) }
+  not theirs.is_empty()
+}
+
 fn work_around(person: Person, day: Day) -> List<Span> {
   claim every moment: Moment { covers(result, moment) == is_at_work(person, day, moment) }
 

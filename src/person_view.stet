@@ -18,18 +18,19 @@ const min_columns_for_card = 80
 const min_rows_for_card = 20
 
 pub fn show(edit app: App, me: Id, page: Page, day: Day) {
+  working = app.find_working(me, page.id, day)
   ui.component("page {app.trail.size}", () => ui.with_size((columns, rows) => {
     is_tall = rows >= min_rows_for_card
     if is_tall and columns >= min_columns_for_card {
       ui.row(height: :fill, () => {
-        card(app, me, page.id, day)
+        card(app, me, page.id, day, working)
         link_list(edit app, page, day)
       })
 
       hours_view.show(app, me, page.id, day, has_timeline: true)
     } else {
       ui.label(app.name_of(page.id), style: Style { bold: true, underline: true })
-      presence(app, me, page.id, day, columns)
+      presence(app, me, page.id, day, working, columns)
       hours_view.show(app, me, page.id, day, has_timeline: is_tall)
       ui.row(height: :fill, () => {
         ui.column(width: :fill, () => details(app, me, page.id))
@@ -39,6 +40,7 @@ pub fn show(edit app: App, me: Id, page: Page, day: Day) {
   }))
 
   shortcut(edit app, 'c', "cover", cover.find(app.staff, page.id, day)?.suggested())
+  shortcut(edit app, 'w', "working", working)
   shortcut(edit app, 'm', "manager", app.person(page.id).manager)
   if page.id != me {
     shortcut(edit app, 's', "shared", app.staff.shared_manager(me, page.id))
@@ -54,9 +56,9 @@ fn shortcut(edit app: App, key: Char, help: Str, target: Id?) {
   if target is some(id) and ui.is_pressed(:char(key), help: help) { app.open(id) }
 }
 
-fn card(app: App, me: Id, id: Id, day: Day) {
+fn card(app: App, me: Id, id: Id, day: Day, working: Id?) {
   ui.panel(app.name_of(id), width: :fill, padding: (1, 0), () => ui.with_size((columns, _) => {
-    presence(app, me, id, day, columns)
+    presence(app, me, id, day, working, columns)
     ui.separator()
     details(app, me, id)
   }))
@@ -76,12 +78,15 @@ fn details(app: App, me: Id, id: Id) {
 }
 
 // A paragraph may be cut down to its first row, so those here begin with what matters most.
-fn presence(app: App, me: Id, id: Id, day: Day, columns: Size) {
+fn presence(app: App, me: Id, id: Id, day: Day, working: Id?, columns: Size) {
   person = app.person(id)
   if cover.find(app.staff, id, day) is some(found) {
     ui.text(wording.away(person, day), style: warning)
     if wording.route(app, found) is some(route) { ui.text(route) }
     uncut_text(wording.suggestion(app, me, found, day), Style { bold: true }, columns)
+    if working is some(other) {
+      uncut_text("Working that day: {app.name_of(other)}.", Style { bold: true }, columns)
+    }
   } else if wording.day_off(app, me, id, day) is some(sentence) {
     ui.text(sentence)
   } else {
