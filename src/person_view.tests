@@ -188,3 +188,33 @@ test "who is working gets its room after whom to ask, and before the shared hour
     expect says(screen, "Working that day: José María Núñez de Balboa y Fernández.")
   }
 }
+
+fn bo_working(hours: Str) -> Text {
+  """
+    \{"zone": "UTC", "hours": [{hours}], "teams": ["All"], "people": [
+      \{"id": "priya", "name": "Priya", "team": "All"},
+      \{"id": "bo", "name": "Bo", "team": "All", "absences": [
+        \{"from": "2027-01-04", "to": "2027-01-08", "reason": "Course"},
+        \{"from": "2027-01-11", "to": "2027-01-15", "reason": "Vacation"},
+        \{"from": "2027-01-19", "to": "2027-01-22"}]}]}
+    """
+}
+
+test "leave that's entered a week at a time lasts until there's a shift to come back to" {
+  (hours, through) = each(
+    (`"mon-fri 09:00-17:00"`, "Fri 15"),
+    (`"mon-sat 09:00-17:00"`, "Fri 8"),
+    (`"tue-fri 09:00-17:00"`, "Fri 22"),
+    (`"mon-fri 22:00-06:00"`, "Fri 15"),
+    ("", "Fri 8"),
+  )
+  expect says(
+    screen_after("bo\r", file: bo_working(hours)),
+    "Away through {through} Jan 2027 (Course)",
+  )
+}
+
+test "the days between absences don't become absences" {
+  saturday = screen_after("bo\rd2027-01-09\r", file: bo_working(`"mon-fri 09:00-17:00"`))
+  expect says(saturday, "Not away") and not says(saturday, "Away through")
+}
