@@ -5,6 +5,7 @@ import ./app { App }
 import ./cover { Cover }
 import ./directory { Id, Person }
 import ./hours { Day }
+import ./leave
 import ./schedule { Span }
 
 pub fn date(day: Date) -> Text { zone.format("%a %-d %b %Y", day.start_of_day()) }
@@ -42,21 +43,16 @@ pub fn day_off(app: App, me: Id, id: Id, day: Day) -> Text? {
   }
 }
 
-// One absence may run straight into another, and the date given is the end of the last.
 pub fn away(person: Person, day: Date) -> Text {
-  var last_day = day, reasons = List<Text>()
+  var reasons = List<Text>()
   for absence in person.absences.sorted_by(each => each.first_day) {
-    if time.days_between(last_day, absence.first_day) <= 1 {
-      last_day = max(last_day, absence.last_day)
-    }
-
     if absence.includes(day) and not absence.reason.is_empty() {
       reasons.push_unique(absence.reason)
     }
   }
 
   why = if reasons.is_empty() { "" } else { " ({reasons.join(", ")})" }
-  "Away through {date(last_day)}{why}"
+  "Away through {date(leave.last_day(person, day))}{why}"
 }
 
 pub fn suggestion(app: App, me: Id, cover: Cover, day: Day) -> Text {
