@@ -6,7 +6,6 @@
 - **Which manager do you share with your own manager?** The one above you both. Nobody counts as their own manager.
 - **Can a person name several substitutes?** One at a time: a usual one, which each absence may replace. If the replacement is away too, their substitutes are followed, and the usual one isn't tried.
 - **Whose calendar says that someone is away?** Absences are compared with the chosen day by date, whatever the person's time zone. So on Wednesday afternoon in Los Angeles, a substitute in Tokyo is suggested though their leave began on Thursday, which it already is there. The page then warns that they have no working hours that day. The alternative is to pass over anyone whose absence overlaps the user's day.
-- **Should "Away through" look past a weekend?** It doesn't. Leave that's entered a week at a time, Monday to Friday, reads as ending on the first Friday. The alternative is to join absences that have no working day between them.
 - **How small a screen has to show everything?** The answers in words come first. At 40 columns the reporting line's names are cut to a few letters, or to none beside "away", and at 10 rows it may have no room, though its keys work. Under 59 columns the timeline loses the end of the day. The alternative is to give each a screen of its own.
 
 ## Rules that must always hold
@@ -19,6 +18,7 @@
 7. Nobody is their own manager, directly or through others.
 8. I'm told that someone who isn't away has no working hours just when they have none in my day.
 9. Whoever is named as working that day isn't away on it, and has working hours in my day. When the person I'm told to ask has none, I get the first such person, if there is one: first along the opened person's chain of substitutes, and then among their managers, nearest first.
+10. Nobody has a shift that begins between the chosen day and their "Away through" date, unless an absence cancels it.
 
 ## Other rules
 - A file with a mistake is refused whole: an unknown field, team or person, a repeated id, or managers who lead in a circle.
@@ -32,7 +32,8 @@
 - A hook or a stroke on a Latin or Cyrillic letter counts as an accent, and so do the vowel points of Hebrew, Arabic and Syriac, and the nukta of India's scripts. Other marks belong to the spelling, such as Hindi's vowel signs, Thai tones, Japanese voicing marks and the breve of й.
 - A typed word of 4 to 6 letters may have one typo, and a longer one two.
 - "Today" is the date in the user's own time zone, as the file gives it.
-- "Away through" gives the end of the last of any absences that follow each other with no day between. A chain of more than four substitutes is shown by its ends and a count.
+- "Away through" gives the end of the last of any number of absences in a row, where no shift of that person's begins on a date between them. For someone with no working hours at all, there has to be no day between. The days between aren't absences, and the reasons shown are those of the chosen day.
+- A chain of more than four substitutes is shown by its ends and a count.
 - On a screen of 40x10 or more, a page always shows the day, that the person is away, that their substitutes lead in a circle, and whom to ask, in a sentence that is whole if it fits in four rows. Who is working that day, the shared hours, the team and the shared manager get the next rows, in that order. A long reason or chain of substitutes may be cut short, and the title, contact and nicknames get only the room that's left.
 - The search list leaves out titles on a screen of under 70 columns, and teams under 54.
 - The exit code is 1 for a file or a terminal that can't be used, 2 for a wrong option or an unknown `--me`, and 130 after Ctrl-C.

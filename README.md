@@ -52,6 +52,10 @@ These hold for any directory, whenever the program gives an answer. They begin o
 - Whoever is named as working that day has no absence on it, and has hours in your day. Someone is named just when the suggested person has no such hours and one of the substitutes or managers qualifies. It's the first who does, along the whole chain of substitutes and then up the opened person's managers. The answer that's kept between keys is never stale.
 - Following the chain always ends.
 
+**Away through**
+- The date is the last day of one of the person's absences. From the chosen day until then, an absence covers every date on which a shift of theirs would begin.
+- It isn't too early: before any absence that ends later, there's a date with a shift to come back to. For someone with no hours at all, every date counts as having a shift in both of these.
+
 **Managers and teams**
 - Managers who lead in a circle are caught as the directory is loaded. That check is proved to let no circle through, and to complain only of a real one. So nobody is above themselves, and every walk up the line ends.
 - The shared manager is the nearest of your managers who is also one of theirs, and is neither of you. There's none only if you have none in common.

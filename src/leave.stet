@@ -34,9 +34,35 @@ pub fn last_day(person: Person, day: Date) -> Date {
   }
 
   var last = day
-  for absence in person.absences.sorted_by(each => each.first_day) {
-    if time.days_between(last, absence.first_day) <= 1 { last = max(last, absence.last_day) }
+  in_order = person.absences.sorted_by(each => each.first_day)
+  for at, absence in in_order {
+    invariant every date: Date {
+      if day < date <= last and is_workday(person, date) { is_absent(person, date) }
+    }
+
+    invariant every passed in in_order[..at] { passed.last_day <= last }
+    invariant last == day or any joined in person.absences { joined.last_day == last }
+
+    if has_workday_between(person, last, absence.first_day) { break }
+    last = max(last, absence.last_day)
   }
 
   last
+}
+
+// However far apart the dates are, this finds a workday within a week.
+fn has_workday_between(person: Person, after: Date, before: Date) -> Bool {
+  claim result == any date: Date { after < date < before and is_workday(person, date) }
+
+  shifts = person.schedule.shifts
+  for number in after.day_number() + 1..before.day_number() {
+    invariant every date: Date {
+      if after < date and date.day_number() < number { not is_workday(person, date) }
+    }
+
+    weekday = Date.from_day_number(number).weekday()
+    if shifts.is_empty() or shifts.any(shift => shift.weekdays.has(weekday)) { return true }
+  }
+
+  false
 }
