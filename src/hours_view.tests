@@ -115,3 +115,16 @@ test "shared hours are given as the hours of my day when they begin and end" {
 
   expect says(screen_after("bo\r", me: "me", file: week.file()), expected)
 }
+
+// Returns the cells of the timeline's row that has this caption.
+fn cells(screen: Str, caption: Str) -> List<Char> {
+  line = screen.lines().first_where(each => each.starts_with("│ {caption} ")) else return []
+  line.char_list().filter(cell => cell is '·' | '░' | '█')
+}
+
+test "at 40 columns, the timeline reaches the evening" {
+  screen = screen_after("lakshmi\r", size: (40, 24))
+  expect screen.contains("│       00 03 06 09 12 15 18 21")
+  expect cells(screen, "You") == "·········░░░░░░██·······".char_list()
+  expect cells(screen, "Them") == "···············██░░░░░░░".char_list()
+}
