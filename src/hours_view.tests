@@ -1,4 +1,4 @@
-import ./screens { sample, says, screen_after }
+import ./screens { has_line, sample, says, screen_after }
 
 test "shared hours are given on both clocks, and drawn" {
   screen = screen_after("linh\r")
@@ -127,4 +127,40 @@ test "at 40 columns, the timeline reaches the evening" {
   expect screen.contains("│       00 03 06 09 12 15 18 21")
   expect cells(screen, "You") == "·········░░░░░░██·······".char_list()
   expect cells(screen, "Them") == "···············██░░░░░░░".char_list()
+}
+
+// I work all day, and Bo from 15:45 to 17:00 and from 23:00 to midnight on the same clock.
+fn late_worker_in(zone: Str) -> Text {
+  """
+    \{"zone": "{zone}", "hours": ["mon-sun 00:00-24:00"], "teams": ["All"], "people": [
+      \{"id": "me", "name": "Me", "team": "All"},
+      \{"id": "bo", "name": "Bo", "team": "All",
+        "hours": ["mon-sun 15:45-17:00", "mon-sun 23:00-24:00"]}]}
+    """
+}
+
+test "from 40 columns up, the timeline covers the whole day, however long that is" {
+  // After the day's length come the minutes into it at which Bo's two shifts begin.
+  (zone, day, minutes, early, late) = each(
+    ("UTC", "2027-01-06", 24 * 60, 945, 1380),
+    ("Europe/London", "2027-03-28", 23 * 60, 885, 1320),
+    ("Europe/London", "2027-10-31", 25 * 60, 1005, 1440),
+    ("Australia/Lord_Howe", "2027-04-04", 24 * 60 + 30, 975, 1410),
+    ("Pacific/Kwajalein", "1969-09-30", 47 * 60, 945, 1380),
+  )
+  columns = each(40, 41, 57, 58, 59, 60, 61, 62, 79, 80, 120)
+  screen = screen_after("bo\rd{day}\r", me: "me", size: (columns, 24), file: late_worker_in(zone))
+  drawn = cells(screen, "Them")
+
+  // Only a day that happened twice, as a country crossed the date line, needs cells of two hours.
+  sizes: List<Int> = if minutes <= 25 * 60 { [30, 60] } else { [30, 60, 120] }
+  fitting = sizes.first_where(size => minutes.ceil_div(size) == drawn.size)
+  expect fitting is not none and cells(screen, "You").size == drawn.size
+  size = fitting else return
+  for at, cell in drawn {
+    (from, until) = (at * size, (at + 1) * size)
+    expect (cell == '█') == (from < early + 75 and early < until or late < until)
+  }
+
+  expect not has_line(screen, ["00 ", "06 ", "…"])
 }
