@@ -13,7 +13,7 @@ Try `shivawn` (her substitute is away too), `neev` (a circle of substitutes), `s
 | A person | ↑ ↓ and Enter walk the reporting line and team. `m` opens their manager, `s` the manager you share, `c` whoever is covering, `w` whoever is working if the cover isn't |
 | | ← → change the day, `d` asks for one, `t` is today. Esc goes back, `/` searches again, `q` quits |
 
-Matches are listed in this order: exact, the same letters with other spaces, nickname, beginning, sound, typo, and the middle of a word. On the timeline, each cell is half an hour: ░ means that one of you is at work, and █ that both are. A screen of under 22 rows leaves the timeline out.
+Matches are listed in this order: exact, the same letters with other spaces, nickname, beginning, sound, typo, and the middle of a word. On the timeline, each cell is half an hour, or longer if the day wouldn't fit: ░ means that one of you is at work for some of it, and █ that both are at once. A screen of under 22 rows, or 23 if the hints take two, leaves the timeline out.
 
 ## The file
 

@@ -9,8 +9,8 @@ import ./schedule { Span }
 import ./wording { times }
 
 const muted = Style { dim: true }
-const cell_time = 30m
-const cells_per_mark = 6
+const time_per_mark = 3h
+const min_cells_per_mark = 3
 const caption_width = 6
 
 pub fn show(app: App, me: Id, id: Id, day: Day, has_timeline: Bool) {
@@ -27,9 +27,12 @@ pub fn show(app: App, me: Id, id: Id, day: Day, has_timeline: Bool) {
 
   ui.panel("Hours, on your clock", padding: (1, 0), () => {
     ui.text(in_words)
-    axis(shared.whole, user.schedule.zone)
-    bar("You", user, shared.mine, shared)
-    if id != me { bar("Them", colleague, shared.theirs, shared) }
+    ui.with_size(height: :fit, (columns, _) => {
+      cell_time = fitting_cell_time(shared.whole, columns)
+      axis(shared.whole, user.schedule.zone, cell_time)
+      bar("You", user, shared.mine, shared, cell_time)
+      if id != me { bar("Them", colleague, shared.theirs, shared, cell_time) }
+    })
   })
 }
 
@@ -52,25 +55,32 @@ fn summary(user: Person, colleague: Person, shared: SharedDay, day: Day) -> Text
   if mine == theirs { "Both at work {mine}" } else { "Both at work {mine} ({theirs} for them)" }
 }
 
-fn cell_starts(whole: Span) -> List<Moment> {
+// One column is left over, for the ellipsis of a zone's name that's cut. Two hours is for a day
+// that was repeated when a country crossed the date line.
+fn fitting_cell_time(whole: Span, columns: Size) -> Duration {
+  [30m, 1h].first_where(time => caption_width + cell_starts(whole, time).size < columns) else 2h
+}
+
+fn cell_starts(whole: Span, cell_time: Duration) -> List<Moment> {
   count = (whole.end - whole.start).ms().ceil_div(cell_time.ms())
   List.filled_by(count, cell => whole.start + cell_time * cell)
 }
 
-fn axis(whole: Span, clock: Zone) {
-  marks = cell_starts(whole)
+fn axis(whole: Span, clock: Zone, cell_time: Duration) {
+  cells_per_mark = max(time_per_mark.ms() / cell_time.ms(), min_cells_per_mark)
+  marks = cell_starts(whole, cell_time)
     .chunks(cells_per_mark)
     .map(cells => clock.format("%H", cells[0]).pad_end(cells_per_mark))
-  ui.label(" ".repeat(caption_width) + marks.join(""), style: muted)
+  ui.label(" ".repeat(caption_width) + marks.join("").trim_end(), style: muted)
 }
 
-fn bar(caption: Str, person: Person, at_work: [Span], shared: SharedDay) {
+fn bar(caption: Str, person: Person, at_work: [Span], shared: SharedDay, cell_time: Duration) {
   var runs: List<Run> = [Run { text: caption.pad_end(caption_width) }]
-  for start in cell_starts(shared.whole) {
+  for start in cell_starts(shared.whole, cell_time) {
     runs.push(
-      if touches_cell(shared.both, start) {
+      if touches_cell(shared.both, start, cell_time) {
         Run { text: "█", style: Style { color: :green } }
-      } else if touches_cell(at_work, start) {
+      } else if touches_cell(at_work, start, cell_time) {
         Run { text: "░" }
       } else {
         Run { text: "·", style: muted }
@@ -85,6 +95,6 @@ fn bar(caption: Str, person: Person, at_work: [Span], shared: SharedDay) {
   ui.styled_text(runs, wraps: false)
 }
 
-fn touches_cell(spans: [Span], start: Moment) -> Bool {
+fn touches_cell(spans: [Span], start: Moment, cell_time: Duration) -> Bool {
   spans.any(span => span.start < start + cell_time and start < span.end)
 }
