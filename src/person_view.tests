@@ -218,3 +218,8 @@ test "the days between absences don't become absences" {
   saturday = screen_after("bo\rd2027-01-09\r", file: bo_working(`"mon-fri 09:00-17:00"`))
   expect says(saturday, "Not away") and not says(saturday, "Away through")
 }
+
+test "at 40 columns, the reporting line says who is away" {
+  screen = screen_after("neev\r", size: (40, 24))
+  expect has_line(screen, ["│", each("François L", "Niamh Byrn", "Joaquín Pe"), " away"])
+}
