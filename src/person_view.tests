@@ -223,3 +223,32 @@ test "at 40 columns, the reporting line says who is away" {
   screen = screen_after("neev\r", size: (40, 24))
   expect has_line(screen, ["│", each("François L", "Niamh Byrn", "Joaquín Pe"), " away"])
 }
+
+// Returns the rows inside the reporting line's box, which is the last on the page's right.
+fn link_rows(screen: Str) -> List<Text> {
+  (_, some(rest)) = screen.cut_text("╭ Reporting l") else return []
+  rest.cut_text("╯").0.lines().filter_map(line => {
+    parts = line.split_text("│").list()
+    if parts.size < 3 { none } else { "{parts[parts.size - 2]}" }
+  })
+}
+
+test "from 40 columns up, each row of the reporting line has ten characters of its name, and \"away\"" {
+  // The second has accents that combine, and each character of the third takes two columns.
+  start = each("Maximilian", "e\u{301}".repeat(10), "アレクサンダーグラハ")
+  colleagues = List.filled_by(30, i => {
+    leave = `"absences": [{"from": "2027-01-01", "to": "2027-01-31"}]`
+    "\{\"id\": \"{i}\", \"name\": \"{start}ssen Wolfeschlegel\", \"team\": \"All\", {leave}}"
+  })
+
+  file = """
+    \{"zone": "UTC", "hours": ["mon-fri 09:00-17:00"], "teams": ["All"], "people": [
+      \{"id": "ann", "name": "Ann", "team": "All"}, {colleagues.join(", ")}]}
+    """
+  columns = each(40, 41, 50, 59, 60, 61, 67, 68, 69, 70, 79, 80, 92, 93, 120)
+  rows = link_rows(screen_after("ann\r", me: "ann", size: (columns, each(14, 24)), file: file))
+  expect rows.size > 1 and rows[0].contains("● Ann (you)")
+  for row in rows[1..] {
+    expect row.contains("team    {start}") and row.contains(" away")
+  }
+}
