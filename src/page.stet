@@ -1,9 +1,15 @@
 // One person's page, with the people that the user can walk on to from it.
+import unicode
+import extra/tui
 import ./directory { Directory, Id }
 
 pub type Relation = manager | subject | report | teammate
 pub data Link { id: Id, relation: Relation }
-pub data Page { id: Id, links: Frozen<List<Link>>, selected: Size }
+
+// `name_width` is the columns that it takes to show the start of any link's name.
+pub data Page { id: Id, links: Frozen<List<Link>>, selected: Size, name_width: Size }
+
+const min_name_characters = 10
 
 // The links run down the reporting line from the top, and then through the rest of the team.
 pub fn Page.new(staff: Directory, id: Id) -> Page {
@@ -31,5 +37,16 @@ pub fn Page.new(staff: Directory, id: Id) -> Page {
     if not listed.has(each) { links.push(Link { id: each, relation: :teammate }) }
   }
 
-  Page { id, links: Frozen.of(links), selected: managers.size }
+  name_width = widest_name_start(staff, links)
+  Page { id, links: Frozen.of(links), selected: managers.size, name_width }
+}
+
+fn widest_name_start(staff: Directory, links: [Link]) -> Size {
+  var widest: Size = 0
+  for link in links {
+    start = unicode.first_graphemes(staff.people[link.id].name, min_name_characters)
+    widest = max(widest, tui.display_width(start))
+  }
+
+  widest
 }

@@ -3,7 +3,7 @@ import extra/term_ui as ui
 import extra/tui { Run, Style }
 import ./app { App }
 import ./cover
-import ./directory { Id }
+import ./directory { Id, Person }
 import ./hours { Day }
 import ./hours_view
 import ./page { Link, Page, Relation }
@@ -17,14 +17,28 @@ const warning = Style { color: :yellow }
 const min_columns_for_card = 80
 const min_rows_for_card = 20
 
+// If the reporting line would leave less than this beside it, it goes below the details.
+const min_details_width = 33
+
+// Beside the start of its name, a row of the reporting line needs two borders, a caption, a gap, an
+// ellipsis, " away" and a scrollbar.
+const caption_width = 7
+const columns_around_name = 2 + caption_width + 1 + 1 + 5 + 1
+const border_rows = 2
+
+// Below the details, this many of the reporting line's rows come before the title and contact.
+const links_before_extras = 5
+
 pub fn show(edit app: App, me: Id, page: Page, day: Day) {
   working = app.find_working(me, page.id, day)
   ui.component("page {app.trail.size}", () => ui.with_size((columns, rows) => {
     is_tall = rows >= min_rows_for_card
-    if is_tall and columns >= min_columns_for_card {
+    list_width = max(columns * 2 / 5, page.name_width + columns_around_name)
+    is_list_beside = columns - list_width >= min_details_width
+    if is_tall and is_list_beside and columns >= min_columns_for_card {
       ui.row(height: :fill, () => {
         card(app, me, page.id, day, working)
-        link_list(edit app, page, day)
+        link_list(edit app, page, day, :fixed(list_width))
       })
 
       hours_view.show(app, me, page.id, day, has_timeline: true)
@@ -32,10 +46,14 @@ pub fn show(edit app: App, me: Id, page: Page, day: Day) {
       ui.label(app.name_of(page.id), style: Style { bold: true, underline: true })
       presence(app, me, page.id, day, working, columns)
       hours_view.show(app, me, page.id, day, has_timeline: is_tall)
-      ui.row(height: :fill, () => {
-        ui.column(width: :fill, () => details(app, me, page.id))
-        link_list(edit app, page, day)
-      })
+      if is_list_beside {
+        ui.row(height: :fill, () => {
+          ui.column(width: :fill, () => details(app, me, page.id))
+          link_list(edit app, page, day, :fixed(list_width))
+        })
+      } else {
+        details_above_list(edit app, me, page, day)
+      }
     }
   }))
 
@@ -65,16 +83,29 @@ fn card(app: App, me: Id, id: Id, day: Day, working: Id?) {
 }
 
 fn details(app: App, me: Id, id: Id) {
-  person = app.person(id)
-  field("Team", person.team)
-  if id != me { field("Shared manager", shared_manager_text(app, me, id)) }
+  team_and_manager(app, me, id)
+  ui.column(height: :fill, () => extras(app.person(id)))
+}
 
-  // These only get the room that's left over.
-  ui.column(height: :fill, () => {
-    field("Title", person.title)
-    field("Contact", person.contact)
-    field("Known as", person.nicknames.join(", "))
+fn details_above_list(edit app: App, me: Id, page: Page, day: Day) {
+  team_and_manager(app, me, page.id)
+  ui.with_size((_, rows) => {
+    list_rows = min(page.links.size, links_before_extras) + border_rows
+    ui.column(height: :at_most(max(rows - list_rows, 0)), () => extras(app.person(page.id)))
+    link_list(edit app, page, day, :fill)
   })
+}
+
+fn team_and_manager(app: App, me: Id, id: Id) {
+  field("Team", app.person(id).team)
+  if id != me { field("Shared manager", shared_manager_text(app, me, id)) }
+}
+
+// These only get the room that's left over.
+fn extras(person: Person) {
+  field("Title", person.title)
+  field("Contact", person.contact)
+  field("Known as", person.nicknames.join(", "))
 }
 
 // A paragraph may be cut down to its first row, so those here begin with what matters most.
@@ -118,8 +149,8 @@ fn shared_manager_text(app: App, me: Id, id: Id) -> Text {
   shared
 }
 
-fn link_list(edit app: App, page: Page, day: Day) {
-  ui.panel("Reporting line and team", width: :percent(40), () => {
+fn link_list(edit app: App, page: Page, day: Day, width: ui.Length) {
+  ui.panel("Reporting line and team", width: width, () => {
     selected =
       ui.list("links", page.links.size, page.selected, row => link_row(app, page.links[row], day))
     app.select_link(selected)
@@ -136,7 +167,7 @@ table caption(relation: Relation) -> Str {
 
 fn link_row(app: App, link: Link, day: Day) {
   ui.row(gap: 1, () => {
-    ui.label(caption(link.relation), style: muted, width: :fixed(7))
+    ui.label(caption(link.relation), style: muted, width: :fixed(caption_width))
     name_label(app, link.id, day)
   })
 }

@@ -252,3 +252,9 @@ test "from 40 columns up, each row of the reporting line has ten characters of i
     expect row.contains("team    {start}") and row.contains(" away")
   }
 }
+
+test "a narrow page still has room for the contact beside a long reporting line" {
+  file = sample.replace(`"team": "Sales"`, `"team": "Platform"`)
+  screen = screen_after("linh\r", size: (each(40, 59, 60), 24), file: file)
+  expect screen.contains("ext. 2077") and link_rows(screen).size >= 5
+}
