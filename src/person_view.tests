@@ -258,3 +258,8 @@ test "a narrow page still has room for the contact beside a long reporting line"
   screen = screen_after("linh\r", size: (each(40, 59, 60), 24), file: file)
   expect screen.contains("ext. 2077") and link_rows(screen).size >= 5
 }
+
+test "with no room for a row, there's no scrap of the reporting line's box" {
+  screen = screen_after("neev\r", size: each((40, 10), (40, 13), (60, 10)))
+  expect not screen.contains("Reporting") and not screen.contains("╰")
+}
