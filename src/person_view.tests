@@ -263,3 +263,15 @@ test "with no room for a row, there's no scrap of the reporting line's box" {
   screen = screen_after("neev\r", size: each((40, 10), (40, 13), (60, 10)))
   expect not screen.contains("Reporting") and not screen.contains("╰")
 }
+
+test "at any size, each box that's drawn is whole, and has a row in it" {
+  screen = screen_after(each("neev\r", "soren\r", "lakshmi\r"), size: each_size_from(40, 10))
+  boxes = screen.count("╭")
+  expect screen.count("╰") == boxes and screen.count("╮") == boxes and screen.count("╯") == boxes
+  lines = screen.lines()
+  for at, line in lines {
+    if line.contains("╭") { expect lines[at + 1].contains("│") }
+  }
+
+  if screen.contains("Reporting") { expect link_rows(screen).any(row => row.contains("●")) }
+}
