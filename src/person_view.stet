@@ -47,10 +47,7 @@ pub fn show(edit app: App, me: Id, page: Page, day: Day) {
       presence(app, me, page.id, day, working, columns)
       hours_view.show(app, me, page.id, day, has_timeline: is_tall)
       if is_list_beside {
-        ui.row(height: :fill, () => {
-          ui.column(width: :fill, () => details(app, me, page.id))
-          link_list(edit app, page, day, :fixed(list_width))
-        })
+        details_beside_list(edit app, me, page, day, list_width)
       } else {
         details_above_list(edit app, me, page, day)
       }
@@ -87,10 +84,20 @@ fn details(app: App, me: Id, id: Id) {
   ui.column(height: :fill, () => extras(app.person(id)))
 }
 
+fn details_beside_list(edit app: App, me: Id, page: Page, day: Day, list_width: Size) {
+  ui.row(height: :fill, () => {
+    // This draws nothing. It asks for the box's least height, so that long paragraphs give way.
+    ui.column(width: :fixed(0), height: :fixed(border_rows + 1), () => {})
+    ui.column(width: :fill, () => details(app, me, page.id))
+    link_list(edit app, page, day, :fixed(list_width))
+  })
+}
+
 fn details_above_list(edit app: App, me: Id, page: Page, day: Day) {
   team_and_manager(app, me, page.id)
   ui.with_size((_, rows) => {
-    list_rows = min(page.links.size, links_before_extras) + border_rows
+    wanted_rows = min(page.links.size, links_before_extras) + border_rows
+    list_rows = if rows > border_rows { wanted_rows } else { 0 }
     ui.column(height: :at_most(max(rows - list_rows, 0)), () => extras(app.person(page.id)))
     link_list(edit app, page, day, :fill)
   })
@@ -149,8 +156,15 @@ fn shared_manager_text(app: App, me: Id, id: Id) -> Text {
   shared
 }
 
+// With no room for a row, the box has no height. It's still there, so that its keys work.
 fn link_list(edit app: App, page: Page, day: Day, width: ui.Length) {
-  ui.panel("Reporting line and team", width: width, () => {
+  ui.with_size(width: width, (_, rows) => {
+    link_box(edit app, page, day, if rows > border_rows { :fill } else { :fixed(0) })
+  })
+}
+
+fn link_box(edit app: App, page: Page, day: Day, height: ui.Length) {
+  ui.panel("Reporting line and team", height: height, () => {
     selected =
       ui.list("links", page.links.size, page.selected, row => link_row(app, page.links[row], day))
     app.select_link(selected)

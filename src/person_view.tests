@@ -275,3 +275,9 @@ test "at any size, each box that's drawn is whole, and has a row in it" {
 
   if screen.contains("Reporting") { expect link_rows(screen).any(row => row.contains("●")) }
 }
+
+test "a long reason doesn't take the rows of the team and the shared manager" {
+  file = sample.replace("Trade fair", "Trade fair ".repeat(60))
+  screen = screen_after("neev\r", size: (each(40, 59, 60, 80), each(11..=20)), file: file)
+  expect says(screen, "Team Sales Shared manager Margaret Okafor")
+}
