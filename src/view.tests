@@ -79,3 +79,7 @@ test "control characters in the file don't reach the screen" {
 
   expect frame.text().contains("Raman") and not frame.text().contains("\x1b")
 }
+
+test "at 60 columns, d stays beside \"day\"" {
+  expect screen_after("neev\r", size: (60, 24)).contains("d day (←→)")
+}
