@@ -83,3 +83,20 @@ test "control characters in the file don't reach the screen" {
 test "at 60 columns, d stays beside \"day\"" {
   expect screen_after("neev\r", size: (60, 24)).contains("d day (←→)")
 }
+
+test "at any width, the last rows have just the hints that apply, and none is split" {
+  page_keys = "escape back  / find  q quit  d day (←→)"
+  (keys, hints) = each(
+    ("neev\r", "c cover  m manager  s shared  {page_keys}"),
+    ("soren\r", "c cover  w working  m manager  s shared  {page_keys}"),
+    ("peggy\r", "{page_keys}"),
+    ("neev\rd", "escape cancel"),
+    ("neev\x04", "escape cancel"),
+    ("neev", "escape clear  ctrl+d day  ctrl+q quit"),
+    ("", "ctrl+d day  ctrl+q quit"),
+  )
+
+  // Two spaces only come between hints, so a break inside one doesn't join up again.
+  lines = screen_after(keys, size: (each(30..=80), 24)).lines()
+  expect [1, 2, 3].any(rows => lines.last_items(rows).join("  ") == hints)
+}
