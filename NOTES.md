@@ -38,5 +38,6 @@
 - From 40 columns up, a timeline that's drawn covers my whole day. A cell shows both of us at work only if we share some time within it.
 - From 40 columns up, each row of the reporting line shows at least the first ten characters of its name, and "away" whole. Under 60 columns, or up to 70 if its names have double-width characters, it goes below the details. There its first five rows get their room before the title, contact and nicknames.
 - With no room for a row of the reporting line, nothing of its box is drawn. Its keys still work.
+- In the hints, a key stays on the same row as its label.
 - The search list leaves out titles on a screen of under 70 columns, and teams under 54.
 - The exit code is 1 for a file or a terminal that can't be used, 2 for a wrong option or an unknown `--me`, and 130 after Ctrl-C.

@@ -4,6 +4,7 @@ import extra/tui { Run, Style }
 import ./app { App }
 import ./cover
 import ./directory { Id, Person }
+import ./hints { Hints }
 import ./hours { Day }
 import ./hours_view
 import ./page { Link, Page, Relation }
@@ -29,7 +30,7 @@ const border_rows = 2
 // Below the details, this many of the reporting line's rows come before the title and contact.
 const links_before_extras = 5
 
-pub fn show(edit app: App, me: Id, page: Page, day: Day) {
+pub fn show(edit app: App, edit hints: Hints, me: Id, page: Page, day: Day) {
   working = app.find_working(me, page.id, day)
   ui.component("page {app.trail.size}", () => ui.with_size((columns, rows) => {
     is_tall = rows >= min_rows_for_card
@@ -54,21 +55,21 @@ pub fn show(edit app: App, me: Id, page: Page, day: Day) {
     }
   }))
 
-  shortcut(edit app, 'c', "cover", cover.find(app.staff, page.id, day)?.suggested())
-  shortcut(edit app, 'w', "working", working)
-  shortcut(edit app, 'm', "manager", app.person(page.id).manager)
+  shortcut(edit app, edit hints, 'c', "cover", cover.find(app.staff, page.id, day)?.suggested())
+  shortcut(edit app, edit hints, 'w', "working", working)
+  shortcut(edit app, edit hints, 'm', "manager", app.person(page.id).manager)
   if page.id != me {
-    shortcut(edit app, 's', "shared", app.staff.shared_manager(me, page.id))
+    shortcut(edit app, edit hints, 's', "shared", app.staff.shared_manager(me, page.id))
   }
 
-  if ui.is_pressed(:escape, help: "back") { app.go_back() }
-  if ui.is_pressed(:char('/'), help: "find") { app.start_new_search() }
-  if ui.is_pressed(:char('q'), help: "quit") or ui.is_pressed(:char('q'), mods: :ctrl) { ui.quit() }
+  if hints.is_pressed(:escape, "back") { app.go_back() }
+  if hints.is_pressed(:char('/'), "find") { app.start_new_search() }
+  if hints.is_pressed(:char('q'), "quit") or ui.is_pressed(:char('q'), mods: :ctrl) { ui.quit() }
 }
 
 // A key is only offered if it leads to someone.
-fn shortcut(edit app: App, key: Char, help: Str, target: Id?) {
-  if target is some(id) and ui.is_pressed(:char(key), help: help) { app.open(id) }
+fn shortcut(edit app: App, edit hints: Hints, key: Char, help: Str, target: Id?) {
+  if target is some(id) and hints.is_pressed(:char(key), help) { app.open(id) }
 }
 
 fn card(app: App, me: Id, id: Id, day: Day, working: Id?) {

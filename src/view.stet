@@ -3,6 +3,7 @@ import time { Date }
 import extra/term_ui as ui
 import extra/tui { Style }
 import ./app { App }
+import ./hints { Hints }
 import ./hours { Day }
 import ./names
 import ./person_view
@@ -14,16 +15,17 @@ pub fn show(edit app: App, now: Moment) {
   // The timer only makes the view run again, so that the day changes at midnight.
   _ = ui.every("clock", 30s)
   day = app.day(now)
+  var hints = Hints.new()
   title_bar(app, now)
   if app.me is some(me) and day is some(shown) and app.trail.last() is some(page) {
-    person_view.show(edit app, me, page, shown)
-    day_keys(edit app, shown)
+    person_view.show(edit app, edit hints, me, page, shown)
+    day_keys(edit app, edit hints, shown)
   } else {
-    search_page(edit app, day)
+    search_page(edit app, edit hints, day)
   }
 
-  ui.key_help()
-  day_dialog(edit app)
+  day_dialog(edit app, edit hints)
+  hints.show()
 }
 
 fn title_bar(app: App, now: Moment) {
@@ -39,15 +41,18 @@ fn title_bar(app: App, now: Moment) {
   })
 }
 
-fn day_keys(edit app: App, shown: Day) {
+fn day_keys(edit app: App, edit hints: Hints, shown: Day) {
   if ui.is_pressed(:left) { app.step_day(shown, -1) }
   if ui.is_pressed(:right) { app.step_day(shown, 1) }
   if ui.is_pressed(:char('t')) { app.chosen_day = none }
-  if ui.is_pressed(:char('d'), help: "day (←→)") { app.typed_day = "" }
+  if hints.is_pressed(:char('d'), "day (←→)") { app.typed_day = "" }
 }
 
-fn day_dialog(edit app: App) {
+fn day_dialog(edit app: App, edit hints: Hints) {
   var typed = app.typed_day else return
+
+  // The page's keys don't work while a dialog is open.
+  hints.clear()
   ui.dialog("day", "Which day?", () => {
     is_submitted =
       ui.text_input("date", edit typed, placeholder: "YYYY-MM-DD, or nothing for today")
@@ -58,13 +63,13 @@ fn day_dialog(edit app: App) {
       style: muted,
     )
     if is_submitted and is_valid { (app.chosen_day, app.typed_day) = (parse_day(typed), none) }
-    if ui.is_pressed(:escape, help: "cancel") { app.typed_day = none }
+    if hints.is_pressed(:escape, "cancel") { app.typed_day = none }
   })
 }
 
 fn parse_day(typed: Str) -> Day? { Day.of(try Date.parse(typed.trim())) }
 
-fn search_page(edit app: App, day: Day?) {
+fn search_page(edit app: App, edit hints: Hints, day: Day?) {
   title = if app.me is none { "Who are you?" } else { "Find a colleague" }
   ui.panel(title, padding: (1, 0), () => {
     var typed = copy app.query
@@ -76,12 +81,10 @@ fn search_page(edit app: App, day: Day?) {
     if is_submitted { app.accept_hit() }
   })
 
-  if not app.query.is_empty() and ui.is_pressed(:escape, help: "clear") { app.search_for("") }
-  if app.me is not none and ui.is_pressed(:char('d'), mods: :ctrl, help: "day") {
-    app.typed_day = ""
-  }
+  if not app.query.is_empty() and hints.is_pressed(:escape, "clear") { app.search_for("") }
+  if app.me is not none and hints.is_pressed(:char('d'), "day", mods: :ctrl) { app.typed_day = "" }
 
-  if ui.is_pressed(:char('q'), mods: :ctrl, help: "quit") { ui.quit() }
+  if hints.is_pressed(:char('q'), "quit", mods: :ctrl) { ui.quit() }
 }
 
 // A narrow list does without the title and then the team, to leave room for the name.
