@@ -1,12 +1,7 @@
 # Notes
 
 ## Open questions about the spec
-- **Is someone absent on a weekday that they never work?** Taken as no: only a recorded absence makes a person absent, or else nobody could cover on a Sunday. So a part-timer can be suggested on their day off, and the page then says that they don't work that day.
-- **Whose manager is offered when substitutes lead in a circle?** The nearest present one above the person who was opened. The same goes when the substitutes just run out. If every manager is away too, nobody is suggested.
-- **Which manager do you share with your own manager?** The one above you both. Nobody counts as their own manager.
-- **Can a person name several substitutes?** One at a time: a usual one, which each absence may replace. If the replacement is away too, their substitutes are followed, and the usual one isn't tried.
-- **Whose calendar says that someone is away?** Absences are compared with the chosen day by date, whatever the person's time zone. So on Wednesday afternoon in Los Angeles, a substitute in Tokyo is suggested though their leave began on Thursday, which it already is there. The page then warns that they have no working hours that day. The alternative is to pass over anyone whose absence overlaps the user's day.
-- **How small a screen has to show everything?** The answers in words come first. At 40 columns the reporting line's names are cut to a few letters, or to none beside "away", and at 10 rows it may have no room, though its keys work. Under 59 columns the timeline loses the end of the day. The alternative is to give each a screen of its own.
+None.
 
 ## Rules that must always hold
 1. If I type a name exactly, everyone who has that name is listed, before anyone whose name only resembles it. Only exact matches are labeled exact, and nobody is listed twice.
@@ -22,6 +17,10 @@
 
 ## Other rules
 - A file with a mistake is refused whole: an unknown field, team or person, a repeated id, or managers who lead in a circle.
+- Only a recorded absence makes someone away, and it's compared with the chosen day by date, whatever their time zone. So the person to ask may have no working hours in my day, and the page then warns me.
+- There's one substitute at a time, and an absence's own replaces the usual one. If that replacement is away too, their substitutes are followed, and the usual one isn't tried.
+- When the substitutes run out, as when they lead in a circle, I get the nearest present manager of the person who was opened. If every manager is away too, nobody is suggested.
+- Nobody counts as their own manager, so the one that I share with my manager is above us both.
 - An absence takes whole days. Where absences overlap, the first in the file that names a substitute decides.
 - To find who is working that day, the chain goes on past anyone who isn't away by their usual substitute, until it ends or repeats. It may find me. If it finds nobody, the page adds nothing and doesn't offer `w`.
 - When the clocks change, a shift begins or ends the first time that the clock reaches or jumps past its time.
@@ -35,8 +34,8 @@
 - "Away through" gives the end of the last of any number of absences in a row, where no shift of that person's begins on a date between them. For someone with no working hours at all, there has to be no day between. The days between aren't absences, and the reasons shown are those of the chosen day.
 - A chain of more than four substitutes is shown by its ends and a count.
 - On a screen of 40x10 or more, a page always shows the day, that the person is away, that their substitutes lead in a circle, and whom to ask, in a sentence that is whole if it fits in four rows. Who is working that day, the shared hours, the team and the shared manager get the next rows, in that order. A long reason or chain of substitutes may be cut short, and the title, contact and nicknames get only the room that's left.
-- From 40 columns up, a timeline that's drawn covers my whole day. A cell shows both of us at work only if we share some time within it.
-- From 40 columns up, each row of the reporting line shows at least the first ten characters of its name, and "away" whole. Under 60 columns, or up to 70 if its names have double-width characters, it goes below the details. There its first five rows get their room before the title, contact and nicknames.
+- From 40 columns up, a timeline that's drawn covers my whole day. Its cells are half an hour if that fits, and otherwise an hour, or two on a day that was repeated at the date line. A cell shows both of us at work only if we share some time within it.
+- From 40 columns up, each row of the reporting line shows at least the first ten characters of its name, and "away" whole. If that leaves too little room beside it, as it usually does under 60 columns, it goes below the details. There its first five rows get their room before the title, contact and nicknames.
 - With no room for a row of the reporting line, nothing of its box is drawn. Its keys still work.
 - In the hints, a key stays on the same row as its label.
 - The search list leaves out titles on a screen of under 70 columns, and teams under 54.

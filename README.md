@@ -5,7 +5,7 @@ A full-screen terminal program that finds colleagues by how their names sound, w
     stet build
     tmp/main sample.json --me priya --day 2027-01-06
 
-Try `shivawn` (her substitute is away too), `neev` (a circle of substitutes), `soren` (his cover has the day off), `bob shmit` or `win`, and press Enter. Without `--me`, it first asks who you are. Without `--day`, it shows today.
+Try `shivawn` (her substitute is away too), `neev` (a circle of substitutes), `soren` (his cover has the day off, so someone who is working is named), `bob shmit` or `win`, and press Enter. Without `--me`, it first asks who you are. Without `--day`, it shows today.
 
 | Where | Keys |
 |-|-|
@@ -73,6 +73,7 @@ These hold for any directory, whenever the program gives an answer. They begin o
 - Reading and refusing files, and the screens and keys. Generated files of four people are followed all the way to the screen, and the cover, who is working, the shared manager and shared hours there are compared with a plain model.
 - The warning that someone has no working hours that day, and the times given for shared hours. Both are compared with a plain model, across zones and night shifts.
 - What stays in view. From 40x10 up, a page shows that someone is away, that their substitutes lead in a circle, and whom to ask, even beside long names and notes. From 60x12 up, the pages that were tried also have room for the shared hours, the team and the shared manager.
-- Size: 100,000 people can be browsed. Measured by hand, they load in under a second, and a search among them takes about 30 ms a key. With four words in every name, that's 2 seconds and 140 ms.
+- Narrow screens. From 40 columns up, the timeline covers the whole day, each row of the reporting line has ten characters of its name and "away", no box is drawn without a row, and no hint is split across rows.
+- Size: 100,000 people can be browsed. Measured by hand, they load in under a second, and a search among them takes about 30 ms a key. With four words in every name, that's 2 seconds and 140 ms. A page that has to try them all to find who is working opens in half a second.
 
 It isn't proved that the program never panics. Indexes and arithmetic that the compiler can't show to be safe are checked at run time.
