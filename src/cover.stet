@@ -160,9 +160,7 @@ fn asking_order(staff: Directory, id: Id, day: Date) -> List<Id> {
 fn first_working(staff: Directory, me: Id, ids: [Id], day: Day) -> Id? {
   claim is_first_to_answer(staff, me, ids, day, result)
 
-  for at, id in ids {
-    invariant every passed in ids[..at] { not can_answer(staff, me, passed, day) }
-
+  for id in ids {
     person = staff.people[id]
     if not person.is_away(day) and hours.has_hours(staff.people[me], person, day) { return id }
   }
@@ -182,6 +180,8 @@ fn substitute_chain(staff: Directory, id: Id, day: Date) -> List<Id> {
   var chain: List<Id> = [id], seen = Set.of([id]), current = id
   while staff.people[current].substitute_on(day) is some(next) and not seen.has(next) {
     decreases staff.people.size + 1 - chain.size
+
+    // Nobody is in the chain twice, so it can't outgrow the directory.
     invariant chain.all_distinct(each => each) and chain.size <= staff.people.size + 1
     invariant every passed in chain { seen.has(passed) }
     invariant every passed in seen { chain.has(passed) }

@@ -36,10 +36,6 @@ pub fn last_day(person: Person, day: Date) -> Date {
   var last = day
   in_order = person.absences.sorted_by(each => each.first_day)
   for at, absence in in_order {
-    invariant every date: Date {
-      if day < date <= last and is_workday(person, date) { is_absent(person, date) }
-    }
-
     invariant every passed in in_order[..at] { passed.last_day <= last }
     invariant last == day or any joined in person.absences { joined.last_day == last }
 
