@@ -10,6 +10,9 @@ pub type Day = Date where 1 <= it.year <= 9998, "must be in the years 1 to 9998"
 // shift from further off than this can't reach the chosen day.
 const days_around = 3
 
+// How many days a search for shared hours covers.
+const days_searched = 365
+
 // One day on my clock. Each list is in order, and its spans don't touch.
 pub data SharedDay { whole: Span, mine: List<Span>, theirs: List<Span>, both: List<Span> }
 
@@ -71,6 +74,61 @@ pub fn has_hours(me: Person, colleague: Person, day: Day) -> Bool {
   theirs = overlap(work_around(colleague, day), [me.schedule.whole_day(day)])
   prove if theirs.first() is some(span) { covers(theirs, span.start) }
   not theirs.is_empty()
+}
+
+spec fn share_hours(me: Person, colleague: Person, day: Day) -> Bool {
+  any moment: Moment {
+    is_during(me, day, moment)
+      and is_at_work(me, day, moment)
+      and is_at_work(colleague, day, moment)
+  }
+}
+
+// Returns the first day in the year after this one on which we share some hours.
+pub fn next_shared_day(me: Person, colleague: Person, day: Day) -> Day? {
+  claim if result is some(next) {
+    1 <= next.day_number() - day.day_number() <= 365 and share_hours(me, colleague, next)
+  }
+
+  // No day with shared hours is passed over.
+  claim every other: Day {
+    if 1 <= other.day_number() - day.day_number() <= 365 and share_hours(me, colleague, other) {
+      result is some(next) and next.day_number() <= other.day_number()
+    }
+  }
+
+  days = year_from(try Day.of(try day.plus_days(1)))
+  (user, them) = (trimmed(me, days), trimmed(colleague, days))
+  days.first_where(each => not compare(user, them, each).both.is_empty())
+}
+
+// Returns the days that a search covers, as far as they can be chosen.
+pub fn year_from(first: Day) -> List<Day> {
+  claim every i, day in result { day.day_number() == first.day_number() + i }
+  claim every day: Day {
+    result.has(day) == (0 <= day.day_number() - first.day_number() < 365)
+  }
+
+  var days = List<Day>()
+  for offset in 0..days_searched {
+    date = first.plus_days(offset) else break
+    days.push(Day.of(date) else break)
+  }
+
+  days
+}
+
+// Leaves out the absences that can't matter on these days, so that a long history isn't read again
+// for each of them.
+pub fn trimmed(person: Person, days: [Day]) -> Person {
+  first = days.min() else return person
+  last = days.max() else return person
+  absences = person.absences.filter(absence => {
+    first.day_number() - days_around <= absence.last_day.day_number()
+      and absence.first_day.day_number() <= last.day_number() + days_around
+  })
+
+  Person { ..person, absences }
 }
 
 fn work_around(person: Person, day: Day) -> List<Span> {

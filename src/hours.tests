@@ -110,3 +110,28 @@ test "shared hours agree with the wall clocks" (one: Sketch, other: Sketch, numb
 
   for i in 1..both.size { expect both[i - 1].end < both[i].start }
 }
+
+fn away(take person: Person, from: Str, to: Str) -> Person {
+  person.absences.push(Absence { first_day: date(from), last_day: date(to) })
+  person
+}
+
+test "the next shared day is looked for on the following 365 days" {
+  me = worker("UTC", ["mon-sun 09:00-17:00"])
+  expect next_shared_day(me, me, date("2027-01-06")) == date("2027-01-07")
+  colleague = away(me, "2027-01-01", "2028-01-05")
+  expect next_shared_day(me, colleague, date("2027-01-06")) == date("2028-01-06")
+  expect next_shared_day(me, colleague, date("2027-01-05")) is none
+}
+
+test "an absence before the search cancels a night shift that would reach into it" {
+  me = worker("Pacific/Kiritimati", ["wed 00:00-24:00"])
+  colleague = away(worker("Pacific/Pago_Pago", ["sun 23:59-23:30"]), "2027-01-03", "2027-01-03")
+  expect next_shared_day(me, colleague, date("2027-01-05")) == date("2027-01-13")
+}
+
+test "the next shared day is one that can be chosen" {
+  me = worker("UTC", ["mon-sun 09:00-17:00"])
+  expect next_shared_day(me, me, date("9998-12-30")) == date("9998-12-31")
+  expect next_shared_day(me, me, date("9998-12-31")) is none
+}
