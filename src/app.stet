@@ -8,6 +8,9 @@ import ./search { Hit, Index }
 // A question for `cover.find_working`, and its answer.
 data FoundWorking { me: Id, id: Id, day: Day, working: Id? }
 
+// A question for `hours.next_shared_day`, and its answer.
+data FoundNext { me: Id, id: Id, day: Day, next: Day? }
+
 // The state is copied for each event, so the large parts are frozen.
 pub type App {
   pub readonly staff: Frozen<Directory>,
@@ -24,12 +27,17 @@ pub type App {
   // The pages that have been walked through. The last is shown, or the search if there are none.
   pub trail: List<Page> = [],
   last_found: FoundWorking? = none,
+  last_next: FoundNext? = none,
 }
   // The list is never stale: it's this directory's answer to what's typed now.
   claim identical(@index.staff, @staff)
   claim @hits == @index.find(@query)
   claim if @last_found is some(found) {
     found.working == cover.find_working(@staff, found.me, found.id, found.day)
+  }
+
+  claim if @last_next is some(found) {
+    found.next == next_shared_day(@staff, found.me, found.id, found.day)
   }
 
 pub fn App.new(take staff: Directory, me: Id?) -> App {
@@ -84,6 +92,23 @@ pub fn App.find_working(edit self, me: Id, id: Id, day: Day) -> Id? {
   working = cover.find_working(@staff, me, id, day)
   @last_found = FoundWorking { me, id, day, working }
   working
+}
+
+// This answer is kept too, since it may take a year of hours.
+pub fn App.find_next(edit self, me: Id, id: Id, day: Day) -> Day? {
+  claim result == next_shared_day(@staff, me, id, day)
+
+  if @last_next is some(found) and (found.me, found.id, found.day) == (me, id, day) {
+    return found.next
+  }
+
+  next = next_shared_day(@staff, me, id, day)
+  @last_next = FoundNext { me, id, day, next }
+  next
+}
+
+fn next_shared_day(staff: Directory, me: Id, id: Id, day: Day) -> Day? {
+  hours.next_shared_day(staff.people[me], staff.people[id], day)
 }
 
 // There's no day until it's known whose clock to read.

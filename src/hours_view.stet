@@ -12,21 +12,59 @@ const muted = Style { dim: true }
 const time_per_mark = 3h
 const min_cells_per_mark = 3
 const caption_width = 6
+const box_title = "Hours, on your clock"
+const columns_around_box = 4
+const nothing_shared = "No hours in common."
 
-pub fn show(app: App, me: Id, id: Id, day: Day, has_timeline: Bool) {
+// What's said of the hours, and the title of their box if it's drawn.
+pub data Summary { title: Text = box_title, words: Text }
+
+pub fn Summary.new(app: App, me: Id, id: Id, day: Day) -> Summary {
   user = app.person(me)
   colleague = app.person(id)
   shared = hours.compare(user, colleague, day)
-  in_words = if id == me {
-    own_summary(user, shared, day)
-  } else {
-    summary(user, colleague, shared, day)
+  Summary {
+    words: if id == me {
+      own_summary(user, shared, day)
+    } else {
+      summary(user, colleague, shared, day)
+    },
+  }
+}
+
+// The sentence stays in one piece, so it begins a new row unless it fits on the last.
+pub fn Summary.adding(self, sentence: Str, columns: Size, has_timeline: Bool) -> Summary {
+  joined = Summary { ..self, words: "{@words} {sentence}".trim() }
+  if joined.rows(columns, has_timeline) == @rows(columns, has_timeline) { return joined }
+  Summary { ..self, words: "{@words}\n{sentence}".trim() }
+}
+
+// Returns none if the sentence would need another row. A box can free one, by saying in its title
+// that there are no hours in common.
+pub fn Summary.squeezing_in(self, sentence: Str, columns: Size, has_timeline: Bool) -> Summary? {
+  var choices: List<Summary> = [self]
+  if has_timeline and @words.strip_prefix(nothing_shared) is some(rest) {
+    choices.push(Summary { title: "On your clock: {nothing_shared}", words: rest.trim() })
   }
 
-  if not has_timeline { return ui.text(in_words) }
+  choices
+    .map(choice => choice.adding(sentence, columns, has_timeline))
+    .first_where(choice => choice.rows(columns, has_timeline) <= @rows(columns, has_timeline))
+}
 
-  ui.panel("Hours, on your clock", padding: (1, 0), () => {
-    ui.text(in_words)
+fn Summary.rows(self, columns: Size, has_timeline: Bool) -> Size {
+  width = if has_timeline { max(columns - columns_around_box, 0) } else { columns }
+  tui.wrap([Run { text: @words }], width).size
+}
+
+pub fn show(app: App, me: Id, id: Id, day: Day, said: Summary, has_timeline: Bool) {
+  if not has_timeline { return ui.text(said.words) }
+
+  user = app.person(me)
+  colleague = app.person(id)
+  shared = hours.compare(user, colleague, day)
+  ui.panel(said.title, padding: (1, 0), () => {
+    ui.text(said.words)
     ui.with_size(height: :fit, (columns, _) => {
       cell_time = fitting_cell_time(shared.whole, columns)
       axis(shared.whole, user.schedule.zone, cell_time)
@@ -42,11 +80,9 @@ fn own_summary(user: Person, shared: SharedDay, day: Day) -> Text {
 }
 
 fn summary(user: Person, colleague: Person, shared: SharedDay, day: Day) -> Text {
-  if shared.mine.is_empty() {
-    return "No hours in common. {own_summary(user, shared, day)}"
-  }
+  if shared.mine.is_empty() { return "{nothing_shared} {own_summary(user, shared, day)}" }
 
-  if shared.both.is_empty() { return "No hours in common." }
+  if shared.both.is_empty() { return nothing_shared }
 
   their_clock = colleague.schedule.zone
   is_other_date = shared.both.any(span => their_clock.to_local(span.start).date != day)

@@ -27,7 +27,7 @@ test "each stretch of shared hours is given" {
 }
 
 test "a day with nothing in common says so" {
-  expect screen_after("shivawn\r").contains("No hours in common.  ")
+  expect screen_after("shivawn\r").contains("No hours in common. Next:")
   expect screen_after("sean\r", me: "zoe").contains("No hours in common. You don't work that day.")
   expect screen_after("sean\r", me: "niamh").contains("No hours in common. You're away that day.")
 }
@@ -163,4 +163,39 @@ test "from 40 columns up, the timeline covers the whole day, however long that i
   }
 
   expect not has_line(screen, ["00 ", "06 ", "…"])
+}
+
+test "with no hours in common, a page gives the next ones" {
+  expect screen_after("shivawn\r")
+    .contains("No hours in common. Next: Mon 18 Jan 2027 09:00–17:00  ")
+  expect screen_after("xiao\r").contains("Next: Mon 29 Mar 2027 09:00–10:00  ")
+  expect screen_after("jose\rd2027-01-09\r")
+    .contains("Next: Mon 11 Jan 2027 09:00–13:00, 14:30–17:00")
+  expect screen_after("linh\r", me: "shawn").contains("No hours in common. None in the next year.")
+}
+
+test "nothing is added if we share hours, or on my own page" {
+  screen = screen_after(each("sean\r", "priya\rd2027-01-09\r"))
+  expect not screen.contains("Next") and not screen.contains("next year")
+}
+
+test "on a small screen, the next hours get their room after the shared manager" {
+  size = (each(40, 47, 56, 57, 60, 79, 80), each(10..=24))
+  screen = screen_after(each("neev\r", "soren\r", "xiao\r", "neev\rd2027-01-09\r"), size: size)
+  if not screen.contains("Next: ") and screen.cut_text("Shared manager").1 is some(rest) {
+    // The page is full, so the hints come next.
+    expect rest.lines()[1].contains("m manager")
+  }
+
+  if has_line(screen, ["Next: "]) and not has_line(screen, ["No hours in common.", "Next: "]) {
+    expect screen.contains("Shared manager") or screen.contains("day. Next: ")
+  }
+
+  if size.1 >= 15 { expect has_line(screen, ["Next: ", " 2027 09:00–1"]) }
+}
+
+test "a narrow box makes room for the next hours in its title" {
+  screen = screen_after("neev\r", size: (40, 24))
+  expect screen.contains("╭ On your clock: No hours in common. ")
+  expect screen.contains("│ Next: Mon 11 Jan 2027 09:00–17:00")
 }

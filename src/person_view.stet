@@ -6,7 +6,7 @@ import ./cover
 import ./directory { Id, Person }
 import ./hints { Hints }
 import ./hours { Day }
-import ./hours_view
+import ./hours_view { Summary }
 import ./page { Link, Page, Relation }
 import ./wording
 
@@ -32,6 +32,14 @@ const links_before_extras = 5
 
 pub fn show(edit app: App, edit hints: Hints, me: Id, page: Page, day: Day) {
   working = app.find_working(me, page.id, day)
+  summary = Summary.new(app, me, page.id, day)
+  next = if has_none_in_common(app, me, page.id, day) {
+    next_day = app.find_next(me, page.id, day)
+    some(wording.next_hours(app.person(me), app.person(page.id), next_day))
+  } else {
+    none
+  }
+
   ui.component("page {app.trail.size}", () => ui.with_size((columns, rows) => {
     is_tall = rows >= min_rows_for_card
     list_width = max(columns * 2 / 5, page.name_width + columns_around_name)
@@ -42,15 +50,25 @@ pub fn show(edit app: App, edit hints: Hints, me: Id, page: Page, day: Day) {
         link_list(edit app, page, day, :fixed(list_width))
       })
 
-      hours_view.show(app, me, page.id, day, has_timeline: true)
+      whole = next.map(sentence => summary.adding(sentence, columns, has_timeline: true))
+      hours_view.show(app, me, page.id, day, whole else summary, has_timeline: true)
     } else {
       ui.label(app.name_of(page.id), style: Style { bold: true, underline: true })
       presence(app, me, page.id, day, working, columns)
-      hours_view.show(app, me, page.id, day, has_timeline: is_tall)
-      if is_list_beside {
-        details_beside_list(edit app, me, page, day, list_width)
+
+      // If the next shared hours need a row of their own, they wait for the shared manager.
+      squeezed = if next is some(sentence) {
+        summary.squeezing_in(sentence, columns, has_timeline: is_tall)
       } else {
-        details_above_list(edit app, me, page, day)
+        none
+      }
+
+      next_below = if squeezed is none { next } else { none }
+      hours_view.show(app, me, page.id, day, squeezed else summary, has_timeline: is_tall)
+      if is_list_beside {
+        details_beside_list(edit app, me, page, day, next_below, list_width)
+      } else {
+        details_above_list(edit app, me, page, day, next_below)
       }
     }
   }))
@@ -67,6 +85,10 @@ pub fn show(edit app: App, edit hints: Hints, me: Id, page: Page, day: Day) {
   if hints.is_pressed(:char('q'), "quit") or ui.is_pressed(:char('q'), mods: :ctrl) { ui.quit() }
 }
 
+fn has_none_in_common(app: App, me: Id, id: Id, day: Day) -> Bool {
+  id != me and hours.compare(app.person(me), app.person(id), day).both.is_empty()
+}
+
 // A key is only offered if it leads to someone.
 fn shortcut(edit app: App, edit hints: Hints, key: Char, help: Str, target: Id?) {
   if target is some(id) and hints.is_pressed(:char(key), help) { app.open(id) }
@@ -76,27 +98,33 @@ fn card(app: App, me: Id, id: Id, day: Day, working: Id?) {
   ui.panel(app.name_of(id), width: :fill, padding: (1, 0), () => ui.with_size((columns, _) => {
     presence(app, me, id, day, working, columns)
     ui.separator()
-    details(app, me, id)
+    details(app, me, id, next: none)
   }))
 }
 
-fn details(app: App, me: Id, id: Id) {
+fn details(app: App, me: Id, id: Id, next: Text?) {
   team_and_manager(app, me, id)
-  ui.column(height: :fill, () => extras(app.person(id)))
+  sentence = next else return ui.column(height: :fill, () => extras(app.person(id)))
+  ui.with_size((columns, _) => {
+    uncut_text(sentence, Style {}, columns)
+    extras(app.person(id))
+  })
 }
 
-fn details_beside_list(edit app: App, me: Id, page: Page, day: Day, list_width: Size) {
+fn details_beside_list(edit app: App, me: Id, page: Page, day: Day, next: Text?, list_width: Size) {
   ui.row(height: :fill, () => {
     // This draws nothing. It asks for the box's least height, so that long paragraphs give way.
     ui.column(width: :fixed(0), height: :fixed(border_rows + 1), () => {})
-    ui.column(width: :fill, () => details(app, me, page.id))
+    ui.column(width: :fill, () => details(app, me, page.id, next))
     link_list(edit app, page, day, :fixed(list_width))
   })
 }
 
-fn details_above_list(edit app: App, me: Id, page: Page, day: Day) {
+fn details_above_list(edit app: App, me: Id, page: Page, day: Day, next: Text?) {
   team_and_manager(app, me, page.id)
-  ui.with_size((_, rows) => {
+  ui.with_size((columns, all_rows) => {
+    if next is some(sentence) { uncut_text(sentence, Style {}, columns) }
+    rows = all_rows - (next.map(sentence => rows_for(sentence, columns)) else 0)
     wanted_rows = min(page.links.size, links_before_extras) + border_rows
     list_rows = if rows > border_rows { wanted_rows } else { 0 }
     ui.column(height: :at_most(max(rows - list_rows, 0)), () => extras(app.person(page.id)))
@@ -135,9 +163,10 @@ fn presence(app: App, me: Id, id: Id, day: Day, working: Id?, columns: Size) {
 
 // This keeps all of its rows when the paragraphs around it have to shrink.
 fn uncut_text(text: Str, style: Style, columns: Size) {
-  rows = tui.wrap([Run { text }], columns).size
-  ui.column(height: :fixed(rows), () => ui.text(text, style: style))
+  ui.column(height: :fixed(rows_for(text, columns)), () => ui.text(text, style: style))
 }
+
+fn rows_for(text: Str, columns: Size) -> Size { tui.wrap([Run { text }], columns).size }
 
 fn field(name: Str, value: Str) {
   if value.is_empty() { return }

@@ -23,6 +23,11 @@ fn end_time(end: Moment, clock: Zone) -> Text {
   if ends_day { "24:00" } else { clock.format("%R", end) }
 }
 
+pub fn next_hours(me: Person, colleague: Person, next: Day?) -> Text {
+  day = next else return "None in the next year."
+  "Next: {date(day)} {times(hours.compare(me, colleague, day).both, me.schedule.zone)}"
+}
+
 // `only` is for a day off, which a shift from another of the person's dates reaches into.
 type WorkingDay = usual | only(Text) | no_hours
 
