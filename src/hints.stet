@@ -2,42 +2,67 @@
 import extra/term_ui as ui
 import extra/tui { Keystroke, Run }
 
-data Hint { key: Keystroke, label: Text }
+// A smaller screen has no row to spare for the extra hints.
+const min_columns_for_extra_row = 80
+const min_rows_for_extra_row = 24
+
+data Hint { keys: Text, label: Text, is_extra: Bool = false }
 
 // The keys that one pass of the view has offered so far.
 pub type Hints { offered: List<Hint> }
 
+// `spilled` has the extra hints that the rows at the foot of the screen have no room for.
+pub data Layout { rows: List<List<Run>> = [], spilled: List<Run> = [] }
+
 pub fn Hints.new() -> Hints { Hints { offered: [] } }
 
 // This is `ui.is_pressed`, for a key that has a hint.
-pub fn Hints.is_pressed(edit self, key: tui.Key, label: Str, mods: tui.Mods = :plain) -> Bool {
-  @offered.push(Hint { key: Keystroke { key, mods }, label })
+pub fn Hints.is_pressed(
+  edit self,
+  key: tui.Key,
+  label: Str,
+  mods: tui.Mods = :plain,
+  is_extra: Bool = false,
+) -> Bool {
+  @offered.push(Hint { keys: "{Keystroke { key, mods }}", label, is_extra })
   ui.is_pressed(key, mods: mods)
 }
 
 pub fn Hints.clear(edit self) { @offered.clear() }
 
-pub fn Hints.show(self) {
-  ui.with_size(height: :fit, (columns, _) => {
-    for row in @rows(columns) { ui.styled_text(row, wraps: false) }
-  })
-}
-
-fn Hints.rows(self, columns: Size) -> List<List<Run>> {
-  gap = Run { text: "  " }
-  var rows = List<List<Run>>()
-  for hint in @offered {
-    runs: List<Run> = [
-      Run { text: "{hint.key} " },
-      Run { text: hint.label, style: ui.theme().muted },
-    ]
-    if edit rows.last() is some(row) and tui.row_width(row + [gap] + runs) <= columns {
-      row.push(gap)
-      row.append(runs)
+pub fn Hints.layout(self, columns: Size, rows: Size) -> Layout {
+  is_small = columns < min_columns_for_extra_row or rows < min_rows_for_extra_row
+  var layout = Layout {}
+  for hint in @offered.filter(each => not (is_small and each.is_extra)) {
+    if edit layout.rows.last() is some(row) and hint.fits_in(row, columns) {
+      row = hint.added_to(row)
     } else {
-      rows.push(runs)
+      layout.rows.push(hint.added_to([]))
     }
   }
 
-  rows
+  for hint in @offered.filter(each => is_small and each.is_extra) {
+    if edit layout.rows.last_where(each => hint.fits_in(each, columns)) is some(row) {
+      row = hint.added_to(row)
+    } else {
+      layout.spilled = hint.added_to(layout.spilled)
+    }
+  }
+
+  layout
+}
+
+pub fn Layout.show_rows(self) {
+  ui.column(height: :fit, () => {
+    for row in @rows { ui.styled_text(row, wraps: false) }
+  })
+}
+
+fn Hint.fits_in(self, row: [Run], columns: Size) -> Bool {
+  tui.row_width(@added_to(row)) <= columns
+}
+
+fn Hint.added_to(self, row: [Run]) -> List<Run> {
+  gap = if row.is_empty() { "" } else { "  " }
+  row + [Run { text: "{gap}{@keys} " }, Run { text: @label, style: ui.theme().muted }]
 }

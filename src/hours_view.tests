@@ -199,3 +199,14 @@ test "a narrow box makes room for the next hours in its title" {
   expect screen.contains("╭ On your clock: No hours in common. ")
   expect screen.contains("│ Next: Mon 11 Jan 2027 09:00–17:00")
 }
+
+test "n goes to the day of the next shared hours, if there is one" {
+  size = each((80, 24), (40, 10))
+  expect screen_after("shivawn\r", size: size).contains("n next")
+  expect screen_after("shivawn\rn", size: size)
+    == screen_after("shivawn\rd2027-01-18\r", size: size)
+  for (keys, me) in [("sean\r", "priya"), ("linh\r", "shawn"), ("zoe\r", "zoe")] {
+    screen = screen_after(keys, me: me, size: size)
+    expect not screen.contains("n next") and screen_after("{keys}n", me: me, size: size) == screen
+  }
+}

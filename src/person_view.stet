@@ -30,7 +30,7 @@ const border_rows = 2
 // Below the details, this many of the reporting line's rows come before the title and contact.
 const links_before_extras = 5
 
-pub fn show(edit app: App, edit hints: Hints, me: Id, page: Page, day: Day) {
+pub fn show(edit app: App, me: Id, page: Page, day: Day) {
   working = app.find_working(me, page.id, day)
   summary = Summary.new(app, me, page.id, day)
   next = if has_none_in_common(app, me, page.id, day) {
@@ -72,12 +72,19 @@ pub fn show(edit app: App, edit hints: Hints, me: Id, page: Page, day: Day) {
       }
     }
   }))
+}
 
-  shortcut(edit app, edit hints, 'c', "cover", cover.find(app.staff, page.id, day)?.suggested())
+pub fn keys(edit app: App, edit hints: Hints, me: Id, id: Id, day: Day) {
+  working = app.find_working(me, id, day)
+  shortcut(edit app, edit hints, 'c', "cover", cover.find(app.staff, id, day)?.suggested())
   shortcut(edit app, edit hints, 'w', "working", working)
-  shortcut(edit app, edit hints, 'm', "manager", app.person(page.id).manager)
-  if page.id != me {
-    shortcut(edit app, edit hints, 's', "shared", app.staff.shared_manager(me, page.id))
+  shortcut(edit app, edit hints, 'm', "manager", app.person(id).manager)
+  if id != me {
+    shortcut(edit app, edit hints, 's', "shared", app.staff.shared_manager(me, id))
+  }
+
+  if has_none_in_common(app, me, id, day) and app.find_next(me, id, day) is some(next) {
+    if hints.is_pressed(:char('n'), "next", is_extra: true) { app.chosen_day = next }
   }
 
   if hints.is_pressed(:escape, "back") { app.go_back() }

@@ -1,7 +1,7 @@
 // The frame of the screen, the choice of day, and the search page.
 import time { Date }
 import extra/term_ui as ui
-import extra/tui { Style }
+import extra/tui { Run, Style }
 import ./app { App }
 import ./hints { Hints }
 import ./hours { Day }
@@ -10,31 +10,67 @@ import ./person_view
 import ./wording
 
 const muted = Style { dim: true }
+const program_name = "Staff directory"
 
 pub fn show(edit app: App, now: Moment) {
   // The timer only makes the view run again, so that the day changes at midnight.
   _ = ui.every("clock", 30s)
-  day = app.day(now)
-  var hints = Hints.new()
-  title_bar(app, now)
-  if app.me is some(me) and day is some(shown) and app.trail.last() is some(page) {
-    person_view.show(edit app, edit hints, me, page, shown)
-    day_keys(edit app, edit hints, shown)
-  } else {
-    search_page(edit app, edit hints, day)
-  }
+  ui.with_size((columns, rows) => {
+    // The keys come first, since the title bar may have to show some of their hints.
+    var hints = Hints.new()
+    page_keys(edit app, edit hints, now)
 
-  day_dialog(edit app, edit hints)
-  hints.show()
+    // The page's keys don't work while a dialog is open.
+    if app.typed_day is not none { hints.clear() }
+    title_bar(app, now, hints.layout(columns, rows).spilled, columns)
+    page(edit app, now)
+    day_dialog(edit app, edit hints)
+    hints.layout(columns, rows).show_rows()
+  })
 }
 
-fn title_bar(app: App, now: Moment) {
-  ui.row(gap: 2, padding: (1, 0), () => {
-    ui.label("Staff directory", style: Style { bold: true })
-    if app.me is some(me) { ui.label(app.person(me).name, style: muted, width: :fill) }
-    if app.day(now) is some(day) {
-      is_today = app.today(now) == some(day)
-      date = if is_today { "Today, {wording.date(day)}" } else { wording.date(day) }
+fn page_keys(edit app: App, edit hints: Hints, now: Moment) {
+  if app.me is some(me) and app.day(now) is some(day) and app.trail.last() is some(opened) {
+    person_view.keys(edit app, edit hints, me, opened.id, day)
+    day_keys(edit app, edit hints, day)
+  } else {
+    search_keys(edit app, edit hints)
+  }
+}
+
+fn page(edit app: App, now: Moment) {
+  day = app.day(now)
+  if app.me is some(me) and day is some(shown) and app.trail.last() is some(opened) {
+    person_view.show(edit app, me, opened, shown)
+  } else {
+    search_page(edit app, day)
+  }
+}
+
+// To make room for hints, the program's name gives way, then mine, and then the word "Today".
+fn title_bar(app: App, now: Moment, spilled: [Run], columns: Size) {
+  day = app.day(now)
+  is_today = day is not none and app.today(now) == day
+  plain_date = day.map(each => wording.date(each)) else ""
+  full_date = if is_today { "Today, {plain_date}" } else { plain_date }
+  my_name = app.me.map(me => app.person(me).name) else ""
+
+  // This is what's left for the names, once the padding and the gaps have been taken.
+  room = columns - tui.row_width(spilled) - tui.display_width(full_date) - 6
+  is_tight = not spilled.is_empty() and room < -2
+  date = if is_tight { plain_date } else { full_date }
+  ui.row(gap: 2, padding: (if is_tight { 0 } else { 1 }, 0), () => {
+    if spilled.is_empty() or tui.display_width("{program_name}  {my_name}") <= room {
+      ui.label(program_name, style: Style { bold: true })
+    }
+
+    has_my_name = app.me is not none and (spilled.is_empty() or room > 0)
+    if has_my_name { ui.label(my_name, style: muted, width: :fill) }
+    if not spilled.is_empty() {
+      ui.styled_text(spilled, wraps: false, width: if has_my_name { :fit } else { :fill })
+    }
+
+    if day is not none {
       style = if is_today { Style {} } else { Style { color: :yellow, bold: true } }
       ui.label(date, style: style, width: :fixed(tui.display_width(date)))
     }
@@ -50,9 +86,6 @@ fn day_keys(edit app: App, edit hints: Hints, shown: Day) {
 
 fn day_dialog(edit app: App, edit hints: Hints) {
   var typed = app.typed_day else return
-
-  // The page's keys don't work while a dialog is open.
-  hints.clear()
   ui.dialog("day", "Which day?", () => {
     is_submitted =
       ui.text_input("date", edit typed, placeholder: "YYYY-MM-DD, or nothing for today")
@@ -69,7 +102,7 @@ fn day_dialog(edit app: App, edit hints: Hints) {
 
 fn parse_day(typed: Str) -> Day? { Day.of(try Date.parse(typed.trim())) }
 
-fn search_page(edit app: App, edit hints: Hints, day: Day?) {
+fn search_page(edit app: App, day: Day?) {
   title = if app.me is none { "Who are you?" } else { "Find a colleague" }
   ui.panel(title, padding: (1, 0), () => {
     var typed = copy app.query
@@ -80,7 +113,9 @@ fn search_page(edit app: App, edit hints: Hints, day: Day?) {
     ui.with_size((width, _) => hit_list(edit app, day, width))
     if is_submitted { app.accept_hit() }
   })
+}
 
+fn search_keys(edit app: App, edit hints: Hints) {
   if not app.query.is_empty() and hints.is_pressed(:escape, "clear") { app.search_for("") }
   if app.me is not none and hints.is_pressed(:char('d'), "day", mods: :ctrl) { app.typed_day = "" }
 

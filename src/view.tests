@@ -84,19 +84,30 @@ test "at 60 columns, d stays beside \"day\"" {
   expect screen_after("neev\r", size: (60, 24)).contains("d day (←→)")
 }
 
+// Two spaces only come between hints, so a hint that's split over two rows doesn't join up again.
+fn hints_in(lines: [Str]) -> List<Text> {
+  lines.join("  ").split_text("  ").map(hint => "{hint.trim()}")
+}
+
 test "at any width, the last rows have just the hints that apply, and none is split" {
   page_keys = "escape back  / find  q quit  d day (←→)"
-  (keys, hints) = each(
-    ("neev\r", "c cover  m manager  s shared  {page_keys}"),
-    ("soren\r", "c cover  w working  m manager  s shared  {page_keys}"),
-    ("peggy\r", "{page_keys}"),
-    ("neev\rd", "escape cancel"),
-    ("neev\x04", "escape cancel"),
-    ("neev", "escape clear  ctrl+d day  ctrl+q quit"),
-    ("", "ctrl+d day  ctrl+q quit"),
+  (keys, usual, extra) = each(
+    ("neev\r", "c cover  m manager  s shared  {page_keys}", "n next"),
+    ("soren\r", "c cover  w working  m manager  s shared  {page_keys}", "n next"),
+    ("peggy\r", "{page_keys}", ""),
+    ("neev\rd", "escape cancel", ""),
+    ("neev\x04", "escape cancel", ""),
+    ("neev", "escape clear  ctrl+d day  ctrl+q quit", ""),
+    ("", "ctrl+d day  ctrl+q quit", ""),
   )
 
-  // Two spaces only come between hints, so a break inside one doesn't join up again.
+  // An extra hint is either in those rows or in the title bar.
   lines = screen_after(keys, size: (each(30..=80), 24)).lines()
-  expect [1, 2, 3].any(rows => lines.last_items(rows).join("  ") == hints)
+  extras = if extra.is_empty() { [] } else { hints_in([extra]) }
+  in_title = hints_in(lines[..1]).filter(hint => extras.has(hint))
+  expect [1, 2, 3].any(rows => {
+    at_foot = hints_in(lines.last_items(rows))
+    at_foot.filter(hint => not extras.has(hint)).join("  ") == usual
+      and (at_foot.filter(hint => extras.has(hint)) + in_title).sorted() == extras.sorted()
+  })
 }
