@@ -1,4 +1,5 @@
 // The state of the interface, and what the user can do to it.
+import ./call { Call }
 import ./cover
 import ./directory { Directory, Id, Person }
 import ./hours { Day }
@@ -26,6 +27,9 @@ pub type App {
   pub selected_hit: Size = 0,
   // The pages that have been walked through. The last is shown, or the search if there are none.
   pub trail: List<Page> = [],
+  pub call: Call = Call.new(),
+  // The call had no room for the person whose page is open.
+  pub readonly was_refused: Bool = false,
   last_found: FoundWorking? = none,
   last_next: FoundNext? = none,
 }
@@ -68,18 +72,26 @@ pub fn App.accept_hit(edit self) {
 
 pub fn App.start_new_search(edit self) {
   @trail.clear()
+  @was_refused = false
   @search_for("")
 }
 
 pub fn App.open(edit self, id: Id) {
-  if @trail.last()?.id != some(id) { @trail.push(Page.new(@staff, id)) }
+  if @trail.last()?.id == some(id) { return }
+  @trail.push(Page.new(@staff, id))
+  @was_refused = false
 }
 
 pub fn App.select_link(edit self, row: Size) {
   if edit @trail.last() is some(page) { page.selected = row }
 }
 
-pub fn App.go_back(edit self) { _ = @trail.pop() }
+pub fn App.go_back(edit self) {
+  _ = @trail.pop()
+  @was_refused = false
+}
+
+pub fn App.add_to_call(edit self, id: Id) { @was_refused = not @call.add(id) }
 
 // The answer is kept, since finding it may take everyone's hours, and a key runs the view often.
 pub fn App.find_working(edit self, me: Id, id: Id, day: Day) -> Id? {

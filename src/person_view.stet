@@ -53,7 +53,11 @@ pub fn show(edit app: App, me: Id, page: Page, day: Day) {
       whole = next.map(sentence => summary.adding(sentence, columns, has_timeline: true))
       hours_view.show(app, me, page.id, day, whole else summary, has_timeline: true)
     } else {
-      ui.label(app.name_of(page.id), style: Style { bold: true, underline: true })
+      ui.row(gap: 2, () => {
+        ui.label(app.name_of(page.id), style: Style { bold: true, underline: true }, width: :fill)
+        call_status(app, page.id)
+      })
+
       presence(app, me, page.id, day, working, columns)
 
       // If the next shared hours need a row of their own, they wait for the shared manager.
@@ -87,6 +91,12 @@ pub fn keys(edit app: App, edit hints: Hints, me: Id, id: Id, day: Day) {
     if hints.is_pressed(:char('n'), "next", is_extra: true) { app.chosen_day = next }
   }
 
+  if app.call.colleagues.has(id) {
+    if hints.is_pressed(:char('a'), "drop", is_extra: true) { app.call.take_off(id) }
+  } else if id != me and hints.is_pressed(:char('a'), "add", is_extra: true) {
+    app.add_to_call(id)
+  }
+
   if hints.is_pressed(:escape, "back") { app.go_back() }
   if hints.is_pressed(:char('/'), "find") { app.start_new_search() }
   if hints.is_pressed(:char('q'), "quit") or ui.is_pressed(:char('q'), mods: :ctrl) { ui.quit() }
@@ -103,10 +113,19 @@ fn shortcut(edit app: App, edit hints: Hints, key: Char, help: Str, target: Id?)
 
 fn card(app: App, me: Id, id: Id, day: Day, working: Id?) {
   ui.panel(app.name_of(id), width: :fill, padding: (1, 0), () => ui.with_size((columns, _) => {
+    call_status(app, id)
     presence(app, me, id, day, working, columns)
     ui.separator()
     details(app, me, id, next: none)
   }))
+}
+
+fn call_status(app: App, id: Id) {
+  if app.call.colleagues.has(id) {
+    ui.label("On the call", style: Style { color: :green })
+  } else if app.was_refused {
+    ui.label("The call is full.", style: warning)
+  }
 }
 
 fn details(app: App, me: Id, id: Id, next: Text?) {

@@ -92,9 +92,9 @@ fn hints_in(lines: [Str]) -> List<Text> {
 test "at any width, the last rows have just the hints that apply, and none is split" {
   page_keys = "escape back  / find  q quit  d day (←→)"
   (keys, usual, extra) = each(
-    ("neev\r", "c cover  m manager  s shared  {page_keys}", "n next"),
-    ("soren\r", "c cover  w working  m manager  s shared  {page_keys}", "n next"),
-    ("peggy\r", "{page_keys}", ""),
+    ("neev\r", "c cover  m manager  s shared  {page_keys}", "n next  a add"),
+    ("soren\r", "c cover  w working  m manager  s shared  {page_keys}", "n next  a add"),
+    ("peggy\r", "{page_keys}", "a add"),
     ("neev\rd", "escape cancel", ""),
     ("neev\x04", "escape cancel", ""),
     ("neev", "escape clear  ctrl+d day  ctrl+q quit", ""),
