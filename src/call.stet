@@ -3,8 +3,10 @@ import ./directory { Id }
 
 const max_colleagues = 8
 
+pub type Minutes = Int where 15 <= it <= 240
+
 // I'm always on it too. The colleagues are in the order that they were added.
-pub type Call { pub readonly colleagues: List<Id> }
+pub type Call { pub readonly colleagues: List<Id>, pub minutes: Minutes = 30 }
   claim @colleagues.size <= 8 and @colleagues.all_distinct(each => each)
 
 pub fn Call.new() -> Call { Call { colleagues: [] } }

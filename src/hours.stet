@@ -17,7 +17,7 @@ const days_searched = 365
 pub data SharedDay { whole: Span, mine: List<Span>, theirs: List<Span>, both: List<Span> }
 
 // The person is on a shift from a date near this day, and has no absence on that date.
-spec fn is_at_work(person: Person, day: Day, moment: Moment) -> Bool {
+pub spec fn is_at_work(person: Person, day: Day, moment: Moment) -> Bool {
   any offset in -3..=3 { works_shift_from(person, day.plus_days(offset), moment) }
 }
 
@@ -27,7 +27,7 @@ spec fn works_shift_from(person: Person, began: Date?, moment: Moment) -> Bool {
     and every absence in person.absences { not falls_on(absence, date) }
 }
 
-spec fn is_during(person: Person, day: Day, moment: Moment) -> Bool {
+pub spec fn is_during(person: Person, day: Day, moment: Moment) -> Bool {
   person.schedule.moment(day, 0h) <= moment < person.schedule.moment(day, 24h)
 }
 
@@ -131,6 +131,15 @@ pub fn trimmed(person: Person, days: [Day]) -> Person {
   Person { ..person, absences }
 }
 
+// Returns the parts of these spans of one day in which the person is at work.
+pub fn at_work_during(person: Person, day: Day, spans: [Span]) -> List<Span> {
+  claim every moment: Moment {
+    covers(result, moment) == (covers(spans, moment) and is_at_work(person, day, moment))
+  }
+
+  overlap(work_around(person, day), spans)
+}
+
 fn work_around(person: Person, day: Day) -> List<Span> {
   claim every moment: Moment { covers(result, moment) == is_at_work(person, day, moment) }
 
@@ -149,7 +158,8 @@ fn work_around(person: Person, day: Day) -> List<Span> {
   merged(spans)
 }
 
-fn merged(spans: [Span]) -> List<Span> {
+// Joins the spans that touch or overlap.
+pub fn merged(spans: [Span]) -> List<Span> {
   claim every moment: Moment { covers(result, moment) == covers(spans, moment) }
 
   in_order = spans.sorted_by(each => each.start)

@@ -1,0 +1,92 @@
+import time
+import ./screens { sample }
+import ./staff_file
+
+fn moment(text: Str) -> Moment { time.parse(text) else panic("that's a time") }
+
+// Returns the times on my clock. Today is Monday 4 January, unless `now` says otherwise.
+fn times_for(
+  handles: Str,
+  minutes: Int = 30,
+  me: Str = "priya",
+  day: Str = "2027-01-06",
+  now: Str = "2027-01-04T12:00:00Z",
+  file: [u8] = sample,
+) -> List<Text> {
+  staff = staff_file.parse(file)
+  user = staff.find(me) else panic("that's an id")
+  var call = Call.new()
+  for handle in handles.words() { _ = call.add(staff.find(handle) else panic("that's an id")) }
+  call.minutes = minutes
+  chosen = time.Date.parse(day) else panic("that's a date")
+  clock = staff.people[user].schedule.zone
+  find(staff, Question.new(staff, user, call, chosen, moment(now))).times.map(each => {
+    "{clock.format("%-d %b %R", each.span.start)} to {clock.format("%-d %b %R", each.span.end)}"
+  })
+}
+
+test "a time is a whole stretch that's at least as long as the call" {
+  expect times_for("jose zoe", each(30, 90)) == [
+    "7 Jan 09:00 to 7 Jan 13:00",
+    "7 Jan 14:30 to 7 Jan 16:00",
+    "11 Jan 09:00 to 11 Jan 13:00",
+    "11 Jan 14:30 to 11 Jan 16:00",
+    "12 Jan 09:00 to 12 Jan 13:00",
+  ]
+  expect times_for("jose zoe", each(105, 240))
+    == [7, 11, 12, 14, 18].map(day => "{day} Jan 09:00 to {day} Jan 13:00")
+  expect times_for("linh shawn sean").is_empty()
+}
+
+test "midnight breaks nothing, but the search's start does" {
+  expect times_for("shawn", me: "lakshmi")[..2]
+    == ["6 Jan 00:00 to 6 Jan 04:30", "6 Jan 21:00 to 7 Jan 04:30"]
+}
+
+test "a longer call waits for the weeks when only one of our clocks has changed" {
+  expect times_for("shawn", 150)[0] == "15 Mar 14:00 to 15 Mar 17:00"
+}
+
+test "today begins at the first quarter hour that isn't past" {
+  (clock, first) = each(
+    ("11:15:00", "6 Jan 11:15 to 6 Jan 12:00"),
+    ("11:20:00", "6 Jan 11:30 to 6 Jan 12:00"),
+    ("11:30:00", "6 Jan 11:30 to 6 Jan 12:00"),
+    ("11:30:01", "7 Jan 09:00 to 7 Jan 12:00"),
+    ("11:31:00", "7 Jan 09:00 to 7 Jan 12:00"),
+    ("23:50:00", "7 Jan 09:00 to 7 Jan 12:00"),
+  )
+  expect times_for("linh", now: "2027-01-06T{clock}Z")[0] == first
+}
+
+test "today and its quarter hours are those of my own clock" {
+  // In Kolkata it's already 01:40 on Wednesday.
+  expect times_for("shawn", me: "lakshmi", now: "2027-01-05T20:10:00Z")[0]
+    == "6 Jan 01:45 to 6 Jan 04:30"
+
+  // Liberia's clocks were 44 minutes and 30 seconds behind UTC.
+  file = sample.replace("Europe/London", "Africa/Monrovia")
+  expect times_for("margaret", day: "1971-01-06", now: "1971-01-06T12:00:00Z", file: file)[0]
+    == "6 Jan 11:30 to 6 Jan 17:00"
+}
+
+fn everyone_working(hours: Str) -> List<u8> { sample.replace(`"mon-fri 09:00-17:00"`, hours) }
+
+test "shifts that touch are one stretch, which is cut where the search ends" {
+  file = everyone_working(`"mon-sun 06:00-18:00", "mon-sun 18:00-06:00"`)
+  expect times_for("sean", file: file) == ["6 Jan 00:00 to 6 Jan 00:00"]
+  expect times_for("sean", day: "9998-12-30", file: file) == ["30 Dec 00:00 to 1 Jan 00:00"]
+}
+
+test "a stretch is cut at the end of the 365th day before it's measured" {
+  file = everyone_working(`"wed 23:00-05:00"`).replace("2027-04-30", "2028-01-04")
+  here = file.replace("Europe/Copenhagen", "Europe/London")
+  expect times_for("soren", 60, file: here) == ["5 Jan 23:00 to 6 Jan 00:00"]
+  expect times_for("soren", 75, file: here).is_empty()
+}
+
+test "a stretch is measured in real minutes when the clocks change" {
+  file = everyone_working(`"sun 00:00-03:00"`)
+  expect times_for("sean", 180, day: "2027-03-28", file: file)[0] == "4 Apr 00:00 to 4 Apr 03:00"
+  expect times_for("sean", 240, file: file) == ["31 Oct 00:00 to 31 Oct 03:00"]
+}
