@@ -4,6 +4,7 @@ import ./cover
 import ./directory { Directory, Id, Person }
 import ./hours { Day }
 import ./page { Page }
+import ./plan { Plan, Question }
 import ./search { Hit, Index }
 
 // A question for `cover.find_working`, and its answer.
@@ -11,6 +12,9 @@ data FoundWorking { me: Id, id: Id, day: Day, working: Id? }
 
 // A question for `hours.next_shared_day`, and its answer.
 data FoundNext { me: Id, id: Id, day: Day, next: Day? }
+
+// A question for `plan.find`, and its answer.
+data FoundPlan { question: Question, plan: Plan }
 
 // The state is copied for each event, so the large parts are frozen.
 pub type App {
@@ -30,8 +34,12 @@ pub type App {
   pub call: Call = Call.new(),
   // The call had no room for the person whose page is open.
   pub readonly was_refused: Bool = false,
+  // The plan is shown in place of the page or the search.
+  pub readonly is_planning: Bool = false,
+  pub selected_time: Size = 0,
   last_found: FoundWorking? = none,
   last_next: FoundNext? = none,
+  last_plan: FoundPlan? = none,
 }
   // The list is never stale: it's this directory's answer to what's typed now.
   claim identical(@index.staff, @staff)
@@ -43,6 +51,8 @@ pub type App {
   claim if @last_next is some(found) {
     found.next == next_shared_day(@staff, found.me, found.id, found.day)
   }
+
+  claim if @last_plan is some(found) { found.plan == plan.find(@staff, found.question) }
 
 pub fn App.new(take staff: Directory, me: Id?) -> App {
   index = Index.new(staff)
@@ -72,6 +82,7 @@ pub fn App.accept_hit(edit self) {
 
 pub fn App.start_new_search(edit self) {
   @trail.clear()
+  @is_planning = false
   @was_refused = false
   @search_for("")
 }
@@ -92,6 +103,12 @@ pub fn App.go_back(edit self) {
 }
 
 pub fn App.add_to_call(edit self, id: Id) { @was_refused = not @call.add(id) }
+
+pub fn App.open_plan(edit self) {
+  (@is_planning, @selected_time, @was_refused) = (true, 0, false)
+}
+
+pub fn App.close_plan(edit self) { @is_planning = false }
 
 // The answer is kept, since finding it may take everyone's hours, and a key runs the view often.
 pub fn App.find_working(edit self, me: Id, id: Id, day: Day) -> Id? {
@@ -122,6 +139,22 @@ pub fn App.find_next(edit self, me: Id, id: Id, day: Day) -> Day? {
 fn next_shared_day(staff: Directory, me: Id, id: Id, day: Day) -> Day? {
   hours.next_shared_day(staff.people[me], staff.people[id], day)
 }
+
+// This answer is kept too. If it lists other times than before, the first of them is chosen.
+pub fn App.find_plan(edit self, me: Id, day: Day, now: Moment) -> Plan {
+  claim result == plan.find(@staff, Question.new(@staff, me, @call, day, now))
+
+  question = Question.new(@staff, me, @call, day, now)
+  if @last_plan is some(last) and last.question == question { return last.plan }
+
+  found = plan.find(@staff, question)
+  if @last_plan.map(last => ends_of(last.plan)) != some(ends_of(found)) { @selected_time = 0 }
+  @last_plan = FoundPlan { question, plan: found }
+  found
+}
+
+// A time that's under way begins later as the clock moves on, so it's known by its end.
+fn ends_of(found: Plan) -> List<Moment> { found.times.map(time => time.span.end) }
 
 // There's no day until it's known whose clock to read.
 pub fn App.today(self, now: Moment) -> Day? {

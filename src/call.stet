@@ -2,6 +2,7 @@
 import ./directory { Id }
 
 const max_colleagues = 8
+const minutes_per_step = 15
 
 pub type Minutes = Int where 15 <= it <= 240
 
@@ -27,4 +28,9 @@ pub fn Call.take_off(edit self, id: Id) {
   claim @colleagues == (old @colleagues).filter(each => each != id)
 
   @colleagues.retain(each => each != id)
+}
+
+// At either limit, the length stays as it is.
+pub fn Call.step_length(edit self, steps: Int) {
+  if Minutes.of(@minutes + steps * minutes_per_step) is some(minutes) { @minutes = minutes }
 }

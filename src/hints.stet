@@ -28,6 +28,9 @@ pub fn Hints.is_pressed(
   ui.is_pressed(key, mods: mods)
 }
 
+// This is for several keys that share one hint.
+pub fn Hints.offer(edit self, keys: Str, label: Str) { @offered.push(Hint { keys, label }) }
+
 pub fn Hints.clear(edit self) { @offered.clear() }
 
 pub fn Hints.layout(self, columns: Size, rows: Size) -> Layout {

@@ -97,6 +97,7 @@ pub fn keys(edit app: App, edit hints: Hints, me: Id, id: Id, day: Day) {
     app.add_to_call(id)
   }
 
+  if hints.is_pressed(:char('p'), "plan", is_extra: true) { app.open_plan() }
   if hints.is_pressed(:escape, "back") { app.go_back() }
   if hints.is_pressed(:char('/'), "find") { app.start_new_search() }
   if hints.is_pressed(:char('q'), "quit") or ui.is_pressed(:char('q'), mods: :ctrl) { ui.quit() }

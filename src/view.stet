@@ -7,6 +7,7 @@ import ./hints { Hints }
 import ./hours { Day }
 import ./names
 import ./person_view
+import ./plan_view
 import ./wording
 
 const muted = Style { dim: true }
@@ -30,7 +31,11 @@ pub fn show(edit app: App, now: Moment) {
 }
 
 fn page_keys(edit app: App, edit hints: Hints, now: Moment) {
-  if app.me is some(me) and app.day(now) is some(day) and app.trail.last() is some(opened) {
+  (some(me), some(day)) = (app.me, app.day(now)) else return search_keys(edit app, edit hints)
+  if app.is_planning {
+    plan_view.keys(edit app, edit hints, me, day, now)
+    day_keys(edit app, edit hints, day)
+  } else if app.trail.last() is some(opened) {
     person_view.keys(edit app, edit hints, me, opened.id, day)
     day_keys(edit app, edit hints, day)
   } else {
@@ -39,9 +44,11 @@ fn page_keys(edit app: App, edit hints: Hints, now: Moment) {
 }
 
 fn page(edit app: App, now: Moment) {
-  day = app.day(now)
-  if app.me is some(me) and day is some(shown) and app.trail.last() is some(opened) {
-    person_view.show(edit app, me, opened, shown)
+  (some(me), some(day)) = (app.me, app.day(now)) else return search_page(edit app, none)
+  if app.is_planning {
+    plan_view.show(edit app, me, day, now)
+  } else if app.trail.last() is some(opened) {
+    person_view.show(edit app, me, opened, day)
   } else {
     search_page(edit app, day)
   }
@@ -118,6 +125,9 @@ fn search_page(edit app: App, day: Day?) {
 fn search_keys(edit app: App, edit hints: Hints) {
   if not app.query.is_empty() and hints.is_pressed(:escape, "clear") { app.search_for("") }
   if app.me is not none and hints.is_pressed(:char('d'), "day", mods: :ctrl) { app.typed_day = "" }
+  if app.me is not none and hints.is_pressed(:char('p'), "plan", mods: :ctrl, is_extra: true) {
+    app.open_plan()
+  }
 
   if hints.is_pressed(:char('q'), "quit", mods: :ctrl) { ui.quit() }
 }

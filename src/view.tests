@@ -92,13 +92,13 @@ fn hints_in(lines: [Str]) -> List<Text> {
 test "at any width, the last rows have just the hints that apply, and none is split" {
   page_keys = "escape back  / find  q quit  d day (←→)"
   (keys, usual, extra) = each(
-    ("neev\r", "c cover  m manager  s shared  {page_keys}", "n next  a add"),
-    ("soren\r", "c cover  w working  m manager  s shared  {page_keys}", "n next  a add"),
-    ("peggy\r", "{page_keys}", "a add"),
+    ("neev\r", "c cover  m manager  s shared  {page_keys}", "n next  a add  p plan"),
+    ("soren\r", "c cover  w working  m manager  s shared  {page_keys}", "n next  a add  p plan"),
+    ("peggy\r", "{page_keys}", "a add  p plan"),
     ("neev\rd", "escape cancel", ""),
     ("neev\x04", "escape cancel", ""),
-    ("neev", "escape clear  ctrl+d day  ctrl+q quit", ""),
-    ("", "ctrl+d day  ctrl+q quit", ""),
+    ("neev", "escape clear  ctrl+d day  ctrl+q quit", "ctrl+p plan"),
+    ("", "ctrl+d day  ctrl+q quit", "ctrl+p plan"),
   )
 
   // An extra hint is either in those rows or in the title bar.

@@ -8,13 +8,26 @@ import ./hours { Day }
 import ./leave
 import ./schedule { Span }
 
-pub fn date(day: Date) -> Text { zone.format("%a %-d %b %Y", day.start_of_day()) }
+const date_pattern = "%a %-d %b %Y"
+
+pub fn date(day: Date) -> Text { zone.format(date_pattern, day.start_of_day()) }
 
 pub fn times(spans: [Span], clock: Zone, has_weekday: Bool = false) -> Text {
   start_pattern = if has_weekday { "%a %R" } else { "%R" }
   spans
     .map(span => "{clock.format(start_pattern, span.start)}–{end_time(span.end, clock)}")
     .join(", ")
+}
+
+pub fn stretch(span: Span, clock: Zone) -> Text { dated(span, clock, date_pattern) }
+
+pub fn weekday_stretch(span: Span, clock: Zone) -> Text { dated(span, clock, "%a") }
+
+fn dated(span: Span, clock: Zone, pattern: Str) -> Text {
+  last = span.end - 1ms
+  ends_later = clock.to_local(span.start).date < clock.to_local(last).date
+  end_date = if ends_later { "{clock.format(pattern, last)} " } else { "" }
+  "{clock.format("{pattern} %R", span.start)}–{end_date}{end_time(span.end, clock)}"
 }
 
 // The end of a day is 24:00, as in the file, even if the clocks jump at that moment.

@@ -1,0 +1,131 @@
+import ./screens { has_line, sample, screen_after }
+
+const up = "\x1b[A"
+const down = "\x1b[B"
+const eight = ["jose", "zoe", "sean", "peggy", "krzysztof", "francois", "neev", "shivawn"]
+
+// Returns the screen after `me` has added these people, opened the plan and typed these keys. Today
+// is Monday 4 January, and the chosen day is Wednesday.
+fn plan_of(
+  names: [Str],
+  keys: Str = "",
+  me: Str = "priya",
+  size: (Int, Int) = (80, 24),
+  file: [u8] = sample,
+) -> Text {
+  adding = names.map(name => "{name}\ra/").join("")
+  all_keys = "\x042027-01-06\r{adding}\x10{keys}"
+  screen_after(all_keys, me: me, at: "2027-01-04T12:00:00Z", size: size, file: file)
+}
+
+fn times_in(screen: Str) -> List<Text> {
+  screen.lines()[1..].filter(line => line.contains(" 2027 ")).map(line => "{line.trim()}")
+}
+
+test "the plan opens from a page or the search, and Esc goes back" {
+  expect screen_after("sean\r").contains("p plan") and screen_after("").contains("ctrl+p plan")
+  expect screen_after("sean\rp") == screen_after("se\x10")
+  expect screen_after("sean\rp").contains("To add someone, open their page and press a.")
+  expect screen_after("sean\rmp\x1b") == screen_after("sean\rm")
+  expect screen_after("se{down}\x10\x1b\r") == screen_after("se{down}\r")
+  expect screen_after("sean\rp/") == screen_after("")
+}
+
+test "there's no plan until I've said who I am" {
+  expect screen_after("\x10", me: "") == screen_after("", me: "")
+}
+
+test "it lists five times, and the chosen one on each colleague's clock" {
+  screen = plan_of(["jose", "zoe"], down)
+  expect times_in(screen) == [
+    "Thu 7 Jan 2027 09:00–13:00",
+    "Thu 7 Jan 2027 14:30–16:00",
+    "Mon 11 Jan 2027 09:00–13:00",
+    "Mon 11 Jan 2027 14:30–16:00",
+    "Tue 12 Jan 2027 09:00–13:00",
+  ]
+  expect has_line(screen, ["1 José Núñez", "Thu 15:30–17:00"])
+  expect has_line(screen, ["2 Zoë van der Berg", "Thu 15:30–17:00"])
+  expect plan_of(["jose", "zoe"], down + up) == plan_of(["jose", "zoe"])
+}
+
+test "+ and - change the length, from 15 to 240 minutes" {
+  both = ["jose", "zoe"]
+  expect plan_of(both).contains("\n30 minutes") and plan_of(both, "---").contains("\n15 minutes")
+  expect plan_of(both, "{down}++++") == plan_of(both, down).replace("30 minutes", "90 minutes")
+  mornings =
+    ["Thu 7", "Mon 11", "Tue 12", "Thu 14", "Mon 18"].map(day => "{day} Jan 2027 09:00–13:00")
+  expect times_in(plan_of(both, "+++++")) == mornings
+  longest = plan_of(both, "+".repeat(14))
+  expect longest.contains("240 minutes") and times_in(longest) == mornings
+  expect plan_of(both, "+".repeat(15)) == longest
+  expect plan_of(both, "+/sean\rp") == plan_of(both, "+")
+}
+
+test "when other times are listed, the first is chosen" {
+  expect plan_of(["jose", "zoe"], "{down}+++++") == plan_of(["jose", "zoe"], "+++++")
+  expect plan_of(["jose", "zoe"], "{down}\x1b\x10") == plan_of(["jose", "zoe"])
+}
+
+test "the day changes as it does on a page" {
+  expect times_in(plan_of(["linh"], "\x1b[C"))[0] == "Thu 7 Jan 2027 09:00–12:00"
+  expect times_in(plan_of(["linh"], "\x1b[D"))[0] == "Tue 5 Jan 2027 09:00–12:00"
+  expect times_in(plan_of(["linh"], "d2027-02-01\r"))[0] == "Mon 1 Feb 2027 09:00–12:00"
+  expect times_in(plan_of(["linh"], "t"))[0] == "Tue 5 Jan 2027 09:00–12:00"
+  expect screen_after("linh\rap", at: "2027-01-06T11:20:00Z").contains("Wed 6 Jan 2027 11:30–12:00")
+}
+
+test "a number takes that colleague off" {
+  three = ["linh", "shawn", "sean"]
+  expect plan_of(three).contains("No time suits everyone in the next year.")
+  expect plan_of(three, each("0", "4")) == plan_of(three)
+  screen = plan_of(three, "2")
+  expect screen.contains("2 Seán Murphy") and not screen.contains("Shawn")
+  expect times_in(screen)[0] == "Wed 6 Jan 2027 09:00–12:00"
+  expect plan_of(three, "111") == plan_of([])
+}
+
+test "a ninth colleague becomes number 8 once another is taken off" {
+  expect plan_of(eight + ["robert"]) == plan_of(eight)
+  expect plan_of(eight + ["robert", "zoe", "robert"]).contains("8 Robert Schmidt")
+}
+
+test "an end on a later date shows that date" {
+  first = plan_of(["shawn"], me: "lakshmi")
+  expect times_in(first)[..2]
+    == ["Wed 6 Jan 2027 00:00–04:30", "Wed 6 Jan 2027 21:00–Thu 7 Jan 2027 04:30"]
+  expect has_line(first, ["1 Shawn Wright", "Tue 12:30–17:00"])
+  expect has_line(plan_of(["shawn"], down, me: "lakshmi"), ["1 Shawn Wright", "Wed 09:30–17:00"])
+  expect has_line(plan_of(["lakshmi"], me: "shawn"), ["1 Lakshmi Iyer", "Wed 21:00–Thu 04:30"])
+
+  always = sample.replace("mon-fri 09:00-17:00", "mon-sun 00:00-24:00")
+  expect times_in(plan_of(["sean"], file: always)) == ["Wed 6 Jan 2027 00:00–Wed 5 Jan 2028 24:00"]
+}
+
+test "at 80x24, five times and eight colleagues are in view together" {
+  screen = plan_of(eight, file: sample.replace("Murphy", "Murphy ".repeat(each(1, 20))))
+  expect times_in(screen).size == 5
+  for number in 1..=8 {
+    expect screen.lines().any(line => line.starts_with("{number} ") and line.contains(":00–"))
+  }
+}
+
+test "from 40x10 up, the chosen time is in view, or that there's none" {
+  size = (each(40, 42, 79), each(10, 11, 14, 24))
+  expect plan_of(eight, down.repeat(4), size: size).contains("Thu 21 Jan 2027 09:00–13:00")
+  overnight = plan_of(["shawn"], down.repeat(4), me: "lakshmi", size: size)
+  expect overnight.contains("Tue 12 Jan 2027 21:00–")
+    and overnight.contains("Wed 13 Jan 2027 04:30")
+  expect plan_of(eight[..6] + ["linh", "shawn"], size: size)
+    .contains("No time suits everyone in the next year.")
+}
+
+test "the plan hints at the keys that work" {
+  rest = "+/- length  escape back  / find  q quit  d day (←→)"
+  (screen, hints) = each(
+    (plan_of([], size: (100, 24)), rest),
+    (plan_of(["jose"], size: (100, 24)), "↑↓ time  1 drop  {rest}"),
+    (plan_of(["linh", "shawn"], size: (100, 24)), "1-2 drop  {rest}"),
+  )
+  expect screen.lines().last() == some(hints[..])
+}
