@@ -13,7 +13,11 @@ pub data Question { me: Id, call: Call, day: Day, from: Moment }
 // There's one attendee for each colleague, in the call's order.
 pub data Time { span: Span, attendees: List<Id> }
 
-pub data Plan { times: List<Time> }
+// The first time that the rest would have, without the colleague at this place in the call.
+pub data Fallback { without: Size, time: Time }
+
+// There are only fallbacks if there are no times.
+pub data Plan { times: List<Time>, fallbacks: List<Fallback> }
 
 // Who would attend on one day of mine, besides me.
 data Roster { day: Day, attendees: List<Id> }
@@ -33,7 +37,9 @@ fn next_quarter_hour(clock: Zone, now: Moment) -> Moment {
 pub fn find(staff: Directory, question: Question) -> Plan {
   rosters = rosters_for(question)
   search = Search.new(staff, question, rosters)
-  Plan { times: search.first_times(rosters) }
+  times = search.first_times(rosters)
+  needs_fallbacks = times.is_empty() and question.call.colleagues.size >= 2
+  Plan { times, fallbacks: if needs_fallbacks { search.fallbacks(rosters) } else { [] } }
 }
 
 fn rosters_for(question: Question) -> List<Roster> {
@@ -51,6 +57,24 @@ fn Search.new(staff: Directory, question: Question, rosters: [Roster]) -> Search
   }
 
   Search { question, people }
+}
+
+fn Search.fallbacks(self, rosters: [Roster]) -> List<Fallback> {
+  var found = List<Fallback>()
+  for place in 0..@question.call.colleagues.size {
+    if @first_times(without(rosters, place)).first() is some(time) {
+      found.push(Fallback { without: place, time })
+    }
+  }
+
+  found
+}
+
+fn without(rosters: [Roster], place: Size) -> List<Roster> {
+  rosters.map(roster => Roster {
+    day: roster.day,
+    attendees: roster.attendees[..place] + roster.attendees[place + 1..],
+  })
 }
 
 fn Search.first_times(self, rosters: [Roster]) -> List<Time> {

@@ -42,15 +42,28 @@ pub fn show(edit app: App, me: Id, day: Day, now: Moment) {
     if app.call.colleagues.is_empty() {
       ui.text("Nobody else is on the call. To add someone, open their page and press a.")
     } else if found.times.is_empty() {
-      nothing_suits(app)
+      nothing_suits(app, me, found, columns)
     } else {
       times_and_colleagues(edit app, me, found, columns, rows)
     }
   }))
 }
 
-fn nothing_suits(app: App) {
+fn nothing_suits(app: App, me: Id, found: Plan, columns: Size) {
   ui.text("No time suits everyone in the next year.", style: warning)
+  for fallback in found.fallbacks {
+    who = "Without {app.name_of(app.call.colleagues[fallback.without])}:"
+    when = wording.stretch(fallback.time.span, app.person(me).schedule.zone)
+    whole = "{who} {when}"
+    rows = if tui.display_width(whole) <= columns {
+      whole
+    } else {
+      "{who}\n{fitted("  {when}", columns)}"
+    }
+
+    for row in rows.lines() { ui.label(row) }
+  }
+
   ui.label("Colleagues", style: muted)
   for at, id in app.call.colleagues { ui.label("{at + 1} {app.name_of(id)}") }
 }

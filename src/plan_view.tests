@@ -129,3 +129,21 @@ test "the plan hints at the keys that work" {
   )
   expect screen.lines().last() == some(hints[..])
 }
+
+test "when nothing suits, it gives the first time without each colleague who makes a difference" {
+  expect times_in(plan_of(["linh", "shawn", "sean"])) == [
+    "Without Nguyễn Thị Linh: Wed 6 Jan 2027 15:00–17:00",
+    "Without Shawn Wright: Wed 6 Jan 2027 09:00–12:00",
+  ]
+  expect times_in(plan_of(["linh", "shawn", "sean"], "+".repeat(11)))
+    == ["Without Shawn Wright: Mon 29 Mar 2027 09:00–13:00"]
+  expect not plan_of(["linh", "sean"]).contains("Without")
+
+  alone = plan_of(["linh"], me: "shawn")
+  expect alone.contains("No time suits everyone") and not alone.contains("Without")
+}
+
+test "on a narrow screen, a time without someone is on the row below their name" {
+  expect plan_of(["linh", "shawn"], size: (40, 10))
+    .contains("Without Shawn Wright:\n  Wed 6 Jan 2027 09:00–12:00")
+}
