@@ -7,7 +7,11 @@ const minutes_per_step = 15
 pub type Minutes = Int where 15 <= it <= 240
 
 // I'm always on it too. The colleagues are in the order that they were added.
-pub type Call { pub readonly colleagues: List<Id>, pub minutes: Minutes = 30 }
+pub type Call {
+  pub readonly colleagues: List<Id>,
+  pub minutes: Minutes = 30,
+  pub allows_stand_ins: Bool = false,
+}
   claim @colleagues.size <= 8 and @colleagues.all_distinct(each => each)
 
 pub fn Call.new() -> Call { Call { colleagues: [] } }

@@ -1,6 +1,7 @@
 // Finds the times at which everyone on a call is at work.
 import zone { Zone }
 import ./call { Call }
+import ./cover_calendar { CoverCalendar }
 import ./directory { Directory, Id, Person }
 import ./hours { Day }
 import ./schedule { Span }
@@ -10,7 +11,7 @@ const max_times = 5
 // The search covers a year from `day`, but nothing before `from`.
 pub data Question { me: Id, call: Call, day: Day, from: Moment }
 
-// There's one attendee for each colleague, in the call's order.
+// There's one attendee for each colleague, in the call's order: that colleague, or their stand-in.
 pub data Time { span: Span, attendees: List<Id> }
 
 // The first time that the rest would have, without the colleague at this place in the call.
@@ -35,15 +36,32 @@ fn next_quarter_hour(clock: Zone, now: Moment) -> Moment {
 }
 
 pub fn find(staff: Directory, question: Question) -> Plan {
-  rosters = rosters_for(question)
+  rosters = rosters_for(staff, question)
   search = Search.new(staff, question, rosters)
   times = search.first_times(rosters)
   needs_fallbacks = times.is_empty() and question.call.colleagues.size >= 2
   Plan { times, fallbacks: if needs_fallbacks { search.fallbacks(rosters) } else { [] } }
 }
 
-fn rosters_for(question: Question) -> List<Roster> {
-  hours.year_from(question.day).map(day => Roster { day, attendees: question.call.colleagues })
+fn rosters_for(staff: Directory, question: Question) -> List<Roster> {
+  days = hours.year_from(question.day)
+  colleagues = question.call.colleagues
+  if not question.call.allows_stand_ins {
+    return days.map(day => Roster { day, attendees: colleagues })
+  }
+
+  var calendar = CoverCalendar.new(staff), rosters = List<Roster>()
+  for day in days {
+    var attendees = List<Id>()
+    for id in colleagues {
+      suggested = calendar.suggested(staff, id, day)
+      attendees.push(if suggested is some(other) and other != question.me { other } else { id })
+    }
+
+    rosters.push(Roster { day, attendees })
+  }
+
+  rosters
 }
 
 // `people` has me and everyone who may attend, with just the absences that matter this year.

@@ -30,6 +30,10 @@ pub fn keys(edit app: App, edit hints: Hints, me: Id, day: Day, now: Moment) {
   hints.offer("+/-", "length")
   if ui.is_pressed(:char('+')) { app.call.step_length(1) }
   if ui.is_pressed(:char('-')) { app.call.step_length(-1) }
+  if hints.is_pressed(:char('c'), "cover") {
+    app.call.allows_stand_ins = not app.call.allows_stand_ins
+  }
+
   if hints.is_pressed(:escape, "back") { app.close_plan() }
   if hints.is_pressed(:char('/'), "find") { app.start_new_search() }
   if hints.is_pressed(:char('q'), "quit") or ui.is_pressed(:char('q'), mods: :ctrl) { ui.quit() }
@@ -37,7 +41,11 @@ pub fn keys(edit app: App, edit hints: Hints, me: Id, day: Day, now: Moment) {
 
 pub fn show(edit app: App, me: Id, day: Day, now: Moment) {
   found = app.find_plan(me, day, now)
-  ui.label("{app.call.minutes} minutes", style: Style { bold: true })
+  stand_ins = if app.call.allows_stand_ins { "on" } else { "off" }
+  ui.label("{app.call.minutes} minutes · Cover may stand in: {stand_ins}", style: Style {
+    bold: true,
+  })
+
   ui.component("plan", () => ui.with_size((columns, rows) => {
     if app.call.colleagues.is_empty() {
       ui.text("Nobody else is on the call. To add someone, open their page and press a.")
@@ -102,11 +110,17 @@ data Seats { names: List<Text>, times: List<Text> }
 
 fn Seats.new(app: App, time: Time) -> Seats {
   Seats {
-    names: List.filled_by(time.attendees.size, at => "{at + 1} {app.name_of(time.attendees[at])}"),
+    names: List.filled_by(time.attendees.size, at => seat_name(app, at, time.attendees[at])),
     times: time.attendees.map(
       id => wording.weekday_stretch(time.span, app.person(id).schedule.zone)
     ),
   }
+}
+
+fn seat_name(app: App, at: Size, attendee: Id) -> Text {
+  colleague = app.call.colleagues[at]
+  name = "{at + 1} {app.name_of(attendee)}"
+  if attendee == colleague { name } else { "{name} for {app.name_of(colleague)}" }
 }
 
 fn widest(texts: [Text]) -> Size { texts.map(text => tui.display_width(text)).max() else 0 }

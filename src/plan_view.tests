@@ -121,7 +121,7 @@ test "from 40x10 up, the chosen time is in view, or that there's none" {
 }
 
 test "the plan hints at the keys that work" {
-  rest = "+/- length  escape back  / find  q quit  d day (←→)"
+  rest = "+/- length  c cover  escape back  / find  q quit  d day (←→)"
   (screen, hints) = each(
     (plan_of([], size: (100, 24)), rest),
     (plan_of(["jose"], size: (100, 24)), "↑↓ time  1 drop  {rest}"),
@@ -146,4 +146,59 @@ test "when nothing suits, it gives the first time without each colleague who mak
 test "on a narrow screen, a time without someone is on the row below their name" {
   expect plan_of(["linh", "shawn"], size: (40, 10))
     .contains("Without Shawn Wright:\n  Wed 6 Jan 2027 09:00–12:00")
+}
+
+test "cover stands in only while that's turned on" {
+  off = plan_of(["shivawn"])
+  expect off.contains("Cover may stand in: off")
+    and times_in(off)[0] == "Mon 18 Jan 2027 09:00–17:00"
+  expect plan_of(["shivawn"], "cc") == off
+
+  on = plan_of(["shivawn"], "c")
+  expect on.contains("Cover may stand in: on") and plan_of(["shivawn"], "c/\x10") == on
+  expect times_in(on)[..2] == ["Wed 6 Jan 2027 09:00–12:00", "Thu 7 Jan 2027 09:00–16:00"]
+  expect has_line(on, ["1 Nguyễn Thị Linh for Siobhán O'Connor", "Wed 16:00–19:00"])
+  expect has_line(plan_of(["shivawn"], "c{down}"), [
+    "1 Krzysztof Wałęsa for Siobhán O'Connor",
+    "Thu 10:00–17:00",
+  ])
+}
+
+test "the stand-in follows the date, until the colleague is back" {
+  for at, (time, row) in [
+    ("Wed 6 Jan 2027 14:00–17:00", "1 Robert Schmidt for Niamh Byrne  Wed 09:00–12:00"),
+    ("Thu 7 Jan 2027 14:00–17:00", "1 Robert Schmidt for Niamh Byrne  Thu 09:00–12:00"),
+    ("Fri 8 Jan 2027 09:00–16:00", "1 François Lefèvre for Niamh Byrne  Fri 10:00–17:00"),
+    ("Mon 11 Jan 2027 09:00–17:00", "1 Niamh Byrne  Mon 09:00–17:00"),
+    ("Tue 12 Jan 2027 09:00–17:00", "1 Niamh Byrne  Tue 09:00–17:00"),
+  ] {
+    screen = plan_of(["neev"], "c{down.repeat(at)}")
+    expect times_in(screen)[at] == time and screen.contains(row)
+  }
+}
+
+test "I don't stand in" {
+  expect times_in(plan_of(["francois"], "c", me: "shawn"))[0] == "Fri 8 Jan 2027 09:00–10:00"
+}
+
+test "one person may stand in for several, and be on the call too" {
+  screen = plan_of(["shivawn", "krzysztof", "linh"], "c")
+  expect times_in(screen)[0] == "Wed 6 Jan 2027 09:00–12:00"
+  expect screen.count("Nguyễn Thị Linh") == 3 and screen.count("Wed 16:00–19:00") == 3
+}
+
+test "a stretch ends where a replacement begins, ends or changes" {
+  file = sample.replace("mon-fri 09:00-17:00", "mon-sun 00:00-24:00")
+  expect times_in(plan_of(["neev"], "cd2027-01-02\r", me: "sean", file: file)) == [
+    "Sat 2 Jan 2027 00:00–Sun 3 Jan 2027 24:00",
+    "Mon 4 Jan 2027 00:00–23:00",  // François's own absence begins at midnight in Paris.
+    "Tue 5 Jan 2027 00:00–Thu 7 Jan 2027 24:00",
+    "Fri 8 Jan 2027 00:00–24:00",
+    "Sat 9 Jan 2027 00:00–Sat 1 Jan 2028 24:00",
+  ]
+}
+
+test "at 40 columns, a stand-in's time goes below their name" {
+  expect plan_of(["shivawn"], "c", size: (40, 10))
+    .contains("1 Nguyễn Thị Linh for Siobhán O'Connor\n  Wed 16:00–19:00")
 }
