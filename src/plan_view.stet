@@ -97,7 +97,9 @@ fn times_and_colleagues(edit app: App, me: Id, found: Plan, columns: Size, rows:
     at => ui.text(items[at]),
   )
   if height < left { ui.label("Colleagues, on their own clocks", style: muted) }
-  seats.show(columns, is_stacked)
+
+  // If some rows are cut off, the last column is for the ellipsis.
+  seats.show(if left < height { max(columns - 1, 0) } else { columns }, is_stacked)
 }
 
 // A time that's too wide for a row, beside the scrollbar, has its end on the next.

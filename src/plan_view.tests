@@ -202,3 +202,29 @@ test "at 40 columns, a stand-in's time goes below their name" {
   expect plan_of(["shivawn"], "c", size: (40, 10))
     .contains("1 Nguyễn Thị Linh for Siobhán O'Connor\n  Wed 16:00–19:00")
 }
+
+test "on a small screen, whichever time is chosen is whole, among times of one row and two" {
+  file = sample
+    .replace(`"sun-thu 21:00-05:00"`, `"sun-thu 21:00-05:00", "mon-fri 06:00-08:00"`)
+    .replace("mon-fri 09:00-17:00", "mon-sun 00:00-24:00")
+  names = ["sean", "peggy", "shawn", "robert", "xiao"][..each(1..=5)]
+  at = each(0..5)
+  chosen = times_in(plan_of(names, me: "lakshmi", file: file))[at]
+  screen = plan_of(names, down.repeat(at), me: "lakshmi", size: (40, each(10..=12)), file: file)
+  expect screen.replace("┃", "").words().list().join("").contains(chosen.replace(" ", ""))
+}
+
+test "the mark for colleagues who are cut off hides nobody's time" {
+  lines = plan_of(eight, "c", size: (40, 10)).lines()
+  expect lines[7].starts_with("5 ") and lines[7].ends_with("16:00–17:00…")
+}
+
+test "no keys in the plan panic, on a screen of any size" (
+  choices: List<u8>,
+  columns: u8,
+  rows: u8,
+) {
+  keys = ["1", "2", "c", "+++", "-", "t", "\x1b[C", "\x1b[F", up, down, "\x1bjose\rap", "d\r"]
+  typed = choices.first_items(8).map(choice => keys[choice % keys.size]).join("")
+  _ = plan_of(["neev", "linh", "shivawn"], typed, size: (columns, rows % 30))
+}

@@ -61,7 +61,9 @@ test "a day that doesn't exist is refused" {
 }
 
 test "no walk on a screen of any size panics" (choices: List<u8>, columns: u8, rows: u8) {
-  keys = ["neev\r", "s", "\r", "c", "m", "d", "t", "/", "\x1b", "\x1b[A", "\x1b[B", "\x1b[C", "\t"]
+  keys: List<Str> = [
+    "neev\r", "s", "\r", "c", "m", "d", "t", "/", "\x1b", "\x1b[A", "\x1b[B", "\x1b[C", "\t",
+  ] + ["n", "a", "p", "\x10", "1", "+", "-", "/linh\rap", "/shawn\rap"]
   now = time.parse("2027-01-06T12:00:00Z") else panic("that's a time")
   var app = App.new(staff_file.parse(sample), none), session = ui.Session.new((columns, rows % 50))
   for choice in choices.first_items(20) {
@@ -110,4 +112,17 @@ test "at any width, the last rows have just the hints that apply, and none is sp
     at_foot.filter(hint => not extras.has(hint)).join("  ") == usual
       and (at_foot.filter(hint => extras.has(hint)) + in_title).sorted() == extras.sorted()
   })
+}
+
+test "on a small screen, the extra hints take no row, and the day stays in view" {
+  size = (each(40, 41, 45, 50, 60, 79, 80), each(10, 12, 22))
+  page = screen_after(each("soren\r", "soren\ra", "soren\rd2027-01-13\ra"), size: size)
+  expect page.contains("n next") and page.contains("p plan") and page.contains(" Jan 2027")
+  expect page.contains("a add") != page.contains("a drop")
+  foot = page.lines().last_items(if size.0 < 80 { 2 } else { 1 })
+  expect foot[0].starts_with("c cover")
+
+  search = screen_after("s", size: size)
+  expect search.contains("ctrl+p plan") and search.contains("Today, Wed 6 Jan 2027")
+  expect search.lines().last_items(1)[0].starts_with("escape clear")
 }
