@@ -1,4 +1,9 @@
+import random
 import time
+import tzdata
+import ./cover
+import ./directory { Absence }
+import ./schedule { Schedule, Shift }
 import ./screens { sample }
 import ./staff_file
 
@@ -89,4 +94,114 @@ test "a stretch is measured in real minutes when the clocks change" {
   file = everyone_working(`"sun 00:00-03:00"`)
   expect times_for("sean", 180, day: "2027-03-28", file: file)[0] == "4 Apr 00:00 to 4 Apr 03:00"
   expect times_for("sean", 240, file: file) == ["31 Oct 00:00 to 31 Oct 03:00"]
+}
+
+// The rest of this file compares the plan with a model, which reads everyone's wall clock at each
+// half hour of the year.
+const places = ["Europe/Berlin", "Asia/Kolkata", "Pacific/Kiritimati", "Pacific/Pago_Pago"]
+
+// Berlin's clocks go forward on the 28th.
+fn march(day: Int) -> time.Date {
+  time.Date.of(2027, 3, 1)?.plus_days(day - 1) else panic("that's near March")
+}
+
+fn anyone_below(edit rng: random.Rng, count: Int) -> Id? {
+  drawn = rng.below(count + 1)
+  if drawn < count { Id(drawn) } else { none }
+}
+
+fn any_shift(edit rng: random.Rng) -> Shift {
+  (start, hours) = if rng.below(4) == 0 { (0, 24) } else { (rng.below(24), 1 + rng.below(23)) }
+  weekdays = [1, 2, 3, 4, 5, 6, 7].filter(_ => rng.below(4) > 0)
+  Shift { weekdays, start: 1h * start, end: 1h * (start + hours) }
+}
+
+fn any_absence(edit rng: random.Rng) -> Absence {
+  first = 22 + rng.below(12)
+  days = if rng.below(5) == 0 { 355 + rng.below(15) } else { rng.below(4) }
+  Absence {
+    first_day: march(first),
+    last_day: march(first + days),
+    substitute: anyone_below(edit rng, 5),
+  }
+}
+
+fn any_company(edit rng: random.Rng) -> Directory {
+  Directory.new(List.filled_by(5, i => Person {
+    handle: "p{i}",
+    name: "Person {i}",
+    manager: anyone_below(edit rng, i),
+    substitute: anyone_below(edit rng, 5),
+    schedule: Schedule {
+      zone: Frozen.of(tzdata.load(places[rng.below(places.size)]) else panic("that's a zone")),
+      shifts: List.filled_by(1 + rng.below(2), _ => any_shift(edit rng)),
+    },
+    absences: List.filled_by(rng.below(3), _ => any_absence(edit rng)),
+  }))
+}
+
+fn is_working(person: Person, at: Moment) -> Bool {
+  wall = person.schedule.zone.to_local(at)
+  [0, 1].any(days_ago => {
+    began = wall.date.plus_days(-days_ago) else panic("it's 2027")
+    elapsed = Duration.from_ms(wall.time.ms_since_midnight()) + 24h * days_ago
+    not person.is_away(began) and person.schedule.shifts.any(shift => {
+      shift.weekdays.has(began.weekday()) and shift.start <= elapsed < shift.end
+    })
+  })
+}
+
+fn model_times(staff: Directory, question: Question, colleagues: [Id]) -> List<Time> {
+  user = staff.people[question.me]
+  var stretches = List<Time>()
+  for step in -48..48 * 367 {
+    at = question.day.start_of_day() + 30m * step
+    date = user.schedule.zone.to_local(at).date
+    is_searched = 0 <= date.day_number() - question.day.day_number() < 365
+    if not is_searched or not is_working(user, at) { continue }
+
+    attendees = colleagues.map(id => {
+      asked = if question.call.allows_stand_ins {
+        cover.find(staff, id, date)?.suggested()
+      } else {
+        none
+      }
+
+      if asked == some(question.me) { id } else { asked else id }
+    })
+
+    if not attendees.all(id => is_working(staff.people[id], at)) { continue }
+    if edit stretches.last() is some(last) and last.span.end == at and last.attendees == attendees {
+      last.span.end = at + 30m
+    } else {
+      stretches.push(Time { span: Span { start: at, end: at + 30m }, attendees })
+    }
+  }
+
+  stretches.retain(each => each.span.end - each.span.start >= 1m * question.call.minutes)
+  stretches.first_items(5)
+}
+
+test "the plan agrees with everyone's wall clock" {
+  var rng = random.new(each(0..120))
+  staff = any_company(edit rng)
+  var call = Call.new()
+  for _ in 0..1 + rng.below(5) { _ = call.add(Id(1 + rng.below(4))) }
+  call.minutes = 15 * (1 + rng.below(16))
+  call.allows_stand_ins = rng.below(3) > 0
+  question = Question.new(staff, Id(0), call, march(24 + rng.below(4)), Moment.epoch())
+
+  found = find(staff, question)
+  expect found.times == model_times(staff, question, call.colleagues)
+
+  var fallbacks = List<Fallback>()
+  for place, left_out in call.colleagues {
+    if not found.times.is_empty() or call.colleagues.size < 2 { break }
+    rest = call.colleagues.filter(id => id != left_out)
+    if model_times(staff, question, rest).first() is some(first) {
+      fallbacks.push(Fallback { without: place, time: first })
+    }
+  }
+
+  expect found.fallbacks == fallbacks
 }
