@@ -19,10 +19,9 @@ const nothing_shared = "No hours in common."
 // What's said of the hours, and the title of their box if it's drawn.
 pub data Summary { title: Text = box_title, words: Text }
 
-pub fn Summary.new(app: App, me: Id, id: Id, day: Day) -> Summary {
+pub fn Summary.new(app: App, me: Id, id: Id, shared: SharedDay, day: Day) -> Summary {
   user = app.person(me)
   colleague = app.person(id)
-  shared = hours.compare(user, colleague, day)
   Summary {
     words: if id == me {
       own_summary(user, shared, day)
@@ -57,12 +56,11 @@ fn Summary.rows(self, columns: Size, has_timeline: Bool) -> Size {
   tui.wrap([Run { text: @words }], width).size
 }
 
-pub fn show(app: App, me: Id, id: Id, day: Day, said: Summary, has_timeline: Bool) {
+pub fn show(app: App, me: Id, id: Id, shared: SharedDay, said: Summary, has_timeline: Bool) {
   if not has_timeline { return ui.text(said.words) }
 
   user = app.person(me)
   colleague = app.person(id)
-  shared = hours.compare(user, colleague, day)
   ui.panel(said.title, padding: (1, 0), () => {
     ui.text(said.words)
     ui.with_size(height: :fit, (columns, _) => {

@@ -32,8 +32,9 @@ const links_before_extras = 5
 
 pub fn show(edit app: App, me: Id, page: Page, day: Day) {
   working = app.find_working(me, page.id, day)
-  summary = Summary.new(app, me, page.id, day)
-  next = if has_none_in_common(app, me, page.id, day) {
+  shared = hours.compare(app.person(me), app.person(page.id), day)
+  summary = Summary.new(app, me, page.id, shared, day)
+  next = if page.id != me and shared.both.is_empty() {
     next_day = app.find_next(me, page.id, day)
     some(wording.next_hours(app.person(me), app.person(page.id), next_day))
   } else {
@@ -51,7 +52,7 @@ pub fn show(edit app: App, me: Id, page: Page, day: Day) {
       })
 
       whole = next.map(sentence => summary.adding(sentence, columns, has_timeline: true))
-      hours_view.show(app, me, page.id, day, whole else summary, has_timeline: true)
+      hours_view.show(app, me, page.id, shared, whole else summary, has_timeline: true)
     } else {
       ui.row(gap: 2, () => {
         ui.label(app.name_of(page.id), style: Style { bold: true, underline: true }, width: :fill)
@@ -68,7 +69,7 @@ pub fn show(edit app: App, me: Id, page: Page, day: Day) {
       }
 
       next_below = if squeezed is none { next } else { none }
-      hours_view.show(app, me, page.id, day, squeezed else summary, has_timeline: is_tall)
+      hours_view.show(app, me, page.id, shared, squeezed else summary, has_timeline: is_tall)
       if is_list_beside {
         details_beside_list(edit app, me, page, day, next_below, list_width)
       } else {
@@ -87,7 +88,9 @@ pub fn keys(edit app: App, edit hints: Hints, me: Id, id: Id, day: Day) {
     shortcut(edit app, edit hints, 's', "shared", app.staff.shared_manager(me, id))
   }
 
-  if has_none_in_common(app, me, id, day) and app.find_next(me, id, day) is some(next) {
+  has_none_in_common =
+    id != me and hours.compare(app.person(me), app.person(id), day).both.is_empty()
+  if has_none_in_common and app.find_next(me, id, day) is some(next) {
     if hints.is_pressed(:char('n'), "next", is_extra: true) { app.chosen_day = next }
   }
 
@@ -101,10 +104,6 @@ pub fn keys(edit app: App, edit hints: Hints, me: Id, id: Id, day: Day) {
   if hints.is_pressed(:escape, "back") { app.go_back() }
   if hints.is_pressed(:char('/'), "find") { app.start_new_search() }
   if hints.is_pressed(:char('q'), "quit") or ui.is_pressed(:char('q'), mods: :ctrl) { ui.quit() }
-}
-
-fn has_none_in_common(app: App, me: Id, id: Id, day: Day) -> Bool {
-  id != me and hours.compare(app.person(me), app.person(id), day).both.is_empty()
 }
 
 // A key is only offered if it leads to someone.
