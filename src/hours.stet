@@ -99,7 +99,15 @@ pub fn next_shared_day(me: Person, colleague: Person, day: Day) -> Day? {
 
   days = year_from(try Day.of(try day.plus_days(1)))
   (user, them) = (trimmed(me, days), trimmed(colleague, days))
-  days.first_where(each => not compare(user, them, each).both.is_empty())
+  for at, each in days {
+    invariant every passed in days[..at] { not share_hours(me, colleague, passed) }
+
+    both = compare(user, them, each).both
+    prove if both.first() is some(span) { covers(both, span.start) }
+    if not both.is_empty() { return each }
+  }
+
+  none
 }
 
 // Returns the days that a search covers, as far as they can be chosen.
@@ -111,6 +119,12 @@ pub fn year_from(first: Day) -> List<Day> {
 
   var days = List<Day>()
   for offset in 0..days_searched {
+    invariant days.size == offset
+    invariant every i, day in days { day.day_number() == first.day_number() + i }
+    invariant every day: Day {
+      days.has(day) == (0 <= day.day_number() - first.day_number() < offset)
+    }
+
     date = first.plus_days(offset) else break
     days.push(Day.of(date) else break)
   }
@@ -121,6 +135,13 @@ pub fn year_from(first: Day) -> List<Day> {
 // Leaves out the absences that can't matter on these days, so that a long history isn't read again
 // for each of them.
 pub fn trimmed(person: Person, days: [Day]) -> Person {
+  claim identical(result.schedule, person.schedule)
+  claim every day in days {
+    every moment: Moment {
+      is_at_work(result, day, moment) == is_at_work(person, day, moment)
+    }
+  }
+
   first = days.min() else return person
   last = days.max() else return person
   absences = person.absences.filter(absence => {
@@ -136,6 +157,8 @@ pub fn at_work_during(person: Person, day: Day, spans: [Span]) -> List<Span> {
   claim every moment: Moment {
     covers(result, moment) == (covers(spans, moment) and is_at_work(person, day, moment))
   }
+
+  claim every span in result { span.start < span.end }
 
   overlap(work_around(person, day), spans)
 }
@@ -158,14 +181,23 @@ fn work_around(person: Person, day: Day) -> List<Span> {
   merged(spans)
 }
 
+// The spans are in order, and none is empty or touches another.
+pub spec fn are_apart(spans: [Span]) -> Bool {
+  (every span in spans { span.start < span.end }) and every later in 0..spans.size {
+    every earlier in 0..later { spans[earlier].end < spans[later].start }
+  }
+}
+
 // Joins the spans that touch or overlap.
 pub fn merged(spans: [Span]) -> List<Span> {
   claim every moment: Moment { covers(result, moment) == covers(spans, moment) }
+  claim if every span in spans { span.start < span.end } { are_apart(result) }
 
   in_order = spans.sorted_by(each => each.start)
   var joined = List<Span>()
   for at, span in in_order {
     invariant every moment: Moment { covers(joined, moment) == covers(in_order[..at], moment) }
+    invariant if every each in spans { each.start < each.end } { are_apart(joined) }
     invariant if joined.last() is some(last) {
       every later in at..in_order.size { last.start <= in_order[later].start }
     }
