@@ -24,7 +24,7 @@ pub fn Cover.suggested(self) -> Id? {
 }
 
 // This is written apart from `Person.is_away`, so that a slip in that can't satisfy the claims.
-spec fn is_absent(staff: Directory, id: Id, day: Date) -> Bool {
+pub spec fn is_absent(staff: Directory, id: Id, day: Date) -> Bool {
   Int(id) < staff.people.size
     and any absence in staff.people[id].absences { falls_on(absence, day) }
 }

@@ -1,6 +1,4 @@
 import random
-import ./cover
-import ./directory { Absence }
 
 fn june(day: Int) -> Date { Date.of(2027, 6, day) else panic("June has that day") }
 

@@ -1,10 +1,11 @@
 // Finds the times at which everyone on a call is at work.
 import zone { Zone }
 import ./call { Call }
+import ./cover { is_absent }
 import ./cover_calendar { CoverCalendar }
 import ./directory { Directory, Id, Person }
-import ./hours { Day }
-import ./schedule { Span }
+import ./hours { Day, are_apart, is_at_work, is_during }
+import ./schedule { Span, covers }
 
 const max_times = 5
 
@@ -14,11 +15,8 @@ pub data Question { me: Id, call: Call, day: Day, from: Moment }
 // There's one attendee for each colleague, in the call's order: that colleague, or their stand-in.
 pub data Time { span: Span, attendees: List<Id> }
 
-// The first time that the rest would have, without the colleague at this place in the call.
-pub data Fallback { without: Size, time: Time }
-
-// There are only fallbacks if there are no times.
-pub data Plan { times: List<Time>, fallbacks: List<Fallback> }
+// If no time suits two or more colleagues, `fallbacks` has the first time without each of them.
+pub data Plan { times: List<Time>, fallbacks: List<Time?> }
 
 // Who would attend on one day of mine, besides me.
 data Roster { day: Day, attendees: List<Id> }
@@ -35,15 +33,162 @@ fn next_quarter_hour(clock: Zone, now: Moment) -> Moment {
   (now + offset).round_up(15m) - offset
 }
 
+spec fn works(staff: Directory, id: Id, day: Day, moment: Moment) -> Bool {
+  person = staff.people.get(Int(id)) else return false
+  is_at_work(person, day, moment)
+}
+
+// The moment is in that day of mine, the search has begun, and all who would attend are at work.
+spec fn are_all_at_work(
+  staff: Directory,
+  question: Question,
+  roster: Roster,
+  moment: Moment,
+) -> Bool {
+  user = staff.people.get(Int(question.me)) else return false
+  question.from <= moment
+    and is_during(user, roster.day, moment)
+    and is_at_work(user, roster.day, moment)
+    and every id in roster.attendees { works(staff, id, roster.day, moment) }
+}
+
+// The rules that a time is judged by.
+spec data Terms { staff: Directory, question: Question, rosters: List<Roster> }
+
+spec fn Terms.suits(self, attendees: [Id], moment: Moment) -> Bool {
+  opaque
+
+  any roster in @rosters {
+    roster.attendees == attendees and are_all_at_work(@staff, @question, roster, moment)
+  }
+}
+
+spec fn Terms.is_long_enough(self, span: Span) -> Bool {
+  span.end.micros() - span.start.micros() >= @question.call.minutes * 60_000_000
+}
+
+// **Everyone is at work.** That's so throughout the span, which is long enough for the call.
+spec fn Terms.allow(self, attendees: [Id], span: Span) -> Bool {
+  opaque
+
+  @is_long_enough(span) and every moment: Moment {
+    if span.start <= moment < span.end { @suits(attendees, moment) }
+  }
+}
+
+// **Not cut short.** It couldn't begin a microsecond earlier, or end one later.
+spec fn Terms.is_whole(self, time: Time) -> Bool {
+  opaque
+
+  @allow(time.attendees, time.span)
+    and not @suits(time.attendees, time.span.end)
+    and every moment: Moment {
+      if moment.micros() + 1 == time.span.start.micros() { not @suits(time.attendees, moment) }
+    }
+}
+
+spec fn is_listed(times: [Time], attendees: [Id], span: Span) -> Bool {
+  any time in times {
+    time.attendees == attendees and time.span.start <= span.start and span.end <= time.span.end
+  }
+}
+
+spec fn are_in_order(times: [Time]) -> Bool {
+  every later in 0..times.size {
+    every earlier in 0..later { times[earlier].span.start <= times[later].span.start }
+  }
+}
+
+spec fn is_full_before(times: [Time], count: Int, span: Span) -> Bool {
+  times.size == count and every time in times { time.span.start <= span.start }
+}
+
+// **None is skipped.** Whatever would do is part of a listed time, unless earlier ones fill the
+// list.
+spec fn Terms.are_first(self, times: [Time], count: Int) -> Bool {
+  opaque
+
+  times.size <= count
+    and times.all_distinct(time => time)
+    and are_in_order(times)
+    and (every time in times { @is_whole(time) })
+    and every roster in @rosters {
+      every span: Span {
+        if @allow(roster.attendees, span) {
+          is_listed(times, roster.attendees, span) or is_full_before(times, count, span)
+        }
+      }
+    }
+}
+
+// Nothing that would do begins earlier, and there's no first time only if nothing would do.
+spec fn Terms.is_first(self, first: Time?) -> Bool {
+  opaque
+
+  (if first is some(time) { @is_whole(time) }) and every roster in @rosters {
+    every span: Span {
+      if @allow(roster.attendees, span) { first is some(time) and time.span.start <= span.start }
+    }
+  }
+}
+
+// The rules are claimed of these three steps.
 pub fn find(staff: Directory, question: Question) -> Plan {
+  spec all = rosters_for(staff, question)
+  claim result == Search.new(staff, question, all).plan(all)
+
   rosters = rosters_for(staff, question)
-  search = Search.new(staff, question, rosters)
-  times = search.first_times(rosters)
-  needs_fallbacks = times.is_empty() and question.call.colleagues.size >= 2
-  Plan { times, fallbacks: if needs_fallbacks { search.fallbacks(rosters) } else { [] } }
+  Search.new(staff, question, rosters).plan(rosters)
+}
+
+fn Search.plan(self, rosters: [Roster]) -> Plan {
+  proved require every roster in rosters { @days.has(roster.day) }
+  claim @terms(rosters).are_first(result.times, 5)
+
+  spec size = @question.call.colleagues.size
+  claim result.fallbacks.size == if result.times.is_empty() and size >= 2 { size } else { 0 }
+  claim every place, first in result.fallbacks { first == @first_time(without(rosters, place)) }
+
+  times = @first_times(rosters, max_times)
+  colleagues = @question.call.colleagues.size
+  count = if times.is_empty() and colleagues >= 2 { colleagues } else { 0 }
+  fallbacks = List.filled_by(count, place => @first_time(without(rosters, place)))
+  Plan { times, fallbacks }
+}
+
+fn without(rosters: [Roster], place: Size) -> List<Roster> {
+  claim result.size == rosters.size
+  claim every i, roster in result {
+    roster.day == rosters[i].day and roster.attendees == rosters[i].attendees.without(place)
+  }
+
+  rosters.map(roster => Roster {
+    day: roster.day,
+    attendees: roster.attendees[..place] + roster.attendees[place + 1..],
+  })
+}
+
+// **A stand-in is never away.** Nor is there one unless that's allowed and the colleague is away.
+spec fn may_attend(staff: Directory, question: Question, day: Day, colleague: Id, id: Id) -> Bool {
+  id == colleague
+    or question.call.allows_stand_ins
+      and id != question.me
+      and is_absent(staff, colleague, day)
+      and not is_absent(staff, id, day)
+}
+
+spec fn is_rightly_filled(staff: Directory, question: Question, roster: Roster) -> Bool {
+  colleagues = question.call.colleagues
+  roster.attendees.size == colleagues.size and every place, id in roster.attendees {
+    may_attend(staff, question, roster.day, colleagues[place], id)
+  }
 }
 
 fn rosters_for(staff: Directory, question: Question) -> List<Roster> {
+  spec year = hours.year_from(question.day)
+  claim result.size == year.size and every i, roster in result { roster.day == year[i] }
+  claim every roster in result { is_rightly_filled(staff, question, roster) }
+
   days = hours.year_from(question.day)
   colleagues = question.call.colleagues
   if not question.call.allows_stand_ins {
@@ -51,9 +196,18 @@ fn rosters_for(staff: Directory, question: Question) -> List<Roster> {
   }
 
   var calendar = CoverCalendar.new(staff), rosters = List<Roster>()
-  for day in days {
+  for at, day in days {
+    invariant calendar.is_sound(staff, question.day.day_number() + at)
+    invariant rosters.size == at and every i, roster in rosters { roster.day == days[i] }
+    invariant every roster in rosters { is_rightly_filled(staff, question, roster) }
+
     var attendees = List<Id>()
-    for id in colleagues {
+    for done, id in colleagues {
+      invariant calendar.is_sound(staff, day.day_number())
+      invariant attendees.size == done and every place, attendee in attendees {
+        may_attend(staff, question, day, colleagues[place], attendee)
+      }
+
       suggested = calendar.suggested(staff, id, day)
       attendees.push(if suggested is some(other) and other != question.me { other } else { id })
     }
@@ -64,68 +218,258 @@ fn rosters_for(staff: Directory, question: Question) -> List<Roster> {
   rosters
 }
 
-// `people` has me and everyone who may attend, with just the absences that matter this year.
-type Search { question: read Question, people: Map<Id, Person> }
+// `people` has me and everyone who may attend, with just the absences that matter on `days`.
+type Search {
+  staff: read Directory,
+  question: read Question,
+  days: List<Day>,
+  people: Map<Id, Person>,
+}
+  claim every id: Id {
+    if @people.has(id) { is_trimmed(@staff, id, @people[id], @days) }
+  }
+
+spec fn is_trimmed(staff: Directory, id: Id, person: Person, days: [Day]) -> Bool {
+  opaque
+
+  whole = staff.people.get(Int(id)) else return false
+  identical(person.schedule, whole.schedule) and every day in days {
+    every moment: Moment {
+      is_at_work(person, day, moment) == is_at_work(whole, day, moment)
+    }
+  }
+}
+
+proof fn is_still_trimmed(staff: Directory, id: Id, before: Person, after: Person, days: [Day]) {
+  require is_trimmed(staff, id, before, days) and identical(before, after)
+  claim is_trimmed(staff, id, after, days)
+}
 
 fn Search.new(staff: Directory, question: Question, rosters: [Roster]) -> Search {
+  claim identical(result.staff, staff) and identical(result.question, question)
+  claim result.days == hours.year_from(question.day)
+
   days = hours.year_from(question.day)
   var people = Map<Id, Person>()
   for id in [question.me] + rosters.flat_map(roster => roster.attendees) {
-    if not people.has(id) { people[id] = hours.trimmed(staff.people[id], days) }
-  }
+    invariant every known: Id {
+      if people.has(known) { is_trimmed(staff, known, people[known], days) }
+    }
 
-  Search { question, people }
-}
-
-fn Search.fallbacks(self, rosters: [Roster]) -> List<Fallback> {
-  var found = List<Fallback>()
-  for place in 0..@question.call.colleagues.size {
-    if @first_times(without(rosters, place)).first() is some(time) {
-      found.push(Fallback { without: place, time })
+    if people.has(id) { continue }
+    person = hours.trimmed(staff.people[id], days)
+    prove is_trimmed(staff, id, person, days)
+    spec before = people
+    people[id] = person
+    prove every known: Id {
+      if people.has(known) { is_trimmed(staff, known, people[known], days) }
+    } by {
+      if known == id {
+        prove is_trimmed(staff, id, people[id], days)
+        prove is_trimmed(staff, known, people[known], days)
+      } else {
+        is_still_trimmed(staff, known, before[known], people[known], days)
+      }
     }
   }
 
-  found
+  Search { staff, question, days, people }
 }
 
-fn without(rosters: [Roster], place: Size) -> List<Roster> {
-  rosters.map(roster => Roster {
-    day: roster.day,
-    attendees: roster.attendees[..place] + roster.attendees[place + 1..],
-  })
+spec fn Search.terms(self, rosters: [Roster]) -> Terms {
+  Terms { staff: @staff, question: @question, rosters }
 }
 
-fn Search.first_times(self, rosters: [Roster]) -> List<Time> {
+fn Search.first_times(self, rosters: [Roster], count: Size) -> List<Time> {
+  proved require every roster in rosters { @days.has(roster.day) }
+  claim @terms(rosters).are_first(result, count)
+
+  spec terms = @terms(rosters)
+  all = @all_times(rosters)
+  times = earliest(all, count)
+  prove every time in times { terms.is_whole(time) } by { is_among_whole(terms, all, time) }
+  prove every roster in rosters {
+    every span: Span {
+      if terms.allow(roster.attendees, span) {
+        is_listed(times, roster.attendees, span) or is_full_before(times, count, span)
+      }
+    }
+  }
+
+  times
+}
+
+proof fn is_among_whole(terms: Terms, times: [Time], time: Time) {
+  require times.has(time), every each in times { terms.is_whole(each) }
+  claim terms.is_whole(time)
+
+  if times.find(time) is some(at) {
+    prove identical(times[at].attendees, time.attendees)
+    prove identical(times[at], time)
+    prove terms.is_whole(times[at])
+  }
+}
+
+fn Search.first_time(self, rosters: [Roster]) -> Time? {
+  proved require every roster in rosters { @days.has(roster.day) }
+  claim @terms(rosters).is_first(result)
+
+  spec terms = @terms(rosters)
+  all = @all_times(rosters)
+  first = all.min_by(time => time.span.start) else return none
+  proof is_among_whole(terms, all, first)
+  prove every roster in rosters {
+    every span: Span {
+      if terms.allow(roster.attendees, span) { first.span.start <= span.start }
+    }
+  }
+
+  first
+}
+
+fn earliest(times: [Time], count: Size) -> List<Time> {
+  claim result.size <= count and are_in_order(result)
+  claim if times.all_distinct(time => time) { result.all_distinct(time => time) }
+  claim every time in result { times.has(time) }
+  claim every time in times { result.has(time) or is_full_before(result, count, time.span) }
+
+  in_order = times.sorted_by(time => time.span.start)
+  proof permutation_distinct(times, in_order, time => time)
+  in_order.first_items(count)
+}
+
+fn Search.all_times(self, rosters: [Roster]) -> List<Time> {
+  proved require every roster in rosters { @days.has(roster.day) }
+  spec terms = @terms(rosters)
+  claim result.all_distinct(time => time) and every time in result { terms.is_whole(time) }
+  claim every roster in rosters { terms.are_complete(result, roster.attendees) }
+
   var times = List<Time>(), searched = Set<List<Id>>()
-  for roster in rosters {
+  for at, roster in rosters {
+    invariant times.all_distinct(time => time)
+    invariant every time in times { terms.is_whole(time) and searched.has(time.attendees) }
+    invariant every attendees in searched { terms.are_complete(times, attendees) }
+    invariant every passed in rosters[..at] { searched.has(passed.attendees) }
+
     if searched.has(roster.attendees) { continue }
     searched.add(roster.attendees)
     times.append(@times_with(roster.attendees, rosters))
   }
 
-  times.sort_by(time => time.span.start)
-  times.truncate(max_times)
   times
 }
 
-// A stretch can only run from one day into the next if the same people would attend on both.
+spec fn Terms.are_complete(self, times: [Time], attendees: [Id]) -> Bool {
+  every span: Span {
+    if @allow(attendees, span) { is_listed(times, attendees, span) }
+  }
+}
+
 fn Search.times_with(self, attendees: [Id], rosters: [Roster]) -> List<Time> {
+  proved require every roster in rosters { @days.has(roster.day) }
+  spec terms = @terms(rosters)
+  claim result.all_distinct(time => time) and terms.are_complete(result, attendees)
+  claim every time in result { time.attendees == attendees and terms.is_whole(time) }
+
+  stretches = @stretches(attendees, rosters)
+  var times = List<Time>()
+  for at, span in stretches {
+    invariant times.all_distinct(time => time)
+    invariant every time in times { stretches[..at].has(time.span) }
+    invariant every passed in stretches[..at] {
+      if terms.is_long_enough(passed) {
+        any time in times { time.span == passed }
+      }
+    }
+
+    if span.end - span.start >= 1m * @question.call.minutes {
+      time = Time { span, attendees }
+      proof is_whole_stretch(terms, stretches, at, time)
+      times.push(time)
+    }
+  }
+
+  prove every span: Span {
+    if terms.allow(attendees, span) { is_listed(times, attendees, span) }
+  } by {
+    lies_in_one_stretch(terms, attendees, stretches, span)
+  }
+
+  times
+}
+
+// The stretches don't touch, and cover just the moments that suit these attendees.
+spec fn Terms.has_stretches(self, attendees: [Id], stretches: [Span]) -> Bool {
+  are_apart(stretches)
+    and every moment: Moment { covers(stretches, moment) == @suits(attendees, moment) }
+}
+
+proof fn is_whole_stretch(terms: Terms, stretches: [Span], at: Int, time: Time) {
+  require terms.has_stretches(time.attendees, stretches)
+  require 0 <= at < stretches.size
+    and stretches[at] == time.span
+    and terms.is_long_enough(time.span)
+  claim terms.is_whole(time)
+
+  prove not covers(stretches, time.span.end)
+  prove terms.allow(time.attendees, time.span)
+}
+
+// A stretch's end isn't covered, so a span that's covered throughout can't run past it.
+proof fn lies_in_one_stretch(terms: Terms, attendees: [Id], stretches: [Span], span: Span) {
+  require terms.has_stretches(attendees, stretches) and terms.allow(attendees, span)
+  claim any stretch in stretches {
+    stretch.start <= span.start and span.end <= stretch.end and terms.is_long_enough(stretch)
+  }
+
+  prove terms.suits(attendees, span.start)
+  prove covers(stretches, span.start)
+
+  if stretches.first_where(each => each.start <= span.start < each.end) is some(stretch) {
+    prove not covers(stretches, stretch.end)
+    prove not terms.suits(attendees, stretch.end)
+    prove span.end <= stretch.end
+  }
+}
+
+// A stretch can only run from one day into the next if the same people would attend on both.
+fn Search.stretches(self, attendees: [Id], rosters: [Roster]) -> List<Span> {
+  proved require every roster in rosters { @days.has(roster.day) }
+  claim @terms(rosters).has_stretches(attendees, result)
+
   var spans = List<Span>()
-  for roster in rosters {
+  for at, roster in rosters {
+    invariant every span in spans { span.start < span.end }
+    invariant every moment: Moment {
+      covers(spans, moment) == @terms(rosters[..at]).suits(attendees, moment)
+    }
+
     if roster.attendees == attendees { spans.append(@all_at_work(roster)) }
   }
 
   hours.merged(spans)
-    .filter(span => span.end - span.start >= 1m * @question.call.minutes)
-    .map(span => Time { span, attendees })
 }
 
 fn Search.all_at_work(self, roster: Roster) -> List<Span> {
+  proved require @days.has(roster.day)
+  claim every span in result { span.start < span.end }
+  claim every moment: Moment {
+    covers(result, moment) == are_all_at_work(@staff, @question, roster, moment)
+  }
+
   user = @people[@question.me]
   whole = user.schedule.whole_day(roster.day)
   left = Span { start: max(whole.start, @question.from), end: whole.end }
   var spans = hours.at_work_during(user, roster.day, [left])
-  for id in roster.attendees {
+  spec mine = spans
+  for at, id in roster.attendees {
+    invariant every span in spans { span.start < span.end }
+    invariant every moment: Moment {
+      covers(spans, moment)
+        == (covers(mine, moment)
+          and every passed in roster.attendees[..at] { works(@staff, passed, roster.day, moment) })
+    }
+
     if spans.is_empty() { break }
     spans = hours.at_work_during(@people[id], roster.day, spans)
   }

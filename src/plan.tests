@@ -1,7 +1,6 @@
 import random
 import time
 import tzdata
-import ./cover
 import ./directory { Absence }
 import ./schedule { Schedule, Shift }
 import ./screens { sample }
@@ -194,13 +193,12 @@ test "the plan agrees with everyone's wall clock" {
   found = find(staff, question)
   expect found.times == model_times(staff, question, call.colleagues)
 
-  var fallbacks = List<Fallback>()
-  for place, left_out in call.colleagues {
+  var fallbacks = List<Time?>()
+  for left_out in call.colleagues {
     if not found.times.is_empty() or call.colleagues.size < 2 { break }
-    rest = call.colleagues.filter(id => id != left_out)
-    if model_times(staff, question, rest).first() is some(first) {
-      fallbacks.push(Fallback { without: place, time: first })
-    }
+    fallbacks.push(
+      model_times(staff, question, call.colleagues.filter(id => id != left_out)).first()
+    )
   }
 
   expect found.fallbacks == fallbacks

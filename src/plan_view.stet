@@ -59,9 +59,10 @@ pub fn show(edit app: App, me: Id, day: Day, now: Moment) {
 
 fn nothing_suits(app: App, me: Id, found: Plan, columns: Size) {
   ui.text("No time suits everyone in the next year.", style: warning)
-  for fallback in found.fallbacks {
-    who = "Without {app.name_of(app.call.colleagues[fallback.without])}:"
-    when = wording.stretch(fallback.time.span, app.person(me).schedule.zone)
+  for at, fallback in found.fallbacks {
+    time = fallback else continue
+    who = "Without {app.name_of(app.call.colleagues[at])}:"
+    when = wording.stretch(time.span, app.person(me).schedule.zone)
     whole = "{who} {when}"
     rows = if tui.display_width(whole) <= columns {
       whole
