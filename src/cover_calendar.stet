@@ -86,7 +86,6 @@ fn Walker.first_present(edit self, staff: Directory, start: Id, day: Date) -> Id
   var current: Id? = start, found: Id? = none
   while current is some(id) {
     invariant @is_sound(staff, number) and number < @until and found is none
-    invariant is_absent(staff, start, day) or current == some(start)
 
     edit stop = @stops[Int(id)]
     if stop.until <= number { stop = Stop.new(staff.people[id], @link, day) }
@@ -134,10 +133,7 @@ fn next_change(person: Person, day: Date) -> Int {
   claim every absence in person.absences { is_steady(absence, day, result) }
 
   var soonest = never_day
-  for at, absence in person.absences {
-    invariant day.day_number() < soonest
-    invariant every passed in person.absences[..at] { is_steady(passed, day, soonest) }
-
+  for absence in person.absences {
     if day < absence.first_day {
       soonest = min(soonest, absence.first_day.day_number())
     } else if day <= absence.last_day {

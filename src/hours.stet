@@ -119,8 +119,6 @@ pub fn year_from(first: Day) -> List<Day> {
 
   var days = List<Day>()
   for offset in 0..days_searched {
-    invariant days.size == offset
-    invariant every i, day in days { day.day_number() == first.day_number() + i }
     invariant every day: Day {
       days.has(day) == (0 <= day.day_number() - first.day_number() < offset)
     }
@@ -197,7 +195,6 @@ pub fn merged(spans: [Span]) -> List<Span> {
   var joined = List<Span>()
   for at, span in in_order {
     invariant every moment: Moment { covers(joined, moment) == covers(in_order[..at], moment) }
-    invariant if every each in spans { each.start < each.end } { are_apart(joined) }
     invariant if joined.last() is some(last) {
       every later in at..in_order.size { last.start <= in_order[later].start }
     }

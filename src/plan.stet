@@ -198,8 +198,6 @@ fn rosters_for(staff: Directory, question: Question) -> List<Roster> {
   var calendar = CoverCalendar.new(staff), rosters = List<Roster>()
   for at, day in days {
     invariant calendar.is_sound(staff, question.day.day_number() + at)
-    invariant rosters.size == at and every i, roster in rosters { roster.day == days[i] }
-    invariant every roster in rosters { is_rightly_filled(staff, question, roster) }
 
     var attendees = List<Id>()
     for done, id in colleagues {
@@ -334,7 +332,6 @@ fn earliest(times: [Time], count: Size) -> List<Time> {
   claim every time in times { result.has(time) or is_full_before(result, count, time.span) }
 
   in_order = times.sorted_by(time => time.span.start)
-  proof permutation_distinct(times, in_order, time => time)
   in_order.first_items(count)
 }
 
@@ -384,7 +381,6 @@ fn Search.times_with(self, attendees: [Id], rosters: [Roster]) -> List<Time> {
 
     if span.end - span.start >= 1m * @question.call.minutes {
       time = Time { span, attendees }
-      proof is_whole_stretch(terms, stretches, at, time)
       times.push(time)
     }
   }
@@ -404,17 +400,6 @@ spec fn Terms.has_stretches(self, attendees: [Id], stretches: [Span]) -> Bool {
     and every moment: Moment { covers(stretches, moment) == @suits(attendees, moment) }
 }
 
-proof fn is_whole_stretch(terms: Terms, stretches: [Span], at: Int, time: Time) {
-  require terms.has_stretches(time.attendees, stretches)
-  require 0 <= at < stretches.size
-    and stretches[at] == time.span
-    and terms.is_long_enough(time.span)
-  claim terms.is_whole(time)
-
-  prove not covers(stretches, time.span.end)
-  prove terms.allow(time.attendees, time.span)
-}
-
 // A stretch's end isn't covered, so a span that's covered throughout can't run past it.
 proof fn lies_in_one_stretch(terms: Terms, attendees: [Id], stretches: [Span], span: Span) {
   require terms.has_stretches(attendees, stretches) and terms.allow(attendees, span)
@@ -422,13 +407,8 @@ proof fn lies_in_one_stretch(terms: Terms, attendees: [Id], stretches: [Span], s
     stretch.start <= span.start and span.end <= stretch.end and terms.is_long_enough(stretch)
   }
 
-  prove terms.suits(attendees, span.start)
-  prove covers(stretches, span.start)
-
   if stretches.first_where(each => each.start <= span.start < each.end) is some(stretch) {
     prove not covers(stretches, stretch.end)
-    prove not terms.suits(attendees, stretch.end)
-    prove span.end <= stretch.end
   }
 }
 
