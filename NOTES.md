@@ -46,7 +46,7 @@
 - "Today" is the date in the user's own time zone, as the file gives it.
 - "Away through" gives the end of the last of any number of absences in a row, where no shift of that person's begins on a date between them. For someone with no working hours at all, there has to be no day between. The days between aren't absences, and the reasons shown are those of the chosen day.
 - A chain of more than four substitutes is shown by its ends and a count.
-- On a screen of 40x10 or more, a page always shows the day, that the person is away, that their substitutes lead in a circle, and whom to ask, in a sentence that is whole if it fits in four rows. Who is working that day, the shared hours, the team, the shared manager and "Next" get the next rows, in that order. If "Next" would need a row of its own, it's shown below the shared manager. A long reason or chain of substitutes may be cut short, and the title, contact and nicknames get only the room that's left.
+- On a screen of 40x10 or more, a page always shows the day, that the person is away, that their substitutes lead in a circle, and whom to ask, in a sentence that is whole if it fits in four rows. Who is working that day, the shared hours, the team, the shared manager and "Next" get the next rows, in that order. On a small screen, if "Next" would need a row of its own, it's shown below the shared manager, unless the timeline's box can free a row by having "No hours in common" as its title. A long reason or chain of substitutes may be cut short, and the title, contact and nicknames get only the room that's left.
 - From 40 columns up, a timeline that's drawn covers my whole day. Its cells are half an hour if that fits, and otherwise an hour, or two on a day that was repeated at the date line. A cell shows both of us at work only if we share some time within it.
 - From 40 columns up, each row of the reporting line shows at least the first ten characters of its name, and "away" whole. If that leaves too little room beside it, as it usually does under 60 columns, it goes below the details. There its first five rows get their room before the title, contact and nicknames.
 - With no room for a row of the reporting line, nothing of its box is drawn. Its keys still work.

@@ -1,6 +1,6 @@
 # Staff Directory Browser
 
-A full-screen terminal program that finds colleagues by how their names sound, walks the reporting lines, and shows who is covering for anyone away.
+A full-screen terminal program that finds colleagues by how their names sound, walks the reporting lines, shows who is covering for anyone away, and finds a time for a call.
 
     stet build
     tmp/main sample.json --me priya --day 2027-01-06
@@ -9,11 +9,29 @@ Try `shivawn` (her substitute is away too), `neev` (a circle of substitutes), `s
 
 | Where | Keys |
 |-|-|
-| The search | Type a name. ↑ ↓ choose, Enter opens, Esc clears, Ctrl-D asks for a day, Ctrl-Q quits |
+| The search | Type a name. ↑ ↓ choose, Enter opens, Esc clears, Ctrl-D asks for a day, Ctrl-P opens the plan, Ctrl-Q quits |
 | A person | ↑ ↓ and Enter walk the reporting line and team. `m` opens their manager, `s` the manager you share, `c` whoever is covering, `w` whoever is working if the cover isn't |
 | | ← → change the day, `d` asks for one, `t` is today. Esc goes back, `/` searches again, `q` quits |
+| | `n` goes to the next day with shared hours, if this one has none. `a` adds them to the call or takes them off, and `p` opens the plan |
+| The plan | ↑ ↓ choose a time, `1` to `8` take a colleague off, `+` and `-` change the length, `c` lets cover stand in. The day's keys, Esc, `/` and `q` work as on a person's page |
 
 Matches are listed in this order: exact, the same letters with other spaces, nickname, beginning, sound, typo, and the middle of a word. On the timeline, each cell is half an hour, or longer if the day wouldn't fit: ░ means that one of you is at work for some of it, and █ that both are at once. A screen of under 22 rows, or 23 if the hints take two, leaves the timeline out.
+
+## Finding a time for a call
+
+Start as above, open `shivawn` and press `a`. Press `/`, open `jose`, and press `a` and then `p`. Siobhán is on vacation, so the first time is on Mon 18 Jan. Press `c` to let her cover stand in, and ↓ to choose the second time:
+
+    30 minutes · Cover may stand in: on
+    Wed 6 Jan 2027 09:00–12:00
+    Thu 7 Jan 2027 09:00–13:00
+    Thu 7 Jan 2027 14:30–16:00
+    Fri 8 Jan 2027 09:00–13:00
+    Mon 11 Jan 2027 09:00–13:00
+    Colleagues, on their own clocks
+    1 Krzysztof Wałęsa for Siobhán O'Connor  Thu 10:00–14:00
+    2 José Núñez                             Thu 10:00–14:00
+
+These are the first five stretches, in the 365 days from the chosen one, in which you and up to eight colleagues are all at work for long enough. They're on your clock, and today's begin at the next quarter hour. If there are none, as for `linh` and `shawn`, the plan gives the first time without each colleague.
 
 ## The file
 
@@ -65,6 +83,16 @@ These hold for any directory, whenever the program gives an answer. They begin o
 - The shared hours are exactly the moments of your day when each of you is on a shift, and has no absence on the date when that shift began. The same goes for each person's own hours on the timeline.
 - That counts the shifts that begin within three days of the chosen one. That no others can reach it is only tested, with the zones that are furthest apart.
 - A shift's start and end, and your day's, are the first moment when that person's clock shows that time, in the years 1 to 9997. A time that the clocks skip is only tested. The time zones' rules are taken on trust.
+- The day that "Next" names is the first of the following 365 on which you share some hours, and there's none only if you share none on any of them.
+
+**The plan**
+- Throughout each time, you and everyone who would attend are at work, as for shared hours. It's at least as long as the call, and lies within the search.
+- Each time is whole: it couldn't begin earlier or end later with the same people. They're in order, and none is listed twice.
+- Any stretch that would do is part of a listed time, unless five that begin no later fill the list. So there are no times only when nothing would do.
+- Then, with two or more colleagues, the time without each is the first whole one for the rest, and is left out only if they have none.
+- A stand-in is never away on that date, and is never you. There's only one while that's turned on, and for a colleague who is away. That there is one when there should be, and that it's whom the page says to ask, is only tested.
+- The search covers 365 days, or as many of them as can be chosen. Where it begins within the first is only tested.
+- A call has at most eight colleagues, each once, in the order added. The plan and the next day that are kept between keys are never stale.
 
 ## What's only tested
 
@@ -72,8 +100,9 @@ These hold for any directory, whenever the program gives an answer. They begin o
 - Matching by sound, nickname and typo, and the order of those matches. Sounds are guessed by rules, and only for names in the Latin alphabet. For a name that the rules miss, add how it sounds to `nicknames`.
 - Reading and refusing files, and the screens and keys. Generated files of four people are followed all the way to the screen, and the cover, who is working, the shared manager and shared hours there are compared with a plain model.
 - The warning that someone has no working hours that day, and the times given for shared hours. Both are compared with a plain model, across zones and night shifts.
-- What stays in view. From 40x10 up, a page shows that someone is away, that their substitutes lead in a circle, and whom to ask, even beside long names and notes. From 60x12 up, the pages that were tried also have room for the shared hours, the team and the shared manager.
+- Who stands in is compared with the page's own answer, day by day, in generated companies. Whole plans are compared with a model that reads everyone's wall clock at each half hour of the year.
+- What stays in view. From 40x10 up, a page shows that someone is away, that their substitutes lead in a circle, and whom to ask, even beside long names and notes. From 60x12 up, the pages that were tried also have room for the shared hours, the team and the shared manager. The plan shows the chosen time from 40x10 up, and five times with eight colleagues at 80x24.
 - Narrow screens. From 40 columns up, the timeline covers the whole day, each row of the reporting line has ten characters of its name and "away", no box is drawn without a row, and no hint is split across rows.
-- Size: 100,000 people can be browsed. Measured by hand, they load in under a second, and a search among them takes about 30 ms a key. With four words in every name, that's 2 seconds and 140 ms. A page that has to try them all to find who is working opens in half a second.
+- Size: 100,000 people can be browsed. Measured by hand, they load in under a second, and a search among them takes about 30 ms a key. With four words in every name, that's 2 seconds and 140 ms. A page that has to try them all to find who is working opens in half a second. A plan for eight takes about 10 ms, or 0.4 s with stand-ins if their cover runs through all 100,000 and changes every day.
 
 It isn't proved that the program never panics. Indexes and arithmetic that the compiler can't show to be safe are checked at run time.

@@ -228,3 +228,17 @@ test "no keys in the plan panic, on a screen of any size" (
   typed = choices.first_items(8).map(choice => keys[choice % keys.size]).join("")
   _ = plan_of(["neev", "linh", "shivawn"], typed, size: (columns, rows % 30))
 }
+
+test "the example in README.md" {
+  expect plan_of(["shivawn", "jose"], "c{down}").lines()[1..10].map(line => line.trim_end()) == [
+    "30 minutes · Cover may stand in: on",
+    "Wed 6 Jan 2027 09:00–12:00",
+    "Thu 7 Jan 2027 09:00–13:00",
+    "Thu 7 Jan 2027 14:30–16:00",
+    "Fri 8 Jan 2027 09:00–13:00",
+    "Mon 11 Jan 2027 09:00–13:00",
+    "Colleagues, on their own clocks",
+    "1 Krzysztof Wałęsa for Siobhán O'Connor  Thu 10:00–14:00",
+    "2 José Núñez                             Thu 10:00–14:00",
+  ]
+}

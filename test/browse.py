@@ -10,4 +10,6 @@ with Program(str(sample), "--day", "2027-01-06") as program:
     program.press("shivawn", "Siobhán O'Connor", "sounds like")
     program.press("\r", "Ask Nguyễn Thị Linh, who is covering.")
     program.press("c", "Both at work 09:00–12:00")
+    program.press("/shivawn\ra", "On the call", "Next: Mon 18 Jan 2027 09:00–17:00")
+    program.press("d2037-01-05\rp", "Mon 5 Jan 2037 09:00–17:00")
     program.quit()
