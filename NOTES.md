@@ -1,8 +1,7 @@
 # Notes
 
 ## Open questions about the spec
-- Should "Next" give all of that day's shared hours, or only the first stretch? It gives all of them, as that day's page does.
-- On a small screen, may "Next" push out the title, the contact or a row of the reporting line? It may, since its room comes after the shared manager's. It pushes out nothing above that.
+- If my query ends with a team's name and is also someone's exact name, who comes first? The ticket begins the list with the team's people, but rule 1 puts exact matches first, and it's kept. So `ann sales` lists Ann Sales as "exact", whatever her team, and then the Anns of Sales as "team". `sales` alone lists her first too.
 
 ## Rules that must always hold
 1. If I type a name exactly, everyone who has that name is listed, before anyone whose name only resembles it. Only exact matches are labeled exact, and nobody is listed twice.
@@ -18,6 +17,9 @@
 11. Throughout every time that I'm offered for a call, everyone who would attend is at work, and it's long enough for the call.
 12. No time is skipped or cut short, and I'm told that none suits only when there's none.
 13. A stand-in is never away on a date for which they stand in.
+14. Everyone labeled "team" is in the team that I typed.
+15. Nobody in that team whom the words before it would find is left out.
+16. A query that doesn't end with a team's name is searched as a name alone.
 
 ## Other rules
 - A file with a mistake is refused whole: an unknown field, team or person, a repeated id, or managers who lead in a circle.
@@ -31,7 +33,7 @@
 - Shared hours cover the chosen day on the user's clock. A shift belongs to the date on which it begins for its worker, so an absence on that date cancels all of it, and an absence on the next date cancels none.
 - If no shift of someone's begins on the chosen date, but another of theirs reaches into the user's day, the page says that they only work those hours.
 - A day can be chosen in the years 1 to 9998. "Next" and the plan look no further than that.
-- After "No hours in common", "Next" gives the shared hours of the first of the following 365 days that has any. If none has, the page says "None in the next year." and doesn't offer `n`.
+- After "No hours in common", "Next" gives all the shared hours of the first of the following 365 days that has any. If none has, the page says "None in the next year." and doesn't offer `n`.
 - I'm always on the call, with up to eight colleagues. "The call is full." stays until I leave that page. The call and its settings last until I quit.
 - A call lasts 15 to 240 minutes, in steps of 15, and starts at 30.
 - A time for the call is a whole unbroken stretch when everyone is at work, by the rules of shared hours, that lasts at least the call's length in real minutes. Shifts that touch are unbroken, and midnight breaks nothing.
@@ -41,17 +43,22 @@
 - While cover may stand in, a colleague who is away on a date of mine is replaced for that date by the person whom their page says to ask, unless that's nobody or me. It's never the one who is named as "Working that day", and nobody stands in for me. A stretch ends where any replacement begins, ends or changes.
 - When no time suits two or more colleagues, "Without NAME" gives the first time for the rest, for each colleague who has one. NAME may still stand in for one of the rest.
 - A match is exact when each typed word is a different whole word of the name, in any order, ignoring case, accents and apostrophes. An accent that stands alone, such as ´, ^ or ~, is ignored too, and doesn't separate words. The whole name in order comes first, and equally good matches are in alphabetical order.
+- When my query ends with a team's name, the people of that team whom the words before it would find come right after any exact matches, as "team", in the order that those words alone would give. With no words before it, that's all of them, in alphabetical order. The other matches of the whole query follow. It's the same when I'm asked who I am.
+- A team's name is read like a person's, and has to be typed as whole words, in order. If the query ends with several, the one with the most words counts, even if nobody is in that team. Teams whose names read the same count as one, and one whose name has no letter or digit can't be typed.
+- A query has at most one team. The words before it are searched as a name, even if they end with a team's name too.
+- The empty search box says that a team may follow the name, if all of that hint fits.
 - A hook or a stroke on a Latin or Cyrillic letter counts as an accent, and so do the vowel points of Hebrew, Arabic and Syriac, and the nukta of India's scripts. Other marks belong to the spelling, such as Hindi's vowel signs, Thai tones, Japanese voicing marks and the breve of й.
 - A typed word of 4 to 6 letters may have one typo, and a longer one two.
 - "Today" is the date in the user's own time zone, as the file gives it.
 - "Away through" gives the end of the last of any number of absences in a row, where no shift of that person's begins on a date between them. For someone with no working hours at all, there has to be no day between. The days between aren't absences, and the reasons shown are those of the chosen day.
 - A chain of more than four substitutes is shown by its ends and a count.
-- On a screen of 40x10 or more, a page always shows the day, that the person is away, that their substitutes lead in a circle, and whom to ask, in a sentence that is whole if it fits in four rows. Who is working that day, the shared hours, the team, the shared manager and "Next" get the next rows, in that order. On a small screen, if "Next" would need a row of its own, it's shown below the shared manager, unless the timeline's box can free a row by having "No hours in common" as its title. A long reason or chain of substitutes may be cut short, and the title, contact and nicknames get only the room that's left.
+- On a screen of 40x10 or more, a page always shows the day, that the person is away, that their substitutes lead in a circle, and whom to ask, in a sentence that is whole if it fits in four rows. Who is working that day, the shared hours, the team, the shared manager and "Next" get the next rows, in that order. So "Next" may push out the title, the contact or rows of the reporting line. On a small screen, if "Next" would need a row of its own, it's shown below the shared manager, unless the timeline's box can free a row by having "No hours in common" as its title. A long reason or chain of substitutes may be cut short, and the title, contact and nicknames get only the room that's left.
 - From 40 columns up, a timeline that's drawn covers my whole day. Its cells are half an hour if that fits, and otherwise an hour, or two on a day that was repeated at the date line. A cell shows both of us at work only if we share some time within it.
 - From 40 columns up, each row of the reporting line shows at least the first ten characters of its name, and "away" whole. If that leaves too little room beside it, as it usually does under 60 columns, it goes below the details. There its first five rows get their room before the title, contact and nicknames.
 - With no room for a row of the reporting line, nothing of its box is drawn. Its keys still work.
 - In the hints, a key stays on the same row as its label.
 - On a screen under 80x24, the hints for `n`, `a`, `p` and Ctrl-P take no row of their own. Those that don't fit beside the other hints go in the title bar. The program's name gives way to them, then mine, and then the word "Today".
+- From 80x24 up, the plan's times are headed "Times, on your clock", and so are those "Without NAME".
 - At 80x24, the plan shows five times and eight colleagues together. From 40x10 up, it always shows the chosen time, or that there's none. The colleagues get their rows before the other times do.
 - The search list leaves out titles on a screen of under 70 columns, and teams under 54.
 - The exit code is 1 for a file or a terminal that can't be used, 2 for a wrong option or an unknown `--me`, and 130 after Ctrl-C.
