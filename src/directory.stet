@@ -36,7 +36,12 @@ pub fn Person.substitute_on(self, day: Date) -> Id? {
   naming?.substitute else @substitute
 }
 
-pub type Directory { pub readonly people: List<Person>, ranks: ProofOnly<List<Rank>> }
+pub type Directory {
+  pub readonly people: List<Person>,
+  // All the teams that the file names, even those that nobody is in.
+  pub readonly teams: List<Text>,
+  ranks: ProofOnly<List<Rank>>,
+}
   // **No circle of managers.** Each manager is in the directory, and outranks those who report to
   // them.
   claim is_hierarchy(@people, @ranks)
@@ -75,9 +80,11 @@ spec fn is_circle_from(people: [Person], handle: Str, circle: Circle) -> Bool {
 // This person would be their own manager, directly or through others.
 pub data ManagerCircle { handle: Text }
 
-pub fn Directory.new(take people: List<Person>) -> Directory {
+pub fn Directory.new(take people: List<Person>, take teams: List<Text> = []) -> Directory {
   claim terminates
-  claim if succeeds { identical(result.people, old people) }
+  claim if succeeds {
+    identical(result.people, old people) and result.teams == old teams
+  }
 
   // People are only refused for a real circle, and the one who is named is in it.
   claim if fails ManagerCircle(refused) {
@@ -85,7 +92,7 @@ pub fn Directory.new(take people: List<Person>) -> Directory {
   }
 
   ranks = check_for_circle(people)
-  Directory { people, ranks }
+  Directory { people, teams, ranks }
 }
 
 // Climbs from each person in turn, and stops at anyone whom a climb has already passed. If that was

@@ -6,6 +6,7 @@ import ./typos
 // The best kind comes first.
 pub table Kind | label: Str {
   exact        | "exact"
+  team         | "team"
   same_letters | "same letters"
   nickname     | "nickname"
   prefix       | "starts with"
@@ -48,7 +49,7 @@ table typos_allowed(letter_count: Size) -> Size {
 // One or two Latin letters are inside too many names, but a single Chinese character isn't.
 const min_inside_bytes = 3
 
-// This is never `:exact`, which is a fact about a whole name.
+// This is never `:exact` or `:team`, which are facts about a whole query.
 pub fn between(typed: Word, known: Word) -> Likeness? {
   if typed.text == known.text { return Likeness { kind: :same_letters } }
   if typed.families.any(family => known.families.has(family)) {

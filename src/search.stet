@@ -1,4 +1,4 @@
-// Finds people by name, with the best matches first.
+// Finds people by name and team, with the best matches first.
 import ./directory { Directory, Id }
 import ./likeness { Likeness, Word }
 import ./names
@@ -9,6 +9,8 @@ pub data Hit { id: Id, likeness: Likeness }
 pub type Index {
   vocabulary: List<Word>,
   entries: List<Entry>,
+  // The words of each team's name.
+  teams: List<List<Text>>,
   pub readonly staff: ProofOnly<Directory>,
 }
   // Each person in the directory has an entry, with the words of their own name.
@@ -18,7 +20,7 @@ pub type Index {
 type WordId = index of Index.vocabulary
 
 // One person, at the position of their Id. `terms` has all the words that they can be found by.
-data Entry { name: List<Text>, terms: List<Term> }
+data Entry { name: List<Text>, team: List<Text>, terms: List<Term> }
 
 // `part` says at which word of the name this term begins.
 data Term { word: WordId, part: Size, is_nickname: Bool }
@@ -26,7 +28,7 @@ data Term { word: WordId, part: Size, is_nickname: Bool }
 pub fn Index.new(staff: Directory) -> Index {
   claim identical(result.staff, staff)
 
-  var ids = Map<Text, WordId>()
+  var ids = Map<Text, WordId>(), team_words = Map<Text, List<Text>>()
   entries = staff.people.map(person => {
     name = names.words(person.name)
     var terms = terms_of(name, edit ids)
@@ -34,10 +36,17 @@ pub fn Index.new(staff: Directory) -> Index {
       terms.append(terms_of(names.words(nickname), edit ids, is_nickname: true))
     }
 
-    Entry { name, terms }
+    // Many people share a team, so its name is reduced to words just once for them.
+    team = team_words.get_or_insert_by(person.team, () => names.words(person.team))
+    Entry { name, team, terms }
   })
 
-  Index { vocabulary: ids.keys().map(text => Word.new(text)), entries, staff: proof_only(staff) }
+  Index {
+    vocabulary: ids.keys().map(text => Word.new(text)),
+    entries,
+    teams: staff.teams.map(team => names.words(team)),
+    staff: proof_only(staff),
+  }
 }
 
 const max_joined_words = 4
@@ -104,21 +113,40 @@ pub fn Index.find(self, query: Str) -> List<Hit> {
   claim result.all_distinct(hit => hit.id)
 
   typed = names.words(query)
+  by_name = @find_by_name(typed)
+  team = @team_at_end(typed) else return by_name
+  members = @find_by_name(typed[..typed.size - team.size])
+    .filter(hit => @entries[Int(hit.id)].team == team and not @is_exact(hit.id, typed))
+    .map(hit => Hit { id: hit.id, likeness: Likeness { kind: :team } })
+  listed = Set.of(members.map(hit => hit.id))
+  exact = by_name.filter(hit => hit.likeness.kind is :exact)
+  guesses = by_name.filter(hit => hit.likeness.kind is not :exact and not listed.has(hit.id))
+  exact + members + guesses
+}
+
+// Returns the words of the longest team's name that the typed words end with.
+fn Index.team_at_end(self, typed: [Text]) -> List<Text>? {
+  @teams
+    .filter(team => not team.is_empty() and typed.last_items(team.size) == team)
+    .max_by(team => team.size)
+}
+
+fn Index.find_by_name(self, typed: [Text]) -> List<Hit> {
   everyone = List.filled_by(@entries.size, i => Id(i))
   exact = everyone.filter(id => @is_exact(id, typed)).map(id => @exact_hit(id, typed))
   similar = @similar_hits(everyone, typed).filter(hit => not @is_exact(hit.id, typed))
 
   // These steps keep the proofs of the order and the labels quick.
   prove every hit in exact {
-    hit.likeness.kind is :exact and is_exact_match(@staff, hit.id, words)
+    hit.likeness.kind is :exact and is_exact_match(@staff, hit.id, typed)
   }
 
   prove every hit in exact {
-    hit.likeness.distance == if is_whole_name(@staff, hit.id, words) { 0 } else { 1 }
+    hit.likeness.distance == if is_whole_name(@staff, hit.id, typed) { 0 } else { 1 }
   }
 
   prove every hit in similar {
-    hit.likeness.kind is not :exact and not is_exact_match(@staff, hit.id, words)
+    hit.likeness.kind is not :exact and not is_exact_match(@staff, hit.id, typed)
   }
 
   @best_first(exact) + @best_first(similar)

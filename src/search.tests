@@ -129,3 +129,66 @@ test "accents change nothing, and exact matches lead" (
     expect (hit.likeness.kind is :exact) == (position < exact_count)
   }
 }
+
+// Each person is written as "NAME/TEAM".
+fn found_in_teams(query: Str, people: [Str], empty_teams: [Text] = []) -> Text {
+  members = people.map(person => {
+    (name, team) = person.cut('/')
+    Person { handle: name, name, team: team else panic("a person has a team") }
+  })
+
+  Index.new(Directory.new(members, members.map(person => person.team) + empty_teams))
+    .find(query)
+    .map(hit => "{members[Int(hit.id)].name} ({hit.likeness.kind.label})")
+    .join(", ")
+}
+
+test "a team keeps those whom the name would find, in the name's order" {
+  people = ["Ed Shin/Sales", "Al Shawn/Design", "Seán Daly/Sales", "Bo Ek/Sales", "Zoe Shawn/Sales"]
+  expect found_in_teams("shawn sales", people)
+    == "Zoe Shawn (team), Seán Daly (team), Ed Shin (team)"
+  expect found_in_teams("sales", people)
+    == "Bo Ek (team), Ed Shin (team), Seán Daly (team), Zoe Shawn (team)"
+}
+
+test "the guesses from the whole query follow the team, and repeat nobody" {
+  people = ["Ann Sails/Design", "Ann Salesby/Sales", "Ann Wu/Sales", "Ann Salesky/Design"]
+  expect found_in_teams("ann sales", people)
+    == "Ann Salesby (team), Ann Wu (team), Ann Salesky (starts with), Ann Sails (sounds like)"
+}
+
+test "an exact name still comes before a team" {
+  people = ["Anne Berg/Sales", "Ann Bo Sales/Sales", "Ann Sales/Design"]
+  expect found_in_teams("ann sales", people)
+    == "Ann Sales (exact), Ann Bo Sales (exact), Anne Berg (team)"
+  expect found_in_teams("sales", people)
+    == "Ann Bo Sales (exact), Ann Sales (exact), Anne Berg (team)"
+}
+
+test "a team is whole words, in order, at the end" {
+  query = each("inside sal", "inside sails", "insied sales", "sales inside", "insidesales", "sales")
+  expect found_in_teams("ann {query}", ["Ann Wu/Inside Sales"]) == ""
+  expect found_in_teams("inside sales ann", ["Ann Wu/Inside Sales"]) == ""
+}
+
+test "the team with the most words counts, even if nobody is in it" {
+  expect found_in_teams("east sales", ["Al East/Sales"]) == "Al East (team)"
+  expect found_in_teams("east sales", ["Al East/Sales", "Bo Ek/East Sales"]) == "Bo Ek (team)"
+  expect found_in_teams("east sales", ["Bo Ek/East Sales", "Al East/Sales"]) == "Bo Ek (team)"
+  expect found_in_teams("east sales", ["Al East/Sales"], empty_teams: ["East Sales"]) == ""
+}
+
+test "teams whose names read the same count as one" {
+  expect found_in_teams(each("r&d", "R D "), ["Cy Ek/R&D", "Al Ek/r-d", "Bo Ek/Ř & D"])
+    == "Al Ek (team), Bo Ek (team), Cy Ek (team)"
+}
+
+test "a team whose name has no words is never typed" {
+  query = each("", "?", "jon", "jon ?")
+  expect found_in_teams(query, ["John Ek/?", "Jonas Li/Sales"])
+    == found(query, ["John Ek", "Jonas Li"])
+}
+
+test "the words before a team are only a name" {
+  expect found_in_teams("sales sales", ["Al Ek/Sales", "Bo Sales/Sales"]) == "Bo Sales (team)"
+}

@@ -45,7 +45,7 @@ pub fn parse(bytes: [u8]) -> Directory {
     shifts: if entry.hours is some(hours) { parse_hours(hours) } else { usual.shifts },
   }))
 
-  Directory.new(people) catch ManagerCircle(circle) {
+  Directory.new(people, file.teams.map(team => "{team}")) catch ManagerCircle(circle) {
     fail Invalid { message: "the managers of {circle.handle} lead in a circle" }
   }
 }

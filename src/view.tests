@@ -36,6 +36,75 @@ test "a user who wasn't named picks themselves first" {
   expect screen_after("preeya\r", me: "") == screen_after("")
 }
 
+const thursday = "2027-01-07T12:00:00Z"
+
+// Returns the rows of the list, with one space between columns.
+fn listed(keys: Str, file: [u8] = sample) -> List<Text> {
+  screen_after(keys, at: thursday, file: file)
+    .lines()[5..]
+    .filter(line => line.starts_with("│"))
+    .map(line => line.replace("│", "").words().list().join(" "))
+    .filter(row => not row.is_empty())
+}
+
+test "a team after a name narrows the list, and Enter opens the first" {
+  expect listed("shon sales") == ["Shawn Wright Sales Engineer Sales team"]
+  expect screen_after("shon sales\r", at: thursday).contains("╭ Shawn Wright")
+  expect listed("shon platform") == ["Seán Murphy Engineer Platform team"]
+  expect listed("shon") == [
+    "Seán Murphy Engineer Platform sounds like",
+    "Shawn Wright Sales Engineer Sales sounds like",
+  ]
+}
+
+test "a team alone lists its people" {
+  expect listed("sales") == [
+    "François Lefèvre away Sales Lead Sales team",
+    "Joaquín Peña away Account Manager Sales team",
+    "Niamh Byrne away Account Manager Sales team",
+    "Shawn Wright Sales Engineer Sales team",
+  ]
+}
+
+test "a team may follow a nickname or a sound" {
+  expect listed("bob leadership") == ["Robert Schmidt Head of Customers Leadership team"]
+  expect listed("lucky SUPPORT") == ["Lakshmi Iyer Night Support Support team"]
+  expect listed("neev sales") == ["Niamh Byrne away Account Manager Sales team"]
+}
+
+test "the wrong team, part of one, or one before the name finds nobody" {
+  keys = each("neev design", "shon sal", "sales shon")
+  expect screen_after(keys, at: thursday).contains("Nobody matches.")
+}
+
+const anns = """
+  \{"zone": "UTC", "hours": [], "teams": ["Sales", "Inside Sales", "Développement", "Berg Sales"],
+   "people": [
+    \{"id": "lee", "name": "Ann Lee", "team": "Sales"},
+    \{"id": "berg", "name": "Anne Berg", "team": "Sales"},
+    \{"id": "wu", "name": "Ann Wu", "team": "Inside Sales"},
+    \{"id": "roy", "name": "Ann Roy", "team": "Développement"}]}
+  """
+
+test "a file's teams are read like names, and the longest counts" {
+  expect listed("ann sales", anns) == ["Ann Lee Sales team", "Anne Berg Sales team"]
+  for keys in ["ann inside sales", "inside-sales"] {
+    expect listed(keys, anns) == ["Ann Wu Inside Sa… team"]
+  }
+
+  for keys in ["ann developpement", "ANN DÉVELOPPEMENT"] {
+    expect listed(keys, anns) == ["Ann Roy Développe… team"]
+  }
+
+  // Nobody is in this team.
+  expect screen_after("berg sales", file: anns).contains("Nobody matches.")
+}
+
+test "a team helps me to say who I am" {
+  expect screen_after("shon sales\r", me: "", at: thursday)
+    == screen_after("", me: "shawn", at: thursday)
+}
+
 test "today is read from the user's own clock" {
   evening = "2027-01-06T20:00:00Z"
   expect screen_after("", at: evening).contains("Today, Wed 6 Jan 2027")
