@@ -111,15 +111,20 @@ fn parse_day(typed: Str) -> Day? { Day.of(try Date.parse(typed.trim())) }
 
 fn search_page(edit app: App, day: Day?) {
   title = if app.me is none { "Who are you?" } else { "Find a colleague" }
-  ui.panel(title, padding: (1, 0), () => {
+  ui.panel(title, padding: (1, 0), () => ui.with_size((width, _) => {
     var typed = copy app.query
-    hint = "Type a name the way it sounds, and press Enter"
-    is_submitted = ui.text_input("query", edit typed, placeholder: hint)
+    is_submitted = ui.text_input("query", edit typed, placeholder: search_hint(width))
     if typed != app.query { app.search_for(typed) }
     ui.separator()
-    ui.with_size((width, _) => hit_list(edit app, day, width))
+    hit_list(edit app, day, width)
     if is_submitted { app.accept_hit() }
-  })
+  }))
+}
+
+fn search_hint(width: Size) -> Str {
+  with_team = "Type a name the way it sounds (a team may follow), and press Enter"
+  if tui.display_width(with_team) <= width { return with_team }
+  "Type a name the way it sounds, and press Enter"
 }
 
 fn search_keys(edit app: App, edit hints: Hints) {

@@ -105,6 +105,13 @@ test "a team helps me to say who I am" {
     == screen_after("", me: "shawn", at: thursday)
 }
 
+test "the empty search box says that a team may follow, where all of that fits" {
+  columns = each(50..=100)
+  team = if columns >= 70 { " (a team may follow)" } else { "" }
+  expect screen_after("", me: each("priya", ""), size: (columns, each(10, 24)))
+    .contains("Type a name the way it sounds{team}, and press Enter")
+}
+
 test "today is read from the user's own clock" {
   evening = "2027-01-06T20:00:00Z"
   expect screen_after("", at: evening).contains("Today, Wed 6 Jan 2027")
