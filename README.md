@@ -22,6 +22,7 @@ Matches are listed in this order: exact, the same letters with other spaces, nic
 Start as above, open `shivawn` and press `a`. Press `/`, open `jose`, and press `a` and then `p`. Siobhán is on vacation, so the first time is on Mon 18 Jan. Press `c` to let her cover stand in, and ↓ to choose the second time:
 
     30 minutes · Cover may stand in: on
+    Times, on your clock
     Wed 6 Jan 2027 09:00–12:00
     Thu 7 Jan 2027 09:00–13:00
     Thu 7 Jan 2027 14:30–16:00

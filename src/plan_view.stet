@@ -15,6 +15,10 @@ const warning = Style { color: :yellow }
 const min_columns_for_cut_names = 80
 const gap = 2
 
+// A smaller screen has no row to spare for the times' heading.
+const min_columns_for_heading = 80
+const min_rows_for_heading = 24
+
 pub fn keys(edit app: App, edit hints: Hints, me: Id, day: Day, now: Moment) {
   colleagues = app.call.colleagues
   if not colleagues.is_empty() {
@@ -39,7 +43,8 @@ pub fn keys(edit app: App, edit hints: Hints, me: Id, day: Day, now: Moment) {
   if hints.is_pressed(:char('q'), "quit") or ui.is_pressed(:char('q'), mods: :ctrl) { ui.quit() }
 }
 
-pub fn show(edit app: App, me: Id, day: Day, now: Moment) {
+pub fn show(edit app: App, me: Id, day: Day, now: Moment, screen: (Size, Size)) {
+  has_heading = screen.0 >= min_columns_for_heading and screen.1 >= min_rows_for_heading
   found = app.find_plan(me, day, now)
   stand_ins = if app.call.allows_stand_ins { "on" } else { "off" }
   ui.label("{app.call.minutes} minutes · Cover may stand in: {stand_ins}", style: Style {
@@ -50,15 +55,19 @@ pub fn show(edit app: App, me: Id, day: Day, now: Moment) {
     if app.call.colleagues.is_empty() {
       ui.text("Nobody else is on the call. To add someone, open their page and press a.")
     } else if found.times.is_empty() {
-      nothing_suits(app, me, found, columns)
+      nothing_suits(app, me, found, columns, has_heading)
     } else {
-      times_and_colleagues(edit app, me, found, columns, rows)
+      if has_heading { times_heading() }
+      times_and_colleagues(edit app, me, found, columns, if has_heading { rows - 1 } else { rows })
     }
   }))
 }
 
-fn nothing_suits(app: App, me: Id, found: Plan, columns: Size) {
+fn times_heading() { ui.label("Times, on your clock", style: muted) }
+
+fn nothing_suits(app: App, me: Id, found: Plan, columns: Size, has_heading: Bool) {
   ui.text("No time suits everyone in the next year.", style: warning)
+  if has_heading and found.fallbacks.any(fallback => fallback is not none) { times_heading() }
   for at, fallback in found.fallbacks {
     time = fallback else continue
     who = "Without {app.name_of(app.call.colleagues[at])}:"

@@ -110,6 +110,29 @@ test "at 80x24, five times and eight colleagues are in view together" {
   }
 }
 
+test "from 80x24 up, the times are headed with whose clock they're on" {
+  size = each((80, 24), (120, 40), (79, 24), (80, 23), (120, 23), (40, 10))
+  screen = screen_after(
+    eight.map(name => "{name}\ra/").join("") + "\x10",
+    at: "2027-01-07T12:00:00Z",
+    size: size,
+  )
+  is_large = size.0 >= 80 and size.1 >= 24
+  expect screen.contains("Times, on your clock") == is_large
+  expect screen.lines()[if is_large { 3 } else { 2 }].starts_with("Mon 18 Jan 2027 09:00–13:00")
+  if is_large {
+    expect times_in(screen).size == 5
+    for number in 1..=8 { expect screen.contains("\n{number} ") }
+  }
+}
+
+test "the times without a colleague are headed too, but there's no heading without a time" {
+  expect plan_of(["linh", "shawn"]).contains("Times, on your clock\nWithout Nguyễn Thị Linh:")
+  expect not plan_of(["linh", "shawn"], size: (80, 23)).contains("your clock")
+  expect not plan_of(["linh"], me: "shawn").contains("your clock")
+  expect not plan_of([]).contains("your clock")
+}
+
 test "from 40x10 up, the chosen time is in view, or that there's none" {
   size = (each(40, 42, 79), each(10, 11, 14, 24))
   expect plan_of(eight, down.repeat(4), size: size).contains("Thu 21 Jan 2027 09:00–13:00")
@@ -230,8 +253,9 @@ test "no keys in the plan panic, on a screen of any size" (
 }
 
 test "the example in README.md" {
-  expect plan_of(["shivawn", "jose"], "c{down}").lines()[1..10].map(line => line.trim_end()) == [
+  expect plan_of(["shivawn", "jose"], "c{down}").lines()[1..11].map(line => line.trim_end()) == [
     "30 minutes · Cover may stand in: on",
+    "Times, on your clock",
     "Wed 6 Jan 2027 09:00–12:00",
     "Thu 7 Jan 2027 09:00–13:00",
     "Thu 7 Jan 2027 14:30–16:00",

@@ -24,7 +24,7 @@ pub fn show(edit app: App, now: Moment) {
     // The page's keys don't work while a dialog is open.
     if app.typed_day is not none { hints.clear() }
     title_bar(app, now, hints.layout(columns, rows).spilled, columns)
-    page(edit app, now)
+    page(edit app, now, (columns, rows))
     day_dialog(edit app, edit hints)
     hints.layout(columns, rows).show_rows()
   })
@@ -43,10 +43,10 @@ fn page_keys(edit app: App, edit hints: Hints, now: Moment) {
   }
 }
 
-fn page(edit app: App, now: Moment) {
+fn page(edit app: App, now: Moment, screen: (Size, Size)) {
   (some(me), some(day)) = (app.me, app.day(now)) else return search_page(edit app, none)
   if app.is_planning {
-    plan_view.show(edit app, me, day, now)
+    plan_view.show(edit app, me, day, now, screen)
   } else if app.trail.last() is some(opened) {
     person_view.show(edit app, me, opened, day)
   } else {
