@@ -192,3 +192,39 @@ test "a team whose name has no words is never typed" {
 test "the words before a team are only a name" {
   expect found_in_teams("sales sales", ["Al Ek/Sales", "Bo Sales/Sales"]) == "Bo Sales (team)"
 }
+
+type Phrase = List<Part> where it.size <= 2
+
+// Names and teams are made of the same few words, so that they often clash. A directory with no
+// teams says whom some words would find as a name.
+test "a plain model gives the same list, whatever the teams are called" (
+  teams: [Phrase; 3],
+  people: List<([Part; 2], u8)>,
+  name: Phrase,
+) {
+  members = people.map(((parts, team)) => Person {
+    handle: "",
+    name: plain(parts),
+    team: accented(teams[team % 3]),
+  })
+
+  index = Index.new(Directory.new(members, teams.map(team => accented(team))))
+  without_teams = Index.new(Directory.new(members))
+  for ending in [teams[0], teams[1], []] {
+    typed = name + ending
+    whole = without_teams.find(plain(typed))
+    var expected = copy whole
+    starts = List.filled_by(typed.size, at => at)
+    if starts.first_where(at => teams.any(team => team == typed[at..])) is some(at) {
+      expected = whole.filter(hit => hit.likeness.kind is :exact)
+      in_team = without_teams.find(plain(typed[..at]))
+        .filter(hit => teams[people[Int(hit.id)].1 % 3] == typed[at..])
+        .map(hit => Hit { id: hit.id, likeness: Likeness { kind: :team } })
+      for hit in in_team + whole {
+        if expected.all(earlier => earlier.id != hit.id) { expected.push(hit) }
+      }
+    }
+
+    expect index.find(plain(typed)) == expected
+  }
+}

@@ -32,4 +32,9 @@ with Program("large.json", "--me", "500", "--day", "2027-01-06") as program:
     print(f"found after {time.monotonic() - start:.2f} s")
     program.press("\r", "lead in a circle", "Ask Top Boss")
     print(f"opened after {time.monotonic() - start:.2f} s")
+    # The spaces tell the Match column from the hint in the empty search box.
+    program.press("/all", "team  ")
+    print(f"listed a team of everyone after {time.monotonic() - start:.2f} s")
+    program.press("\x15shivawn rite all", "shivawn rite all", "Siobhán Wright")
+    print(f"found in that team after {time.monotonic() - start:.2f} s")
     program.quit()
