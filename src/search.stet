@@ -13,9 +13,12 @@ pub type Index {
   teams: List<List<Text>>,
   pub readonly staff: ProofOnly<Directory>,
 }
-  // Each person in the directory has an entry, with the words of their own name.
+  // Each person in the directory has an entry, with the words of their own name and team.
   claim @entries.size == @staff.people.size
   claim every i in 0..@entries.size { @entries[i].name == names.words(@staff.people[i].name) }
+  claim every i in 0..@entries.size { @entries[i].team == names.words(@staff.people[i].team) }
+  claim @teams.size == @staff.teams.size
+  claim every i in 0..@teams.size { @teams[i] == names.words(@staff.teams[i]) }
 
 type WordId = index of Index.vocabulary
 
@@ -30,6 +33,8 @@ pub fn Index.new(staff: Directory) -> Index {
 
   var ids = Map<Text, WordId>(), team_words = Map<Text, List<Text>>()
   entries = staff.people.map(person => {
+    invariant every team, words in team_words { words == names.words(team) }
+
     name = names.words(person.name)
     var terms = terms_of(name, edit ids)
     for nickname in person.nicknames {
@@ -80,37 +85,102 @@ spec fn is_whole_name(staff: Directory, id: Id, typed: [Text]) -> Bool {
   typed.size > 0 and names.words(person.name) == typed
 }
 
-// If no words were typed, this lists everyone.
-pub fn Index.find(self, query: Str) -> List<Hit> {
-  // **Exact first.** No exact match is left out, and none comes after another kind of match.
-  spec words = names.words(query)
-  claim every i in 0..@staff.people.size {
-    if is_exact_match(@staff, Id(i), words) {
-      any hit in result { hit.id == Id(i) }
+// **Exact first.**
+spec fn has_exact_first(staff: Directory, typed: [Text], hits: [Hit]) -> Bool {
+  none_is_left_out = every i in 0..staff.people.size {
+    if is_exact_match(staff, Id(i), typed) {
+      any hit in hits { hit.id == Id(i) }
     }
   }
 
-  claim every later in 0..result.size {
-    if is_exact_match(@staff, result[later].id, words) {
-      every earlier in 0..later { is_exact_match(@staff, result[earlier].id, words) }
+  none_follows_another_kind = every later in 0..hits.size {
+    if is_exact_match(staff, hits[later].id, typed) {
+      every earlier in 0..later { is_exact_match(staff, hits[earlier].id, typed) }
     }
   }
 
   // Those whose whole name was typed, in order, come before even the other exact matches.
-  claim every later in 0..result.size {
-    if is_whole_name(@staff, result[later].id, words) {
-      every earlier in 0..later { is_whole_name(@staff, result[earlier].id, words) }
+  whole_names_lead = every later in 0..hits.size {
+    if is_whole_name(staff, hits[later].id, typed) {
+      every earlier in 0..later { is_whole_name(staff, hits[earlier].id, typed) }
     }
   }
 
-  // The exact matches are labeled as such, and no others are.
-  claim every hit in result {
-    (hit.likeness.kind is :exact) == is_exact_match(@staff, hit.id, words)
+  just_they_are_labeled = every hit in hits {
+    (hit.likeness.kind is :exact) == is_exact_match(staff, hit.id, typed)
   }
+
+  none_is_left_out and none_follows_another_kind and whole_names_lead and just_they_are_labeled
+}
+
+// The typed words end with the whole name of this team.
+spec fn ends_with_team(typed: [Text], team: [Text]) -> Bool {
+  0 < team.size <= typed.size and typed[typed.size - team.size..] == team
+}
+
+// `team` has the words of the longest team's name that was typed last, and is none if none was.
+spec fn is_typed_team(staff: Directory, typed: [Text], team: List<Text>?) -> Bool {
+  words = team
+    else return every name in staff.teams { not ends_with_team(typed, names.words(name)) }
+  ends_with_team(typed, words)
+    and (any name in staff.teams { names.words(name) == words })
+    and every name in staff.teams {
+      if ends_with_team(typed, names.words(name)) { names.words(name).size <= words.size }
+    }
+}
+
+spec fn is_in_team(staff: Directory, id: Id, team: [Text]) -> Bool {
+  person = staff.people.get(Int(id)) else return false
+  names.words(person.team) == team
+}
+
+// If no words were typed, this lists everyone.
+pub fn Index.find(self, query: Str) -> List<Hit> {
+  spec words = names.words(query)
+  claim has_exact_first(@staff, words, result)
 
   // Each hit is someone in the directory, and nobody is listed twice.
   claim every hit in result { Int(hit.id) < @staff.people.size }
   claim result.all_distinct(hit => hit.id)
+
+  // **The team.** Without one, the query is just a name.
+  spec typed_team = @team_at_end(words)
+  claim if typed_team is none { result == @find_by_name(words) }
+
+  // Everyone who has that label is in the team that was typed.
+  claim every hit in result {
+    if hit.likeness.kind is :team {
+      typed_team is some(team) and is_in_team(@staff, hit.id, team)
+    }
+  }
+
+  // Those in it whom the words before it would find are all listed, and only they have the label.
+  claim if typed_team is some(team) {
+    every named in @find_by_name(words[..words.size - team.size]) {
+      if is_in_team(@staff, named.id, team) {
+        any hit in result { hit.id == named.id and hit.likeness.kind is :exact | :team }
+      }
+    }
+  }
+
+  claim if typed_team is some(team) {
+    every hit in result {
+      if hit.likeness.kind is :team {
+        any named in @find_by_name(words[..words.size - team.size]) { named.id == hit.id }
+      }
+    }
+  }
+
+  // Only exact matches come before them, and no other match of the whole query is lost.
+  claim every later in 0..result.size {
+    if result[later].likeness.kind is :team {
+      every earlier in 0..later { result[earlier].likeness.kind is :exact | :team }
+    }
+  }
+
+  claim every named in @find_by_name(words) {
+    any hit in result { hit.id == named.id }
+  }
 
   typed = names.words(query)
   by_name = @find_by_name(typed)
@@ -126,12 +196,19 @@ pub fn Index.find(self, query: Str) -> List<Hit> {
 
 // Returns the words of the longest team's name that the typed words end with.
 fn Index.team_at_end(self, typed: [Text]) -> List<Text>? {
+  claim is_typed_team(@staff, typed, result)
+
   @teams
     .filter(team => not team.is_empty() and typed.last_items(team.size) == team)
     .max_by(team => team.size)
 }
 
 fn Index.find_by_name(self, typed: [Text]) -> List<Hit> {
+  claim has_exact_first(@staff, typed, result)
+  claim every hit in result { Int(hit.id) < @staff.people.size }
+  claim result.all_distinct(hit => hit.id)
+  claim every hit in result { hit.likeness.kind is not :team }
+
   everyone = List.filled_by(@entries.size, i => Id(i))
   exact = everyone.filter(id => @is_exact(id, typed)).map(id => @exact_hit(id, typed))
   similar = @similar_hits(everyone, typed).filter(hit => not @is_exact(hit.id, typed))
@@ -146,7 +223,7 @@ fn Index.find_by_name(self, typed: [Text]) -> List<Hit> {
   }
 
   prove every hit in similar {
-    hit.likeness.kind is not :exact and not is_exact_match(@staff, hit.id, typed)
+    hit.likeness.kind is not :exact | :team and not is_exact_match(@staff, hit.id, typed)
   }
 
   @best_first(exact) + @best_first(similar)
@@ -181,10 +258,11 @@ fn Index.best_first(self, take hits: List<Hit>) -> List<Hit> {
   hits
 }
 
-// Each is one of `everyone`, and isn't labeled exact. They repeat nobody, unless `everyone` does.
+// Each is one of `everyone`, and has a guess's label. They repeat nobody, unless `everyone` does.
 spec fn are_similar_hits(hits: [Hit], everyone: [Id]) -> Bool {
-  (every hit in hits { everyone.has(hit.id) and hit.likeness.kind is not :exact })
-    and if everyone.all_distinct(id => id) { hits.all_distinct(hit => hit.id) }
+  (every hit in hits {
+    everyone.has(hit.id) and hit.likeness.kind is not :exact | :team
+  }) and if everyone.all_distinct(id => id) { hits.all_distinct(hit => hit.id) }
 }
 
 // The typed words are tried apart and run together, so that "mc donald" finds McDonald.
@@ -215,7 +293,7 @@ fn Index.matching_every_word(self, everyone: [Id], typed: [Text]) -> List<Hit> {
     everyone.map(id => Candidate { hit: Hit { id, likeness: Likeness { kind: :same_letters } } })
   for text in typed {
     invariant every candidate in candidates {
-      everyone.has(candidate.hit.id) and candidate.hit.likeness.kind is not :exact
+      everyone.has(candidate.hit.id) and candidate.hit.likeness.kind is not :exact | :team
     }
 
     invariant if everyone.all_distinct(id => id) {
@@ -236,6 +314,7 @@ fn Index.advance(self, candidate: Candidate, scores: [Likeness?]) -> Candidate? 
   claim if result is some(next) {
     next.hit.id == candidate.hit.id
       and (next.hit.likeness.kind is not :exact or candidate.hit.likeness.kind is :exact)
+      and (next.hit.likeness.kind is not :team or candidate.hit.likeness.kind is :exact | :team)
   }
 
   var best: Candidate? = none
