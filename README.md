@@ -9,13 +9,17 @@ Try `shivawn` (her substitute is away too), `neev` (a circle of substitutes), `s
 
 | Where | Keys |
 |-|-|
-| The search | Type a name. ↑ ↓ choose, Enter opens, Esc clears, Ctrl-D asks for a day, Ctrl-P opens the plan, Ctrl-Q quits |
+| The search | Type a name, a team, or a name and then a team. ↑ ↓ choose, Enter opens, Esc clears, Ctrl-D asks for a day, Ctrl-P opens the plan, Ctrl-Q quits |
 | A person | ↑ ↓ and Enter walk the reporting line and team. `m` opens their manager, `s` the manager you share, `c` whoever is covering, `w` whoever is working if the cover isn't |
 | | ← → change the day, `d` asks for one, `t` is today. Esc goes back, `/` searches again, `q` quits |
 | | `n` goes to the next day with shared hours, if this one has none. `a` adds them to the call or takes them off, and `p` opens the plan |
 | The plan | ↑ ↓ choose a time, `1` to `8` take a colleague off, `+` and `-` change the length, `c` lets cover stand in. The day's keys, Esc, `/` and `q` work as on a person's page |
 
-Matches are listed in this order: exact, the same letters with other spaces, nickname, beginning, sound, typo, and the middle of a word. On the timeline, each cell is half an hour, or longer if the day wouldn't fit: ░ means that one of you is at work for some of it, and █ that both are at once. A screen of under 22 rows, or 23 if the hints take two, leaves the timeline out.
+Matches are listed in this order: exact, team, the same letters with other spaces, nickname, beginning, sound, typo, and the middle of a word. On the timeline, each cell is half an hour, or longer if the day wouldn't fit: ░ means that one of you is at work for some of it, and █ that both are at once. A screen of under 22 rows, or 23 if the hints take two, leaves the timeline out.
+
+## Finding "Shawn in Sales"
+
+`shon` finds both Seán Murphy and Shawn Wright. End the query with a team's whole name to narrow it down: `shon sales` finds just Shawn, and the Match column says "team". `sales` alone lists that whole team. This also works when you're asked who you are.
 
 ## Finding a time for a call
 
@@ -61,8 +65,11 @@ These hold for any directory, whenever the program gives an answer. They begin o
 **Search**
 - Everyone in the directory whose name has all the typed words is found, and is listed before everyone else. A word that's typed twice has to be there twice. Those whose whole name was typed, in order, lead.
 - Just those people are labeled exact, and nobody is listed twice.
+- The team is the one with the most words, of those whose whole name ends the query. If there's none, you get just the list for the query as a name.
+- Everyone labeled "team" is in that team, and would be found by the words before it. Everyone in it whom those words would find is listed, as "team" or as an exact match.
+- Only exact matches come before those labeled "team", and nobody whom the whole query would find as a name is lost.
 - The list is always the answer to the current query, from the directory that was loaded.
-- The proof takes "the words of a name" from the code. Reducing a name to plain words is only tested, and so is who else gets listed.
+- The proof takes "the words of a name", a person's or a team's, from the code. Reducing a name to plain words is only tested, and so is whom a name finds besides its exact matches.
 
 **Cover**
 - Cover is looked for just when the person is absent. Whoever is suggested, substitute or manager, has no absence on the chosen day.
@@ -99,11 +106,12 @@ These hold for any directory, whenever the program gives an answer. They begin o
 
 - That accents never prevent a match: on Unicode's combining and free-standing accents, the Latin and Cyrillic letters that it names as accented, the vowel points of Hebrew, Arabic and Syriac, the nukta, and generated directories.
 - Matching by sound, nickname and typo, and the order of those matches. Sounds are guessed by rules, and only for names in the Latin alphabet. For a name that the rules miss, add how it sounds to `nicknames`.
+- The order of a team's people and of the matches after them, and that a team's name alone lists all of them. Whole lists are compared with a plain model, in generated directories whose names and teams share words.
 - Reading and refusing files, and the screens and keys. Generated files of four people are followed all the way to the screen, and the cover, who is working, the shared manager and shared hours there are compared with a plain model.
 - The warning that someone has no working hours that day, and the times given for shared hours. Both are compared with a plain model, across zones and night shifts.
 - Who stands in is compared with the page's own answer, day by day, in generated companies. Whole plans are compared with a model that reads everyone's wall clock at each half hour of the year.
 - What stays in view. From 40x10 up, a page shows that someone is away, that their substitutes lead in a circle, and whom to ask, even beside long names and notes. From 60x12 up, the pages that were tried also have room for the shared hours, the team and the shared manager. The plan shows the chosen time from 40x10 up, and five times with eight colleagues at 80x24.
 - Narrow screens. From 40 columns up, the timeline covers the whole day, each row of the reporting line has ten characters of its name and "away", no box is drawn without a row, and no hint is split across rows.
-- Size: 100,000 people can be browsed. Measured by hand, they load in under a second, and a search among them takes about 30 ms a key. With four words in every name, that's 2 seconds and 140 ms. A page that has to try them all to find who is working opens in half a second. A plan for eight takes about 10 ms, or 0.4 s with stand-ins if their cover runs through all 100,000 and changes every day.
+- Size: 100,000 people can be browsed. Measured by hand, they load in under a second, and a search among them takes about 30 ms a key. With four words in every name, that's 2 seconds and 140 ms. A query that ends with a team takes about 150 ms, and a team's name alone 200 ms. A page that has to try them all to find who is working opens in half a second. A plan for eight takes about 10 ms, or 0.4 s with stand-ins if their cover runs through all 100,000 and changes every day.
 
 It isn't proved that the program never panics. Indexes and arithmetic that the compiler can't show to be safe are checked at run time.
