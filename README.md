@@ -60,22 +60,21 @@ A person needs only `id`, `name` and `team`. The `zone` and `hours` at the top a
 
 ## What's proved
 
-These hold for any directory, whenever the program gives an answer. They begin once the file has been read, and end before the answer is put into words on the screen.
+These hold for any directory, whenever the program gives an answer, even one that it remembers from an earlier key. Reading the file, handling the keys and putting the answers on the screen are only tested.
 
 **Search**
 - Everyone in the directory whose name has all the typed words is found, and is listed before everyone else. A word that's typed twice has to be there twice. Those whose whole name was typed, in order, lead.
 - Just those people are labeled exact, and nobody is listed twice.
-- The team is the one with the most words, of those whose whole name ends the query. If there's none, you get just the list for the query as a name.
-- Everyone labeled "team" is in that team, and would be found by the words before it. Everyone in it whom those words would find is listed, as "team" or as an exact match.
+- If the query ends with several teams' whole names, the one with the most words counts. If it ends with none, it's searched as a name alone.
+- Everyone labeled "team" is in that team, and would be found by the words before it. Everyone in it whom those words would find is listed, as "team" or as an exact match. Teams whose names read the same, such as "C++" and "C#", count as one.
 - Only exact matches come before those labeled "team", and nobody whom the whole query would find as a name is lost.
-- The list is always the answer to the current query, from the directory that was loaded.
-- The proof takes "the words of a name", a person's or a team's, from the code. Reducing a name to plain words is only tested, and so is whom a name finds besides its exact matches.
+- These rules rely on two things that are only tested: how names and queries are reduced to plain words, without case, accents or punctuation, and whom a name finds besides its exact matches.
 
 **Cover**
-- Cover is looked for just when the person is absent. Whoever is suggested, substitute or manager, has no absence on the chosen day.
-- A suggested substitute is the first present one along the chain. Each link is the substitute of the first absence on that day that names one, or else the usual one.
+- Cover is looked for just when the person is absent. Whoever is suggested, substitute or manager, has no absence on the chosen day. Both go by the date alone, even for someone whose clock is a day ahead of yours.
+- A suggested substitute is the first present one along the chain. A person's substitute is their usual one, unless an absence on that day names another. If several do, the first counts.
 - Otherwise the chain really does circle or end, as reported, and the nearest present manager is offered if there is one.
-- Whoever is named as working that day has no absence on it, and has hours in your day. Someone is named just when the suggested person has no such hours and one of the substitutes or managers qualifies. It's the first who does, along the whole chain of substitutes and then up the opened person's managers. The answer that's kept between keys is never stale.
+- "Working that day" is looked for just when the suggested person has no hours in your day. It names the first person who has some and isn't away, if there is one: along the whole chain of substitutes, and then up the opened person's managers.
 - Following the chain always ends.
 
 **Away through**
@@ -83,24 +82,25 @@ These hold for any directory, whenever the program gives an answer. They begin o
 - It isn't too early: before any absence that ends later, there's a date with a shift to come back to. For someone with no hours at all, every date counts as having a shift in both of these.
 
 **Managers and teams**
-- Managers who lead in a circle are caught as the directory is loaded. That check is proved to let no circle through, and to complain only of a real one. So nobody is above themselves, and every walk up the line ends.
+- A circle of managers is always caught as the directory is loaded, and only a real one is reported. So nobody is above themselves, and every walk up the line ends.
 - The shared manager is the nearest of your managers who is also one of theirs, and is neither of you. There's none only if you have none in common.
 - A person's page lists everyone in their team. The reporting line in that list is only tested.
 
 **Hours**
 - The shared hours are exactly the moments of your day when each of you is on a shift, and has no absence on the date when that shift began. The same goes for each person's own hours on the timeline.
 - That counts the shifts that begin within three days of the chosen one. That no others can reach it is only tested, with the zones that are furthest apart.
-- A shift's start and end, and your day's, are the first moment when that person's clock shows that time, in the years 1 to 9997. A time that the clocks skip is only tested. The time zones' rules are taken on trust.
+- Shifts and days begin and end by that person's own clock, in the years 1 to 9997. If the clocks show a time twice, the first counts. A time that they skip is only tested. The time zones' rules are built into the program, and taken on trust.
 - The day that "Next" names is the first of the following 365 on which you share some hours, and there's none only if you share none on any of them.
 
 **The plan**
 - Throughout each time, you and everyone who would attend are at work, as for shared hours. It's at least as long as the call, and lies within the search.
 - Each time is whole: it couldn't begin earlier or end later with the same people. They're in order, and none is listed twice.
-- Any stretch that would do is part of a listed time, unless five that begin no later fill the list. So there are no times only when nothing would do.
-- Then, with two or more colleagues, the time without each is the first whole one for the rest, and is left out only if they have none.
-- A stand-in is never away on that date, and is never you. There's only one while that's turned on, and for a colleague who is away. That there is one when there should be, and that it's whom the page says to ask, is only tested.
-- The search covers 365 days, or as many of them as can be chosen. Where it begins within the first is only tested.
-- A call has at most eight colleagues, each once, in the order added. The plan and the next day that are kept between keys are never stale.
+- No time within the search is skipped: you get the first five, or all of them if there are fewer.
+- If there are none, and you have two or more colleagues on the call, "Without NAME" is the first whole time for the rest. It's left out only if they have none.
+- Someone stands in only if you've allowed it, and only for a colleague who is away on that date of your calendar. The stand-in is never away on that date, and is never you.
+- The search runs to the end of the 365th day, counting the chosen one, or of the last day that can be chosen.
+- A call has at most eight colleagues, each once, in the order added.
+- These rules rely on two things that are only tested: that the search begins when it should, and that an absent colleague is replaced when they should be, by the person whom their page says to ask. A mistake in either could hide a time that would suit.
 
 ## What's only tested
 
