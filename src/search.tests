@@ -151,6 +151,27 @@ test "a team keeps those whom the name would find, in the name's order" {
     == "Bo Ek (team), Ed Shin (team), Seán Daly (team), Zoe Shawn (team)"
 }
 
+test "an extra space doesn't hide a name that's reordered, shortened, a nickname or a guess" {
+  people = [
+    "Xiaoli Wang/Sales",
+    "Minji Kim/Sales",
+    "Min Jin Kim/Sales",
+    "Robert Delarosa/Sales",
+    "José Luis Delacruz/Sales",
+  ]
+  (query, listed) = each(
+    ("kim min ji", "Minji Kim (same letters), Min Jin Kim (starts with)"),
+    ("wang xiao li", "Xiaoli Wang (same letters)"),
+    ("wang xiao-li", "Xiaoli Wang (same letters)"),
+    ("jose de la cruz", "José Luis Delacruz (same letters)"),
+    ("bob de la rosa", "Robert Delarosa (nickname)"),
+    ("wang shao lee", "Xiaoli Wang (sounds like)"),
+    ("wang xiao li sales", "Xiaoli Wang (team)"),
+    ("wang de la rosa", ""),
+  )
+  expect found_in_teams(query, people) == listed
+}
+
 test "the guesses from the whole query follow the team, and repeat nobody" {
   people = ["Ann Sails/Design", "Ann Salesby/Sales", "Ann Wu/Sales", "Ann Salesky/Design"]
   expect found_in_teams("ann sales", people)
