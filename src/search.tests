@@ -1,3 +1,4 @@
+import random
 import ./directory { Person }
 
 fn index_of(people: [Str]) -> Index {
@@ -248,4 +249,94 @@ test "a plain model gives the same list, whatever the teams are called" (
 
     expect index.find(plain(typed)) == expected
   }
+}
+
+// The rest of this file compares the search with a model, which writes out every way to space the
+// query and tries each in turn.
+fn spacings(typed: [Text]) -> List<List<Text>> {
+  if typed.is_empty() { return [[]] }
+
+  var all = List<List<Text>>()
+  for count in 1..=min(4, typed.size) {
+    first: List<Text> = [typed[..count].join("")]
+    for rest in spacings(typed[count..]) { all.push(first + rest) }
+  }
+
+  all
+}
+
+// How the person matches these words, with the spaces just where they are.
+fn Index.as_spaced(self, id: Id, words: [Text]) -> Likeness? {
+  same = Likeness { kind: :same_letters }
+  if @is_exact(id, words) { return same }
+
+  var candidate = Candidate { hit: Hit { id, likeness: same } }
+  for text in words {
+    word = Word.new(text)
+    candidate = try @advance(candidate, @vocabulary.map(known => likeness.between(word, known)))
+  }
+
+  candidate.hit.likeness
+}
+
+fn Index.model_hits(self, typed: [Text]) -> List<Hit> {
+  whole: List<Text> = [typed.join("")]
+  tried = spacings(typed) + [whole]
+  List
+    .filled_by(@entries.size, i => Id(i))
+    .filter_map(id => {
+      if @is_exact(id, typed) { return @exact_hit(id, typed) }
+      best = try tried.filter_map(words => @as_spaced(id, words)).min_by(each => each.rank())
+      Hit { id, likeness: best }
+    })
+    .sorted_by(hit => (hit.likeness.rank(), @entries[Int(hit.id)].name))
+}
+
+// Some of these are others run together, so that one query can match a name in several ways.
+const written = ["li", "na", "lina", "xiao", "xiaoli", "robert", "delarosa", "rosa"]
+const misheard = ["lee", "l", "shao", "bob", "del", "robrt", "laro"]
+
+fn some_words(edit rng: random.Rng, count: Int) -> List<Text> {
+  List.filled_by(count, _ => "{written[rng.below(written.size)]}")
+}
+
+// Returns some of the name's words in any order, perhaps misheard, with up to four extra spaces.
+fn as_heard(edit rng: random.Rng, name: Str) -> List<Text> {
+  var words = names.words(name)
+  rng.shuffle(edit words)
+  words.truncate(1 + rng.below(3))
+  if rng.below(2) == 0 {
+    words[rng.below(words.size)] = misheard[rng.below(misheard.size)]
+  }
+
+  var query = words.join(" ")
+  for _ in 0..rng.below(5) { query.insert(rng.below(query.size), " ") }
+  names.words(query)
+}
+
+test "everyone is listed by the best of all the ways to space the query" {
+  var rng = random.new(each(0..200))
+  people = List.filled_by(6, i => Person {
+    handle: "{i}",
+    name: some_words(edit rng, 2 + rng.below(3)).join(" "),
+    nicknames: some_words(edit rng, rng.below(2)),
+  })
+
+  index = Index.new(Directory.new(people))
+  typed = as_heard(edit rng, people[0].name)
+  expect index.find(typed.join(" ")) == index.model_hits(typed)
+}
+
+test "however a name is split and reordered, its letters find the person" {
+  whole = each("Xiaoli Wang", "Li Na Lina", "Ann Bo Ann")
+  name = names.words(whole)
+  (first, second) = (each(0..name.size), each(0..name.size))
+  if first == second { return }
+
+  var query = "{name[first]} {name[second]}"
+  cuts = [each(1..query.size), each(1..query.size)]
+  for at in cuts.sorted().reversed() { query.insert(at, " ") }
+  index = index_of([whole])
+  expect index.find(query).map(hit => hit.likeness.kind)
+    == [if index.is_exact(Id(0), names.words(query)) { :exact } else { :same_letters }]
 }
