@@ -1,7 +1,7 @@
 # Notes
 
 ## Open questions about the spec
-- If my query ends with a team's name and is also someone's exact name, who comes first? The ticket begins the list with the team's people, but rule 1 puts exact matches first, and it's kept. So `ann sales` lists Ann Sales as "exact", whatever her team, and then the Anns of Sales as "team". `sales` alone lists her first too.
+- Should a team's name be found with an extra space in it, as in `shon plat form`? The ticket tries neighboring words as one "anywhere in a query", but rule 16 says that a query that doesn't end with a team's name is searched as a name alone, and it's kept. So words are only joined to match a person's name, and `shon plat form` finds nobody.
 
 ## Rules that must always hold
 1. If I type a name exactly, everyone who has that name is listed, before anyone whose name only resembles it. Only exact matches are labeled exact, and nobody is listed twice.
@@ -43,6 +43,8 @@
 - While cover may stand in, a colleague who is away on a date of mine is replaced for that date by the person whom their page says to ask, unless that's nobody or me. It's never the one who is named as "Working that day", and nobody stands in for me. A stretch ends where any replacement begins, ends or changes.
 - When no time suits two or more colleagues, "Without NAME" gives the first time for the rest, for each colleague who has one. NAME may still stand in for one of the rest.
 - A match is exact when each typed word is a different whole word of the name, in any order, ignoring case, accents and apostrophes. An accent that stands alone, such as ´, ^ or ~, is ignored too, and doesn't separate words. The whole name in order comes first, and equally good matches are in alphabetical order.
+- Anywhere in a name that I type, and more than once, up to four neighboring words are also tried as one, and so is the whole of it. Such a match gets the label that it would if I'd typed it so, except that "exact" becomes "same letters". Each person is listed by their best match.
+- If two neighboring typed words match the same word of a name, that's "starts with" at best, even if one of them has that word run together with others.
 - When my query ends with a team's name, the people of that team whom the words before it would find come right after any exact matches, as "team", in the order that those words alone would give. With no words before it, that's all of them, in alphabetical order. The other matches of the whole query follow. It's the same when I'm asked who I am.
 - A team's name is read like a person's, and has to be typed as whole words, in order. If the query ends with several, the one with the most words counts, even if nobody is in that team. Teams whose names read the same count as one, and one whose name has no letter or digit can't be typed.
 - A query has at most one team. The words before it are searched as a name, even if they end with a team's name too.

@@ -15,7 +15,7 @@ Try `shivawn` (her substitute is away too), `neev` (a circle of substitutes), `s
 | | `n` goes to the next day with shared hours, if this one has none. `a` adds them to the call or takes them off, and `p` opens the plan |
 | The plan | ↑ ↓ choose a time, `1` to `8` take a colleague off, `+` and `-` change the length, `c` lets cover stand in. The day's keys, Esc, `/` and `q` work as on a person's page |
 
-Matches are listed in this order: exact, team, the same letters with other spaces, nickname, beginning, sound, typo, and the middle of a word. On the timeline, each cell is half an hour, or longer if the day wouldn't fit: ░ means that one of you is at work for some of it, and █ that both are at once. A screen of under 22 rows, or 23 if the hints take two, leaves the timeline out.
+Matches are listed in this order: exact, team, the same letters with other spaces, nickname, beginning, sound, typo, and the middle of a word. Up to four neighboring words are also tried as one, so `wang xiao li` finds Xiaoli Wang. On the timeline, each cell is half an hour, or longer if the day wouldn't fit: ░ means that one of you is at work for some of it, and █ that both are at once. A screen of under 22 rows, or 23 if the hints take two, leaves the timeline out.
 
 ## Finding "Shawn in Sales"
 
@@ -106,6 +106,7 @@ These hold for any directory, whenever the program gives an answer, even one tha
 
 - That accents never prevent a match: on Unicode's combining and free-standing accents, the Latin and Cyrillic letters that it names as accented, the vowel points of Hebrew, Arabic and Syriac, the nukta, and generated directories.
 - Matching by sound, nickname and typo, and the order of those matches. Sounds are guessed by rules, and only for names in the Latin alphabet. For a name that the rules miss, add how it sounds to `nicknames`.
+- That an extra space hides nobody. Whole lists are compared with a model that tries every way to space the query.
 - The order of a team's people and of the matches after them, and that a team's name alone lists all of them. Whole lists are compared with a plain model, in generated directories whose names and teams share words.
 - Reading and refusing files, and the screens and keys. Generated files of four people are followed all the way to the screen, and the cover, who is working, the shared manager and shared hours there are compared with a plain model.
 - The warning that someone has no working hours that day, and the times given for shared hours. Both are compared with a plain model, across zones and night shifts.

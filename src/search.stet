@@ -25,8 +25,17 @@ type WordId = index of Index.vocabulary
 // One person, at the position of their Id. `terms` has all the words that they can be found by.
 data Entry { name: List<Text>, team: List<Text>, terms: List<Term> }
 
-// `part` says at which word of the name this term begins.
-data Term { word: WordId, part: Size, is_nickname: Bool }
+// `word` is the words of that part of the name, run together.
+data Term { word: WordId, part: NamePart }
+
+// The words of a name or a nickname from `start` up to but not including `end`.
+data NamePart { start: Size = 0, end: Size = 0, is_nickname: Bool = false }
+
+NamePart is Ordered
+
+fn NamePart.overlaps(self, other: NamePart) -> Bool {
+  @is_nickname == other.is_nickname and @start < other.end and other.start < @end
+}
 
 pub fn Index.new(staff: Directory) -> Index {
   claim identical(result.staff, staff)
@@ -56,15 +65,15 @@ pub fn Index.new(staff: Directory) -> Index {
 
 const max_joined_words = 4
 
-// Spaces can't be heard, so "van der Berg" is also known as "vanderberg".
+// Spaces can't be heard, so "van der Berg" is also known as "vanderberg". Terms of fewer words
+// come first, so that they win a tie and leave more of the name for the next typed word.
 fn terms_of(words: [Text], edit ids: Map<Text, WordId>, is_nickname: Bool = false) -> List<Term> {
   var terms = List<Term>()
-  for part in 0..words.size {
-    var joined = ""
-    for word in words[part..].first_items(max_joined_words) {
-      joined.add(word)
-      next = WordId(ids.size)
-      terms.push(Term { word: ids.get_or_insert(joined, next), part, is_nickname })
+  for count in 1..=max_joined_words {
+    for end in count..=words.size {
+      (start, next) = (end - count, WordId(ids.size))
+      word = ids.get_or_insert(words[start..end].join(""), next)
+      terms.push(Term { word, part: NamePart { start, end, is_nickname } })
     }
   }
 
@@ -265,48 +274,73 @@ spec fn are_similar_hits(hits: [Hit], everyone: [Id]) -> Bool {
   }) and if everyone.all_distinct(id => id) { hits.all_distinct(hit => hit.id) }
 }
 
-// The typed words are tried apart and run together, so that "mc donald" finds McDonald.
-fn Index.similar_hits(self, everyone: [Id], typed: [Text]) -> List<Hit> {
-  claim are_similar_hits(result, everyone)
-
-  var hits = @matching_every_word(everyone, typed)
-  if typed.size > 1 {
-    hits.append(@matching_every_word(everyone, [typed.join("")]))
-    hits.sort_by(hit => (hit.id, hit.likeness.rank()))
-    hits.dedup_by(hit => hit.id)
-  }
-
-  hits
-}
-
-// Someone who has matched the typed words so far, the latest of them by `last_term`.
-data Candidate { hit: Hit, last_term: Term? = none }
+// Someone who has matched the typed words before the one at `next`, the latest in `last_part`.
+data Candidate { hit: Hit, next: Size = 0, last_part: NamePart = NamePart {} }
 
 // The best that it can be when two typed words match one word of the name. This puts Dana Diaz
 // before Dana Smith for "dana d", and Li Lin before Amy Li for "li li".
 const reused_part = Likeness { kind: :prefix, distance: 100 }
 
-fn Index.matching_every_word(self, everyone: [Id], typed: [Text]) -> List<Hit> {
+// Neighboring typed words are also tried as one, so that "wang xiao li" finds Xiaoli Wang. So is
+// the whole query, however long.
+fn Index.similar_hits(self, everyone: [Id], typed: [Text]) -> List<Hit> {
   claim are_similar_hits(result, everyone)
 
   var candidates =
     everyone.map(id => Candidate { hit: Hit { id, likeness: Likeness { kind: :same_letters } } })
-  for text in typed {
-    invariant every candidate in candidates {
-      everyone.has(candidate.hit.id) and candidate.hit.likeness.kind is not :exact | :team
-    }
+  for start in 0..typed.size {
+    invariant are_guesses(candidates, everyone)
 
-    invariant if everyone.all_distinct(id => id) {
-      candidates.all_distinct(candidate => candidate.hit.id)
-    }
+    waiting = without_repeats(candidates.filter(candidate => candidate.next == start))
+    if waiting.is_empty() { continue }
 
-    if candidates.is_empty() { break }
-    word = Word.new(text)
-    scores = @vocabulary.map(known => likeness.between(word, known))
-    candidates = candidates.filter_map(candidate => @advance(candidate, scores))
+    candidates.retain(candidate => candidate.next > start)
+    for end in start + 1..typed.size + 1 {
+      invariant are_guesses(candidates, everyone)
+
+      if end - start > max_joined_words and end - start < typed.size { continue }
+      scores = @scores_among(waiting, Word.new(typed[start..end].join("")))
+      candidates.append(
+        waiting.filter_map(candidate => @advance(Candidate { ..candidate, next: end }, scores))
+      )
+    }
   }
 
-  candidates.map(candidate => candidate.hit)
+  var hits = candidates.map(candidate => candidate.hit)
+  hits.sort_by(hit => (hit.id, hit.likeness.rank()))
+  hits.dedup_by(hit => hit.id)
+  hits
+}
+
+spec fn are_guesses(candidates: [Candidate], everyone: [Id]) -> Bool {
+  every candidate in candidates {
+    everyone.has(candidate.hit.id) and candidate.hit.likeness.kind is not :exact | :team
+  }
+}
+
+// The ways to space a query nearly double with each word. Of those that would go on alike, this
+// keeps only the nearest.
+fn without_repeats(take candidates: List<Candidate>) -> List<Candidate> {
+  claim every kept in result { (old candidates).has(kept) }
+
+  candidates.sort_by(candidate => (candidate.state(), candidate.hit.likeness.distance))
+  candidates.dedup_by(candidate => candidate.state())
+  candidates
+}
+
+// This has all that `advance` chooses the next term by.
+fn Candidate.state(self) -> (Id, Int, NamePart) { (@hit.id, Int(@hit.likeness.kind), @last_part) }
+
+// After the first typed word few candidates are left, so only their own words are compared.
+fn Index.scores_among(self, candidates: [Candidate], typed: Word) -> List<Likeness?> {
+  var is_needed = List.filled(@vocabulary.size, false)
+  for candidate in candidates {
+    for term in @entries[Int(candidate.hit.id)].terms { is_needed[Int(term.word)] = true }
+  }
+
+  List.filled_by(@vocabulary.size, i => {
+    if is_needed[i] { likeness.between(typed, @vocabulary[WordId(i)]) } else { none }
+  })
 }
 
 // Matches one more typed word, given how it scored against each word of the vocabulary.
@@ -320,14 +354,15 @@ fn Index.advance(self, candidate: Candidate, scores: [Likeness?]) -> Candidate? 
   var best: Candidate? = none
   for term in @entries[Int(candidate.hit.id)].terms {
     var total = candidate.hit.likeness.plus(scores[Int(term.word)] else continue)
-    if term.is_nickname { total = total.plus(Likeness { kind: :nickname }) }
-    if candidate.last_term is some(last)
-        and (last.part, last.is_nickname) == (term.part, term.is_nickname) {
-      total = total.plus(reused_part)
-    }
+    if term.part.is_nickname { total = total.plus(Likeness { kind: :nickname }) }
+    if term.part.overlaps(candidate.last_part) { total = total.plus(reused_part) }
 
     if best is some(rival) and rival.hit.likeness.rank() <= total.rank() { continue }
-    best = Candidate { hit: Hit { id: candidate.hit.id, likeness: total }, last_term: term }
+    best = Candidate {
+      ..candidate,
+      hit: Hit { ..candidate.hit, likeness: total },
+      last_part: term.part,
+    }
   }
 
   best

@@ -40,8 +40,23 @@ test "spaces may be added or left out" {
   expect found("o brien", ["Pat O'Brien"]) == "Pat O'Brien (same letters)"
 }
 
+test "up to four neighboring words are tried as one, or else the whole query" {
+  people = ["Els Vanderberg"]
+  expect found("e ls v an der berg", people) == "Els Vanderberg (same letters)"
+  expect found("els v an d er berg", people) == "Els Vanderberg (same letters)"
+
+  // This would have the same letters if five words could be one.
+  expect found("v an d er berg els", people) == "Els Vanderberg (sounds like)"
+}
+
+test "a long query doesn't try each of its spacings in turn" {
+  expect found("a ".repeat(200), ["Aa Aaa Ada"]) == "Aa Aaa Ada (same letters)"
+}
+
 test "a second word prefers another part of the name" {
   expect found("dana d", ["Dana Abel", "Dana Diaz"]).starts_with("Dana Diaz")
+  expect found(each("ana garcia g", "anagarcia g"), ["Ana García Abad", "Ana García Gil"])
+    .starts_with("Ana García Gil")
 }
 
 test "a word that's typed twice is only exact for those who have it twice" {
@@ -191,6 +206,7 @@ test "a team is whole words, in order, at the end" {
   query = each("inside sal", "inside sails", "insied sales", "sales inside", "insidesales", "sales")
   expect found_in_teams("ann {query}", ["Ann Wu/Inside Sales"]) == ""
   expect found_in_teams("inside sales ann", ["Ann Wu/Inside Sales"]) == ""
+  expect found_in_teams("ann in side sales", ["Ann Wu/Inside Sales"]) == ""
 }
 
 test "the team with the most words counts, even if nobody is in it" {

@@ -37,4 +37,6 @@ with Program("large.json", "--me", "500", "--day", "2027-01-06") as program:
     print(f"listed a team of everyone after {time.monotonic() - start:.2f} s")
     program.press("\x15shivawn rite all", "shivawn rite all", "Siobhán Wright")
     print(f"found in that team after {time.monotonic() - start:.2f} s")
+    program.press("\x15ri te shi va wn all", "ri te shi va wn all", "Siobhán Wright")
+    print(f"found with extra spaces after {time.monotonic() - start:.2f} s")
     program.quit()
