@@ -1,4 +1,4 @@
-import ./screens { has_line, sample, says, screen_after }
+import ./screens { has_line, kim_abroad, sample, says, screen_after }
 
 const up = "\x1b[A"
 const down = "\x1b[B"
@@ -151,6 +151,25 @@ test "a substitute whose leave has begun on their own clock is followed on to th
   expect says(wednesday, "{ask_ken} Working that day: Dee.")
   tuesday = screen_after("ann\r\x1b[D", me: "me", file: across_the_pacific)
   expect says(tuesday, "Ask Ken, who is covering.") and not says(tuesday, "that day")
+}
+
+test "a page says when an absence on another date leaves someone no hours in my day" {
+  size = each((80, 24), (40, 10))
+  file = kim_abroad("America/Los_Angeles", "Australia/Sydney", 12, 12)
+  for (day, sentence) in [
+    (11, "No working hours that day: away on their Tue 12 Jan 2027"),
+    (12, "Away through Tue 12 Jan 2027 Ask Sam Hill, who is covering."),
+    (15, "Not away, but has no working hours that day"),
+  ] {
+    screen = screen_after("kim\rd2027-01-{day}\r", me: "me", size: size, file: file)
+    expect says(screen, sentence) and says(screen, "Not away") == (day == 15)
+  }
+
+  westward = kim_abroad("Australia/Sydney", "America/Los_Angeles", 11, 11)
+  expect says(
+    screen_after("kim\rd2027-01-12\r", me: "me", size: size, file: westward),
+    "No working hours that day: away on their Mon 11 Jan 2027",
+  )
 }
 
 test "whoever is working may be me" {

@@ -1,4 +1,4 @@
-import ./screens { has_line, sample, screen_after }
+import ./screens { has_line, kim_abroad, sample, screen_after }
 
 const up = "\x1b[A"
 const down = "\x1b[B"
@@ -198,6 +198,23 @@ test "the stand-in follows the date, until the colleague is back" {
     screen = plan_of(["neev"], "c{down.repeat(at)}")
     expect times_in(screen)[at] == time and screen.contains(row)
   }
+}
+
+// I'm in Los Angeles, where the afternoon is Kim's next morning.
+fn plan_with_kim(keys: Str, absent_until: Int) -> Text {
+  file = kim_abroad("America/Los_Angeles", "Australia/Sydney", 12, absent_until)
+  plan_of(["kim"], "d2027-01-11\rc{keys}", me: "me", file: file)
+}
+
+test "nobody stands in for a colleague who is already back on her own clock" {
+  back = plan_with_kim("", absent_until: 12)
+  expect times_in(back)[0] == "Tue 12 Jan 2027 14:00–17:00"
+  expect back.contains("1 Kim Park  Wed 09:00–12:00")
+
+  longer = plan_with_kim("", absent_until: 13)
+  expect times_in(longer)[..2] == ["Tue 12 Jan 2027 14:00–17:00", "Wed 13 Jan 2027 14:00–17:00"]
+  expect longer.contains("1 Sam Hill for Kim Park  Wed 09:00–12:00")
+  expect plan_with_kim(down, absent_until: 13).contains("1 Kim Park  Thu 09:00–12:00")
 }
 
 test "I don't stand in" {

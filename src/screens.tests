@@ -38,3 +38,15 @@ pub fn says(screen: Str, sentence: Str) -> Bool {
     .replace(" ", "")
     .contains(sentence.replace(" ", ""))
 }
+
+// Returns a file in which I work in one zone and Kim Park and her substitute in another. She is
+// absent from and to these days of January.
+pub fn kim_abroad(my_zone: Str, her_zone: Str, from: Int, to: Int) -> Text {
+  """
+    \{"zone": "{her_zone}", "hours": ["mon-fri 09:00-17:00"], "teams": ["All"], "people": [
+      \{"id": "me", "name": "Me", "team": "All", "zone": "{my_zone}"},
+      \{"id": "sam", "name": "Sam Hill", "team": "All"},
+      \{"id": "kim", "name": "Kim Park", "team": "All", "substitute": "sam",
+        "absences": [\{"from": "2027-01-{from}", "to": "2027-01-{to}"}]}]}
+    """
+}
