@@ -76,6 +76,20 @@ pub fn has_hours(me: Person, colleague: Person, day: Day) -> Bool {
   not theirs.is_empty()
 }
 
+// A shift from this date near my day would reach into it, but an absence cancels that shift.
+pub spec fn misses_shift(me: Person, colleague: Person, day: Day, date: Date) -> Bool {
+  -3 <= date.day_number() - day.day_number() <= 3
+    and (any absence in colleague.absences { falls_on(absence, date) })
+    and any moment: Moment {
+      is_during(me, day, moment) and colleague.schedule.is_on_shift(date, moment)
+    }
+}
+
+pub spec fn works_as_usual(me: Person, colleague: Person, day: Day) -> Bool {
+  works_in_my_day(me, colleague, day)
+    and every date: Date { not misses_shift(me, colleague, day, date) }
+}
+
 spec fn share_hours(me: Person, colleague: Person, day: Day) -> Bool {
   any moment: Moment {
     is_during(me, day, moment)

@@ -99,11 +99,22 @@ test "what's said of someone's day agrees with the hours that they work in mine"
   worked = week.hours_worked()
   for keys in ["bo\r", "ann\r"] {
     screen = screen_after(keys, me: "me", file: week.file())
-    expect says(screen, "no working hours") == (worked is none)
+    expect says(screen.lower_ascii(), "no working hours") == (worked is none)
 
     // On their day off, a shift from another date may still reach into my day.
     expect says(screen, "only work") == (worked is not none and week.day != 6)
   }
+}
+
+test "with no hours in my day, someone is only \"Not away\" if no absence has taken them" {
+  week = each_week()
+  would_work = Week { ..week, away_on: none }.hours_worked() is not none
+  is_missed = would_work and week.away_on is not none
+  weekday = ["Mon", "Tue", "Wed", "Thu", "Fri"][week.day - 4]
+  screen = screen_after("bo\r", me: "me", file: week.file())
+  expect says(screen, "Not away, but has no working hours that day") == not would_work
+  expect says(screen, "No working hours that day: away on their {weekday} {week.day} Jan 2027")
+    == is_missed
 }
 
 test "shared hours are given as the hours of my day when they begin and end" {

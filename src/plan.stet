@@ -6,7 +6,7 @@ import ./call { Call }
 import ./cover { is_absent }
 import ./cover_calendar { CoverCalendar }
 import ./directory { Directory, Id, Person }
-import ./hours { Day, are_apart, is_at_work, is_during }
+import ./hours { Day, are_apart, is_at_work, is_during, works_as_usual }
 import ./schedule { Span, covers }
 
 const max_times = 5

@@ -139,34 +139,46 @@ fn any_company(edit rng: random.Rng) -> Directory {
   }))
 }
 
-fn is_working(person: Person, at: Moment) -> Bool {
+// Returns the dates of the person's shifts that would be under way, if they had no absences.
+fn shift_dates(person: Person, at: Moment) -> List<time.Date> {
   wall = person.schedule.zone.to_local(at)
-  [0, 1].any(days_ago => {
+  [0, 1].filter_map(days_ago => {
     began = wall.date.plus_days(-days_ago) else panic("it's 2027")
     elapsed = Duration.from_ms(wall.time.ms_since_midnight()) + 24h * days_ago
-    not person.is_away(began) and person.schedule.shifts.any(shift => {
+    is_on = person.schedule.shifts.any(shift => {
       shift.weekdays.has(began.weekday()) and shift.start <= elapsed < shift.end
     })
+
+    if is_on { began } else { none }
   })
+}
+
+fn is_working(person: Person, at: Moment) -> Bool {
+  shift_dates(person, at).any(date => not person.is_away(date))
+}
+
+fn model_attendee(staff: Directory, question: Question, id: Id, date: time.Date) -> Id {
+  asked = cover.find(staff, id, date)?.suggested() else return id
+  if not question.call.allows_stand_ins or asked == question.me { return id }
+
+  dates = List
+    .filled_by(144, step => date.start_of_day() + 30m * (step - 48))
+    .filter(at => staff.people[question.me].schedule.zone.to_local(at).date == date)
+    .flat_map(at => shift_dates(staff.people[id], at))
+  if dates.is_empty() or dates.any(began => staff.people[id].is_away(began)) { asked } else { id }
 }
 
 fn model_times(staff: Directory, question: Question, colleagues: [Id]) -> List<Time> {
   user = staff.people[question.me]
-  var stretches = List<Time>()
+  var stretches = List<Time>(), by_date = Map<Int, List<Id>>()
   for step in -48..48 * 367 {
     at = question.day.start_of_day() + 30m * step
     date = user.schedule.zone.to_local(at).date
     is_searched = 0 <= date.day_number() - question.day.day_number() < 365
     if not is_searched or not is_working(user, at) { continue }
 
-    attendees = colleagues.map(id => {
-      asked = if question.call.allows_stand_ins {
-        cover.find(staff, id, date)?.suggested()
-      } else {
-        none
-      }
-
-      if asked == some(question.me) { id } else { asked else id }
+    attendees = by_date.get_or_insert_by(date.day_number(), () => {
+      colleagues.map(id => model_attendee(staff, question, id, date))
     })
 
     if not attendees.all(id => is_working(staff.people[id], at)) { continue }

@@ -100,12 +100,20 @@ spec fn Terms.is_first(self, first: Time?) -> Bool {
   }
 }
 
-// **A stand-in is never away.** Nor is there one unless that's allowed and the colleague is away.
+spec fn is_there_as_usual(staff: Directory, me: Id, id: Id, day: Day) -> Bool {
+  user = staff.people.get(Int(me)) else return false
+  person = staff.people.get(Int(id)) else return false
+  works_as_usual(user, person, day)
+}
+
+// **A stand-in is never away.** Nor is there one unless that's allowed, and the colleague is away
+// and isn't working their usual hours in my day.
 spec fn may_attend(staff: Directory, question: Question, day: Day, colleague: Id, id: Id) -> Bool {
   id == colleague
     or question.call.allows_stand_ins
       and id != question.me
       and is_absent(staff, colleague, day)
+      and not is_there_as_usual(staff, question.me, colleague, day)
       and not is_absent(staff, id, day)
 }
 
