@@ -20,6 +20,7 @@
 14. Everyone labeled "team" is in the team that I typed.
 15. Nobody in that team whom the words before it would find is left out.
 16. A query that doesn't end with a team's name is searched as a name alone.
+17. Nobody stands in for a colleague who is working their usual hours in my day: they have some in it, and no absence cancels a shift of theirs that would reach into it.
 
 ## Other rules
 - A file with a mistake is refused whole: an unknown field, team or person, a repeated id, or managers who lead in a circle.
@@ -32,6 +33,7 @@
 - When the clocks change, a shift begins or ends the first time that the clock reaches or jumps past its time.
 - Shared hours cover the chosen day on the user's clock. A shift belongs to the date on which it begins for its worker, so an absence on that date cancels all of it, and an absence on the next date cancels none.
 - If no shift of someone's begins on the chosen date, but another of theirs reaches into the user's day, the page says that they only work those hours.
+- If someone who isn't away on the chosen date has no hours in my day, and an absence cancels a shift that would reach into it, their page says "No working hours that day: away on their DATE". That's the date of the earliest such shift.
 - A day can be chosen in the years 1 to 9998. "Next" and the plan look no further than that.
 - After "No hours in common", "Next" gives all the shared hours of the first of the following 365 days that has any. If none has, the page says "None in the next year." and doesn't offer `n`.
 - I'm always on the call, with up to eight colleagues. "The call is full." stays until I leave that page. The call and its settings last until I quit.
@@ -40,7 +42,7 @@
 - The plan covers 365 days, beginning with the chosen one, and cuts stretches at its edges before they're measured. Today begins at the first quarter hour on my clock that isn't past, so 11:30 is past at 11:30:01. An earlier day is searched whole.
 - An end on a later date shows that date, or that weekday in a colleague's row. An end at midnight is 24:00 of the day before.
 - The first time is chosen when the plan opens, and again when it lists other times.
-- While cover may stand in, a colleague who is away on a date of mine is replaced for that date by the person whom their page says to ask, unless that's nobody or me. It's never the one who is named as "Working that day", and nobody stands in for me. A stretch ends where any replacement begins, ends or changes.
+- While cover may stand in, a colleague who is away on a date of mine is replaced for that date by the person whom their page says to ask, unless that's nobody or me, or rule 17 forbids it. It's never the one who is named as "Working that day", and nobody stands in for me. A stretch ends where any replacement begins, ends or changes.
 - When no time suits two or more colleagues, "Without NAME" gives the first time for the rest, for each colleague who has one. NAME may still stand in for one of the rest.
 - A match is exact when each typed word is a different whole word of the name, in any order, ignoring case, accents and apostrophes. An accent that stands alone, such as ´, ^ or ~, is ignored too, and doesn't separate words. The whole name in order comes first, and equally good matches are in alphabetical order.
 - Anywhere in a name that I type, and more than once, up to four neighboring words are also tried as one, and so is the whole of it. Such a match gets the label that it would if I'd typed it so, except that "exact" becomes "same letters". Each person is listed by their best match.

@@ -38,6 +38,10 @@ Start as above, open `shivawn` and press `a`. Press `/`, open `jose`, and press 
 
 These are the first five stretches, in the 365 days from the chosen one, in which you and up to eight colleagues are all at work for long enough. They're on your clock, and today's begin at the next quarter hour. If there are none, as for `linh` and `shawn`, the plan gives the first time without each colleague.
 
+## Cover across time zones
+
+Cover goes by the chosen date, and not by the colleague's own clock. Say that you're in Los Angeles, and Kim in Sydney is absent on Tuesday, which is your Monday afternoon. On Monday her page says "No working hours that day: away on their Tue 12 Jan 2027", but it suggests nobody, and nobody stands in for her. On Tuesday it says that she's away and whom to ask, though she's back by your afternoon. The plan does have her attend then, since nobody stands in for a colleague who is working her usual hours in your day.
+
 ## The file
 
 It's JSON, and is only read. sample.json is a larger example.
@@ -90,6 +94,7 @@ These hold for any directory, whenever the program gives an answer, even one tha
 - The shared hours are exactly the moments of your day when each of you is on a shift, and has no absence on the date when that shift began. The same goes for each person's own hours on the timeline.
 - That counts the shifts that begin within three days of the chosen one. That no others can reach it is only tested, with the zones that are furthest apart.
 - Shifts and days begin and end by that person's own clock, in the years 1 to 9997. If the clocks show a time twice, the first counts. A time that they skip is only tested. The time zones' rules are built into the program, and taken on trust.
+- The date in "away on their …" is the earliest on which an absence cancels a shift that would reach into your day, and one is found whenever there is one.
 - The day that "Next" names is the first of the following 365 on which you share some hours, and there's none only if you share none on any of them.
 
 **The plan**
@@ -98,6 +103,7 @@ These hold for any directory, whenever the program gives an answer, even one tha
 - No time within the search is skipped: you get the first five, or all of them if there are fewer.
 - If there are none, and you have two or more colleagues on the call, "Without NAME" is the first whole time for the rest. It's left out only if they have none.
 - Someone stands in only if you've allowed it, and only for a colleague who is away on that date of your calendar. The stand-in is never away on that date, and is never you.
+- Nobody stands in for a colleague who has hours in that day of yours, unless an absence cancels a shift of theirs that would reach into it.
 - The search runs to the end of the 365th day, counting the chosen one, or of the last day that can be chosen.
 - A call has at most eight colleagues, each once, in the order added.
 - These rules rely on two things that are only tested: that the search begins when it should, and that an absent colleague is replaced when they should be, by the person whom their page says to ask. A mistake in either could hide a time that would suit.
@@ -109,7 +115,7 @@ These hold for any directory, whenever the program gives an answer, even one tha
 - That an extra space hides nobody. Whole lists are compared with a model that tries every way to space the query.
 - The order of a team's people and of the matches after them, and that a team's name alone lists all of them. Whole lists are compared with a plain model, in generated directories whose names and teams share words.
 - Reading and refusing files, and the screens and keys. Generated files of four people are followed all the way to the screen, and the cover, who is working, the shared manager and shared hours there are compared with a plain model.
-- The warning that someone has no working hours that day, and the times given for shared hours. Both are compared with a plain model, across zones and night shifts.
+- The warning that someone has no working hours that day, with its reason, and the times given for shared hours. Both are compared with a plain model, across zones and night shifts.
 - Who stands in is compared with the page's own answer, day by day, in generated companies. Whole plans are compared with a model that reads everyone's wall clock at each half hour of the year.
 - What stays in view. From 40x10 up, a page shows that someone is away, that their substitutes lead in a circle, and whom to ask, even beside long names and notes. From 60x12 up, the pages that were tried also have room for the shared hours, the team and the shared manager. The plan shows the chosen time from 40x10 up, and five times with eight colleagues at 80x24.
 - Narrow screens. From 40 columns up, the timeline covers the whole day, each row of the reporting line has ten characters of its name and "away", no box is drawn without a row, and no hint is split across rows.

@@ -85,9 +85,38 @@ pub spec fn misses_shift(me: Person, colleague: Person, day: Day, date: Date) ->
     }
 }
 
+// Returns the date, on their own calendar, of the earliest shift that they miss in my day.
+pub fn first_missed_shift(me: Person, colleague: Person, day: Day) -> Date? {
+  claim if result is some(first) { misses_shift(me, colleague, day, first) }
+  claim every date: Date {
+    if misses_shift(me, colleague, day, date) { result is some(first) and first <= date }
+  }
+
+  whole = me.schedule.whole_day(day)
+  for offset in -days_around..days_around + 1 {
+    invariant every date: Date {
+      if misses_shift(me, colleague, day, date) { date.day_number() >= day.day_number() + offset }
+    }
+
+    date = day.plus_days(offset) else panic("a Day is far from the calendar's ends")
+    if not colleague.is_away(date) { continue }
+    missed = overlap(colleague.schedule.shifts_on(date), [whole])
+    prove if missed.first() is some(span) { covers(missed, span.start) }
+    if not missed.is_empty() { return date }
+  }
+
+  none
+}
+
 pub spec fn works_as_usual(me: Person, colleague: Person, day: Day) -> Bool {
   works_in_my_day(me, colleague, day)
     and every date: Date { not misses_shift(me, colleague, day, date) }
+}
+
+pub fn has_usual_hours(me: Person, colleague: Person, day: Day) -> Bool {
+  claim result == works_as_usual(me, colleague, day)
+
+  first_missed_shift(me, colleague, day) is none and has_hours(me, colleague, day)
 }
 
 spec fn share_hours(me: Person, colleague: Person, day: Day) -> Bool {
@@ -151,6 +180,12 @@ pub fn trimmed(person: Person, days: [Day]) -> Person {
   claim every day in days {
     every moment: Moment {
       is_at_work(result, day, moment) == is_at_work(person, day, moment)
+    }
+  }
+
+  claim every day in days {
+    every me: Person {
+      works_as_usual(me, result, day) == works_as_usual(me, person, day)
     }
   }
 

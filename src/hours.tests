@@ -116,6 +116,18 @@ fn away(take person: Person, from: Str, to: Str) -> Person {
   person
 }
 
+test "of the shifts that are missed in my day, the earliest is named" {
+  (me, day) = (office("Pacific/Kiritimati"), date("2027-01-06"))
+
+  // My Wednesday runs from their 23:00 on Monday to their 23:00 on Tuesday.
+  evenings = worker("Pacific/Pago_Pago", ["mon-sun 20:00-24:00"])
+  missed = [1, 5, 6].map(from => {
+    first_missed_shift(me, away(evenings, "2027-01-0{from}", "2027-01-09"), day)
+  })
+
+  expect missed == [some(date("2027-01-04")), some(date("2027-01-05")), none]
+}
+
 test "the next shared day is looked for on the following 365 days" {
   me = worker("UTC", ["mon-sun 09:00-17:00"])
   expect next_shared_day(me, me, date("2027-01-06")) == date("2027-01-07")

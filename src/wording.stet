@@ -57,7 +57,10 @@ pub fn day_off(app: App, me: Id, id: Id, day: Day) -> Text? {
   match working_day(app, me, id, day) {
     :usual => none
     :only(when) => "Not away, but only works {when} that day, your time"
-    :no_hours => "Not away, but has no working hours that day"
+    :no_hours => match hours.first_missed_shift(app.person(me), app.person(id), day) {
+      some(missed) => "No working hours that day: away on their {date(missed)}"
+      none => "Not away, but has no working hours that day"
+    }
   }
 }
 
