@@ -1,4 +1,4 @@
-import ./screens { has_line, kim_abroad, sample, says, screen_after }
+import ./screens { has_line, kim_abroad, sample, says, screen_after, two_substitutes }
 
 const up = "\x1b[A"
 const down = "\x1b[B"
@@ -66,6 +66,26 @@ test "a manager is offered if no substitute is named" {
 test "substitutes who are all away are named, and then a manager is offered" {
   screen = screen_after("neev\r", file: sample.replace(`"substitute": "niamh",`, ""))
   expect says(screen, "Every substitute is away: Joaquín Peña Ask Robert Schmidt, the nearest")
+}
+
+fn on_monday(keys: Str, file: [u8] = two_substitutes) -> Text {
+  screen_after(keys, at: "2027-01-11T08:00:00Z", file: file)
+}
+
+test "when the chain ends with everyone away, a usual substitute who is present is covering" {
+  expect says(on_monday("ann\r"), "Also away: Bo Berg Ask Cy Young, who is covering.")
+  expect says(on_monday("dee\r"), "Also away: Ann Lee → Bo Berg Ask Cy Young, who is covering.")
+  expect is_page_of(on_monday("ann\rc"), "Cy Young")
+}
+
+test "a usual substitute isn't suggested if they're away too, or after a circle" {
+  leave = `"absences": [{"from": "2027-01-11", "to": "2027-01-12"}]`
+  all_away = two_substitutes.replace(`"Cy Young"`, `"Cy Young", ` + leave)
+  expect says(on_monday("ann\r", all_away), "Every substitute is away: Bo Berg No manager")
+
+  circle = two_substitutes.replace(`"Bo Berg"`, `"Bo Berg", "substitute": "ann"`)
+  expect says(on_monday("ann\r", circle), "The substitutes lead in a circle")
+  expect says(on_monday("ann\r", circle), "No manager is present either.")
 }
 
 // The sizes include both sides of each change of layout.

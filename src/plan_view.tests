@@ -1,4 +1,4 @@
-import ./screens { has_line, kim_abroad, sample, screen_after }
+import ./screens { has_line, kim_abroad, sample, screen_after, two_substitutes }
 
 const up = "\x1b[A"
 const down = "\x1b[B"
@@ -215,6 +215,12 @@ test "nobody stands in for a colleague who is already back on her own clock" {
   expect times_in(longer)[..2] == ["Tue 12 Jan 2027 14:00–17:00", "Wed 13 Jan 2027 14:00–17:00"]
   expect longer.contains("1 Sam Hill for Kim Park  Wed 09:00–12:00")
   expect plan_with_kim(down, absent_until: 13).contains("1 Kim Park  Thu 09:00–12:00")
+}
+
+test "a usual substitute stands in when the one that an absence names is away too" {
+  screen = plan_of(["ann"], "d2027-01-11\rc", file: two_substitutes)
+  expect times_in(screen)[0] == "Mon 11 Jan 2027 09:00–17:00"
+  expect screen.contains("1 Cy Young for Ann Lee")
 }
 
 test "I don't stand in" {
