@@ -86,6 +86,20 @@ fn last_substitute(company: Company, who: Who, day: June) -> Who? {
   reached
 }
 
+// This is for a chain that ends with everyone away.
+fn first_usual(company: Company, opened: Who, day: June) -> Who? {
+  var reached = opened
+  for _ in people {
+    if company[reached].substitute is some(usual) and not is_away(company, usual, day) {
+      return usual
+    }
+
+    reached = try named_by(company, reached, day)
+  }
+
+  none
+}
+
 fn expect_page(company: Company, me: Who, opened: Who, day: June) {
   screen = screen_after(
     "{people[opened]}\r",
@@ -109,7 +123,9 @@ fn expect_page(company: Company, me: Who, opened: Who, day: June) {
   expect says(screen, "The substitutes lead in a circle") == is_circle
 
   manager = line_above(company, opened).first_where(each => not is_away(company, each, day))
-  to_ask = if not is_gone { none } else if is_circle { manager } else { reached else manager }
+  covering = if is_circle { none } else { reached else first_usual(company, opened, day) }
+  to_ask = if is_gone { covering else manager } else { none }
+  expect says(screen, "who is covering") == (is_gone and covering is not none)
   expect says(screen, "No manager is present") == (is_gone and to_ask is none)
   for who, name in people {
     expect says(screen, "Ask {name}") == (to_ask == some(who))
@@ -119,6 +135,27 @@ fn expect_page(company: Company, me: Who, opened: Who, day: June) {
 
 test "a page tells what a plain model finds in the file" (company: Company, me: Who, day: June) {
   for opened in 0..4 { expect_page(company, me, opened, day) }
+}
+
+// Few drawn companies have such a chain, so they're listed. Ann's absence names Bo, who is away.
+test "every way on from an absent substitute leads to whom the model asks" {
+  (named, usual) = (each(0..5), each(0..5))
+  leave = Trip { one_end: 1, other_end: 3, substitute: none }
+  company: Company = [
+    Sketch { manager: 3, substitute: each(1..4), trips: [Trip { ..leave, substitute: 1 }] },
+    Sketch {
+      manager: 0,
+      substitute: Who.of(usual),
+      trips: [Trip { ..leave, substitute: Who.of(named) }],
+    },
+    Sketch {
+      manager: 0,
+      substitute: if each(false, true) { 3 } else { none },
+      trips: if each(false, true) { [leave] } else { [] },
+    },
+    Sketch { manager: 0, substitute: none, trips: [] },
+  ]
+  expect_page(company, 3, 0, 2)
 }
 
 fn has_hours(company: Company, rotas: Rotas, me: Who, who: Who, day: June) -> Bool {

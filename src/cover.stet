@@ -56,6 +56,11 @@ spec fn is_absent_chain(staff: Directory, start: Id, chain: [Id], day: Date) -> 
     and every i in 1..chain.size { has_named(staff, chain[i - 1], day, chain[i]) }
 }
 
+spec fn lacks_usual_substitute(staff: Directory, id: Id, day: Date) -> Bool {
+  person = staff.people.get(Int(id)) else return false
+  if person.substitute is some(usual) { is_absent(staff, usual, day) }
+}
+
 // The outcome is the right one for whoever the last person in the chain named.
 spec fn ends_rightly(staff: Directory, cover: Cover, day: Date) -> Bool {
   last = cover.away.last() else return false
@@ -80,6 +85,11 @@ pub fn find(staff: Directory, id: Id, day: Date) -> Cover? {
 
   claim if result?.outcome is some(:circle(_, manager) | :nobody_named(manager)) {
     manager == staff.managers_above(id).filter(each => not is_absent(staff, each, day)).get(0)
+  }
+
+  // If I'm told that every substitute is away, so is the usual one of everyone in the chain.
+  claim if result is some(cover) and cover.outcome is :nobody_named(_) {
+    every passed in cover.away { lacks_usual_substitute(staff, passed, day) }
   }
 
   // Nobody is left without a suggestion while one of their managers is present.
