@@ -7,7 +7,7 @@
 1. If I type a name exactly, everyone who has that name is listed, before anyone whose name only resembles it. Only exact matches are labeled exact, and nobody is listed twice.
 2. Accents never keep me from finding someone, whether I type them or leave them out.
 3. The person I'm told to ask instead is never away on the day I chose.
-4. If the substitutes lead to someone who is present, I get the first such person. If they lead in a circle, I'm told so and get the nearest manager who is present.
+4. If the substitutes lead to someone who is present, I get the first such person. If they end with everyone away, I get the first usual substitute of theirs who is present, if there is one. If they lead in a circle, I'm told so and get the nearest manager who is present.
 5. The manager we're said to share is above us both, and no nearer one is.
 6. The hours we're said to share are exactly those when we're both at work.
 7. Nobody is their own manager, directly or through others.
@@ -25,8 +25,9 @@
 ## Other rules
 - A file with a mistake is refused whole: an unknown field, team or person, a repeated id, or managers who lead in a circle.
 - Only a recorded absence makes someone away, and it's compared with the chosen day by date, whatever their time zone. So the person to ask may have no working hours in my day, and the page then warns me.
-- There's one substitute at a time, and an absence's own replaces the usual one. If that replacement is away too, their substitutes are followed, and the usual one isn't tried.
-- When the substitutes run out, as when they lead in a circle, I get the nearest present manager of the person who was opened. If every manager is away too, nobody is suggested.
+- There's one substitute at a time, and an absence's own replaces the usual one. If that replacement is away too, their substitutes are followed first.
+- When the chain ends with everyone away, the usual substitute of each person in it is tried in order, beginning with the opened person's. The first who isn't away "is covering", and one who is away isn't followed further. They aren't tried after a circle.
+- When that finds nobody, as when the substitutes lead in a circle, I get the nearest present manager of the person who was opened. If every manager is away too, nobody is suggested.
 - Nobody counts as their own manager, so the one that I share with my manager is above us both.
 - An absence takes whole days. Where absences overlap, the first in the file that names a substitute decides.
 - To find who is working that day, the chain goes on past anyone who isn't away by their usual substitute, until it ends or repeats. It may find me. If it finds nobody, the page adds nothing and doesn't offer `w`.

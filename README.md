@@ -60,7 +60,7 @@ It's JSON, and is only read. sample.json is a larger example.
       ]
     }
 
-A person needs only `id`, `name` and `team`. The `zone` and `hours` at the top apply to those who have none of their own. An absence includes both its dates, and may have a `substitute` that replaces the usual one.
+A person needs only `id`, `name` and `team`. The `zone` and `hours` at the top apply to those who have none of their own. An absence includes both its dates, and may have a `substitute` that replaces the usual one. If the substitutes then run out with everyone away, the usual ones are tried before a manager.
 
 ## What's proved
 
@@ -77,7 +77,8 @@ These hold for any directory, whenever the program gives an answer, even one tha
 **Cover**
 - Cover is looked for just when the person is absent. Whoever is suggested, substitute or manager, has no absence on the chosen day. Both go by the date alone, even for someone whose clock is a day ahead of yours.
 - A suggested substitute is the first present one along the chain. A person's substitute is their usual one, unless an absence on that day names another. If several do, the first counts.
-- Otherwise the chain really does circle or end, as reported, and the nearest present manager is offered if there is one.
+- If the chain ends with everyone away, the suggested substitute is the first usual one of theirs who is present, beginning with the opened person's.
+- Otherwise the chain really does circle, or end with all those usual substitutes away too, as reported, and the nearest present manager is offered if there is one.
 - "Working that day" is looked for just when the suggested person has no hours in your day. It names the first person who has some and isn't away, if there is one: along the whole chain of substitutes, and then up the opened person's managers.
 - Following the chain always ends.
 

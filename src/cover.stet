@@ -61,11 +61,19 @@ spec fn lacks_usual_substitute(staff: Directory, id: Id, day: Date) -> Bool {
   if person.substitute is some(usual) { is_absent(staff, usual, day) }
 }
 
+spec fn is_first_usual(staff: Directory, chain: [Id], day: Date, usual: Id) -> Bool {
+  not is_absent(staff, usual, day) and any i in 0..chain.size {
+    staff.people.get(Int(chain[i]))?.substitute == some(usual)
+      and every earlier in 0..i { lacks_usual_substitute(staff, chain[earlier], day) }
+  }
+}
+
 // The outcome is the right one for whoever the last person in the chain named.
 spec fn ends_rightly(staff: Directory, cover: Cover, day: Date) -> Bool {
   last = cover.away.last() else return false
   match cover.outcome {
     :substitute(id) => has_named(staff, last, day, id)
+      or has_named(staff, last, day, none) and is_first_usual(staff, cover.away, day, id)
     :circle(id, _) => has_named(staff, last, day, id) and cover.away.has(id)
     :nobody_named(_) => has_named(staff, last, day, none)
   }
@@ -121,7 +129,33 @@ pub fn find(staff: Directory, id: Id, day: Date) -> Cover? {
     current = next
   }
 
+  if first_present_usual(staff, away, day) is some(usual) {
+    return Cover { away, outcome: :substitute(usual) }
+  }
+
   Cover { away, outcome: :nobody_named(nearest_present_manager(staff, id, day)) }
+}
+
+// Returns the first of these people's usual substitutes who isn't away.
+fn first_present_usual(staff: Directory, chain: [Id], day: Date) -> Id? {
+  claim if result is some(usual) {
+    is_first_usual(staff, chain, day, usual)
+  } else {
+    every id in chain { lacks_usual_substitute(staff, id, day) }
+  }
+
+  // Many people may share a usual substitute, whose absences are then read just once.
+  var known_away = Set<Id>()
+  for at, id in chain {
+    invariant every known in known_away { is_absent(staff, known, day) }
+    invariant every earlier in 0..at { lacks_usual_substitute(staff, chain[earlier], day) }
+
+    usual = staff.people[id].substitute else continue
+    if not known_away.has(usual) and not staff.people[usual].is_away(day) { return usual }
+    known_away.add(usual)
+  }
+
+  none
 }
 
 fn nearest_present_manager(staff: Directory, id: Id, day: Date) -> Id? {

@@ -77,6 +77,19 @@ test "of overlapping absences, the first in the file that names a substitute dec
   expect find(staff, ann, june(10))?.suggested() == bo
 }
 
+test "after a dead end, the first usual substitute who is present comes before a manager" {
+  // Ann's absence names Bo, whose absence names Cy. The lead is away too, and names the chief.
+  (for_ann, for_bo, outcome) = each(
+    (chief, lead, Outcome.substitute(chief)),
+    (lead, chief, Outcome.substitute(chief)),
+    (lead, ann, Outcome.nobody_named(chief)),
+  )
+  var people = team([ann, bo, cy, lead], [(ann, for_ann), (bo, for_bo), (lead, chief)])
+  people[0].absences[0].substitute = bo
+  people[1].absences[0].substitute = cy
+  expect find(Directory.new(people), ann, june(11)) == Cover { away: [ann, bo, cy], outcome }
+}
+
 test "every small team agrees with a plain walk" {
   everyone = [ann, bo, cy, lead, chief]
   for absent_bits in 0..16 {

@@ -7,11 +7,13 @@ import ./directory { Absence, Directory, Id, Person, falls_on }
 // Days are numbered as by `Date.day_number`, and this one never comes.
 const never_day = Int.max_value()
 
-pub type CoverCalendar { substitutes: Walker, managers: Walker }
+pub type CoverCalendar { substitutes: Walker, usual_substitutes: Walker, managers: Walker }
 
 // What it remembers is true of the days from this one on.
 pub spec fn CoverCalendar.is_sound(self, staff: Directory, from: Int) -> Bool {
-  @substitutes.is_sound(staff, from) and @managers.is_sound(staff, from)
+  @substitutes.is_sound(staff, from)
+    and @usual_substitutes.is_sound(staff, from)
+    and @managers.is_sound(staff, from)
 }
 
 pub fn CoverCalendar.new(staff: Directory) -> CoverCalendar {
@@ -19,6 +21,7 @@ pub fn CoverCalendar.new(staff: Directory) -> CoverCalendar {
 
   CoverCalendar {
     substitutes: Walker.new(staff, :substitute),
+    usual_substitutes: Walker.new(staff, :usual_substitute),
     managers: Walker.new(staff, :manager),
   }
 }
@@ -31,12 +34,17 @@ pub fn CoverCalendar.suggested(edit self, staff: Directory, id: Id, day: Date) -
     is_absent(staff, id, day) and not is_absent(staff, other, day)
   }
 
-  found =
-    @substitutes.first_present(staff, id, day) else try @managers.first_present(staff, id, day)
-  if found == id { none } else { found }
+  var end = @substitutes.first_present(staff, id, day)
+  if end == :found(id) { return none }
+  if end is :dead_end { end = @usual_substitutes.first_present(staff, id, day) }
+  if end is not :found(_) { end = @managers.first_present(staff, id, day) }
+  if end is :found(other) { other } else { none }
 }
 
-type Link = substitute | manager
+// A walk for a usual substitute follows the chain of substitutes, and tries each one's usual one.
+type Link = substitute | usual_substitute | manager
+
+type End = found(Id) | circle | dead_end
 
 // How things stand with one person before the day `until`, and the last walk that passed them.
 data Stop { is_away: Bool, next: Id?, until: Int, walk: Int }
@@ -45,8 +53,8 @@ data Stop { is_away: Bool, next: Id?, until: Int, walk: Int }
 type Walker {
   link: Link,
   stops: List<Stop>,
-  // Whom each walk found.
-  ends: List<Id?> = [],
+  // How each walk ended.
+  ends: List<End> = [],
   // The walks from this one on would find the same people again, before the day `until`.
   first_valid_walk: Size = 0,
   until: Int = never_day,
@@ -65,7 +73,7 @@ spec fn Walker.is_sound(self, staff: Directory, from: Int) -> Bool {
       if @stops.get(Int(id)) is some(stop) { stays(staff, id, from, stop.until, stop.is_away) }
     })
     and every walk in @first_valid_walk..@ends.size {
-      if @ends[walk] is some(id) { stays(staff, id, from, @until, is_away: false) }
+      if @ends[walk] is :found(id) { stays(staff, id, from, @until, is_away: false) }
     }
 }
 
@@ -74,31 +82,35 @@ fn Walker.new(staff: Directory, link: Link) -> Walker {
   Walker { link, stops: List.filled(staff.people.size, unread) }
 }
 
-fn Walker.first_present(edit self, staff: Directory, start: Id, day: Date) -> Id? {
+fn Walker.first_present(edit self, staff: Directory, start: Id, day: Date) -> End {
   proved require @is_sound(staff, day.day_number())
   claim @is_sound(staff, day.day_number())
-  claim if result is some(found) { not is_absent(staff, found, day) }
-  claim is_absent(staff, start, day) or result == some(start)
+  claim if result is :found(found) { not is_absent(staff, found, day) }
+  claim is_absent(staff, start, day) or result == :found(start)
 
   number = day.day_number()
   if @until <= number { (@first_valid_walk, @until) = (@ends.size, never_day) }
 
-  var current: Id? = start, found: Id? = none
+  var current: Id? = start, end = End.dead_end
   while current is some(id) {
-    invariant @is_sound(staff, number) and number < @until and found is none
+    invariant @is_sound(staff, number) and number < @until and end is :dead_end
 
-    edit stop = @stops[Int(id)]
-    if stop.until <= number { stop = Stop.new(staff.people[id], @link, day) }
-    @until = min(@until, stop.until)
-    if not stop.is_away {
-      found = id
+    if not @is_away(staff, id, day) {
+      end = :found(id)
+      break
+    }
+
+    if @link is :usual_substitute
+        and staff.people[id].substitute is some(usual)
+        and not @is_away(staff, usual, day) {
+      end = :found(usual)
       break
     }
 
     // This walk has gone in a circle, or else it has joined one whose end is known.
-    if stop.walk == @ends.size { break }
+    edit stop = @stops[Int(id)]
     if stop.walk >= @first_valid_walk {
-      found = @ends[stop.walk]
+      end = if stop.walk == @ends.size { :circle } else { @ends[stop.walk] }
       break
     }
 
@@ -106,13 +118,21 @@ fn Walker.first_present(edit self, staff: Directory, start: Id, day: Date) -> Id
     current = stop.next
   }
 
-  @ends.push(found)
-  found
+  @ends.push(end)
+  end
+}
+
+// Brings the person's stop up to date. The walks so far are then valid only while it is.
+fn Walker.is_away(edit self, staff: Directory, id: Id, day: Date) -> Bool {
+  edit stop = @stops[Int(id)]
+  if stop.until <= day.day_number() { stop = Stop.new(staff.people[id], @link, day) }
+  @until = min(@until, stop.until)
+  stop.is_away
 }
 
 fn Stop.new(person: Person, link: Link, day: Date) -> Stop {
   next = match link {
-    :substitute => person.substitute_on(day)
+    :substitute | :usual_substitute => person.substitute_on(day)
     :manager => person.manager
   }
 
