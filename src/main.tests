@@ -52,6 +52,14 @@ test "a missing or invalid file is reported before the screen opens" {
   expect main() == 1 and Log.lines[1].contains("no such file") and Stdout.out.is_empty()
 }
 
+test "hours on the 12-hour clock are reported before the screen opens" {
+  run_as_written()
+  Fs.files["staff.json"] = sample.replace("mon-fri 09:00-17:00", "mon-fri 9:00-5:00")
+  Stdin.after(1s, "\x11")
+  expect main() == 1 and Stdout.out.is_empty()
+  expect Log.lines[0].contains(`"mon-fri 9:00-5:00"`) and Log.lines[0].contains("24-hour clock")
+}
+
 test "an unknown --me is refused" {
   Env.arguments = ["staff.json", "--me", "zed"]
   expect main() == 2 and Log.lines == ["staff: nobody has the id zed"]

@@ -73,3 +73,23 @@ test "an unknown zone or unreadable hours are refused" {
   expect refusal(ann_with(`"zone": "Atlantis"`)) == "unknown time zone Atlantis"
   expect refusal(ann_with(`"hours": ["9 to 5"]`)).starts_with(`can't read the hours "9 to 5"`)
 }
+
+// These hours are Ann's own in one file, and the usual ones in the other.
+fn files_with(hours: Str) -> List<Text> {
+  [
+    ann_with("\"hours\": [\"{hours}\"]"),
+    ann_with(`"title": ""`).replace("mon-fri 08:00-16:00", hours),
+  ]
+}
+
+test "hours that look as if they're on the 12-hour clock are refused" {
+  hours = each("mon-fri 9:00-5:00", "mon-fri 09:00-05:00", "sat 12:00-1:00")
+  for file in files_with(hours) {
+    expect refusal(file).contains("\"{hours}\"") and refusal(file).contains("use the 24-hour clock")
+  }
+}
+
+test "night shifts and hours without a leading zero are accepted" {
+  hours = each("fri 22:00-06:00", "mon 13:00-01:00", "mon 12:30-00:30", "mon 9:00-17:00")
+  for file in files_with(hours) { expect refusal(file) == "accepted" }
+}
