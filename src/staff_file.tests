@@ -93,3 +93,41 @@ test "night shifts and hours without a leading zero are accepted" {
   hours = each("fri 22:00-06:00", "mon 13:00-01:00", "mon 12:30-00:30", "mon 9:00-17:00")
   for file in files_with(hours) { expect refusal(file) == "accepted" }
 }
+
+fn clock_text(minutes: Int, width: Size) -> Text {
+  "{(minutes / 60).zero_pad(width)}:{(minutes % 60).zero_pad(2)}"
+}
+
+// Returns how long the shift is taken to be, or none if the file is refused.
+fn minutes_read(start: Int, end: Int, width: Size) -> Int? {
+  hours = "mon {clock_text(start, width)}-{clock_text(end, width)}"
+  staff = parse(files_with(hours)[0]) catch _ { return none }
+  shift = staff.people[Id(0)].schedule.shifts[0]
+  (shift.end - shift.start).seconds() / 60
+}
+
+const day_minutes = 24 * 60
+
+// The first and last minutes of each hour of the day.
+const edges = List.filled_by(48, i => i / 2 * 60 + i % 2 * 59)
+
+fn on_12_hour_clock(minutes: Int) -> Int { (minutes - 60).floor_mod(12 * 60) + 60 }
+
+test "a shift of under 12 hours on the 12-hour clock is never read with another length" {
+  (start, width) = (each(edges), each(1, 2))
+  for end in edges {
+    length = (end - start).floor_mod(day_minutes)
+    if not (0 < length < 12 * 60) { continue }
+    taken = minutes_read(on_12_hour_clock(start), on_12_hour_clock(end), width)
+    expect taken is none or taken == length
+  }
+}
+
+test "on the 24-hour clock, a shift is read whole unless it runs backward within 1:00 to 12:59" {
+  (start, width) = (each(edges), each(1, 2))
+  for end in edges.filter(minutes => minutes != start) {
+    is_refused = end < start and [start, end].all(minutes => 1 <= minutes / 60 <= 12)
+    expect minutes_read(start, end, width)
+      == if is_refused { none } else { some((end - start).floor_mod(day_minutes)) }
+  }
+}
