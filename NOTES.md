@@ -23,7 +23,7 @@
 17. Nobody stands in for a colleague who is working their usual hours in my day: they have some in it, and no absence cancels a shift of theirs that would reach into it.
 
 ## Other rules
-- A file with a mistake is refused whole: an unknown field, team or person, a repeated id, or managers who lead in a circle.
+- A file with a mistake is refused whole: an unknown field, team or person, a repeated id, managers who lead in a circle, or a shift whose end is earlier than its start when both are from 1:00 to 12:59.
 - Only a recorded absence makes someone away, and it's compared with the chosen day by date, whatever their time zone. So the person to ask may have no working hours in my day, and the page then warns me.
 - There's one substitute at a time, and an absence's own replaces the usual one. If that replacement is away too, their substitutes are followed first.
 - When the chain ends with everyone away, the usual substitute of each person in it is tried in order, beginning with the opened person's. The first who isn't away "is covering", and one who is away isn't followed further. They aren't tried after a circle.

@@ -60,6 +60,8 @@ It's JSON, and is only read. sample.json is a larger example.
       ]
     }
 
+Hours are on the 24-hour clock, and an end before the start is on the next day. But if both are from 1:00 to 12:59, as in "9:00-5:00" or "09:00-05:00", the file is refused. A shift that really is so long can be written as two, such as "mon 09:00-24:00" and "tue 00:00-05:00", each of which belongs to its own date. "1:00-5:00" means the night, so for the afternoon write "13:00-17:00".
+
 A person needs only `id`, `name` and `team`. The `zone` and `hours` at the top apply to those who have none of their own. An absence includes both its dates, and may have a `substitute` that replaces the usual one. If the substitutes then run out with everyone away, the usual ones are tried before a manager.
 
 ## What's proved

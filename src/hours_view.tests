@@ -60,12 +60,13 @@ test "hours around the clock don't read as no time at all" {
 data Week { offset: Int, day: Int, start: Int, length: Int, away_on: Int? }
 
 fn each_week() -> Week {
-  day = each(4..=8)
+  (day, start, length) = (each(4..=8), each(0, 9, 22), each(2, 8, 23))
   Week {
     offset: each(-12, -8, 0, 9),
     day,
-    start: each(0, 9, 22),
-    length: each(2, 8, 23),
+    // A file can't have "9:00-8:00", so that shift begins at 13:00.
+    start: if (start, length) == (9, 23) { 13 } else { start },
+    length,
     away_on: if day != 6 and each(false, true) { day } else { none },
   }
 }

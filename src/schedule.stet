@@ -35,6 +35,9 @@ pub fn parse_shift(text: Str) -> Shift? {
   Shift { weekdays, start, end: if end < start { end + 24h } else { end } }
 }
 
+// Its end was written earlier than its start, and both are from 1:00 to 12:59, as in "9:00-5:00".
+pub fn Shift.looks_like_12_hour_clock(self) -> Bool { @start < 13h and @end >= 24h + 1h }
+
 fn parse_time(text: Str) -> Duration? {
   (hours, some(minutes)) = text.cut(':') else return none
   if minutes.size != 2 { return none }

@@ -74,8 +74,18 @@ fn load_zone(name: Str, edit loaded: Map<Text, Frozen<Zone>>) -> Frozen<Zone> {
 }
 
 fn parse_hours(hours: [Text]) -> List<schedule.Shift> {
-  hours.map(text => schedule.parse_shift(text) else fail Invalid {
-    message: "can't read the hours {text}: write them like \"mon-fri 09:00-17:00\"",
+  hours.map(text => {
+    shift = schedule.parse_shift(text) else fail Invalid {
+      message: "can't read the hours {text}: write them like \"mon-fri 09:00-17:00\"",
+    }
+
+    if shift.looks_like_12_hour_clock() {
+      fail Invalid {
+        message: "the hours {text} end before they begin: use the 24-hour clock, as in 09:00-17:00",
+      }
+    }
+
+    shift
   })
 }
 
