@@ -67,6 +67,16 @@ test "when other times are listed, the first is chosen" {
   expect plan_of(["jose", "zoe"], "{down}\x1b\x10") == plan_of(["jose", "zoe"])
 }
 
+test "when only the starts of the times change, the first is chosen too" {
+  wednesday = "d2027-01-11\r{down}{down}"
+  expect plan_of(["shawn", "sean"], wednesday).contains("2 Seán Murphy   Wed 15:00–17:00")
+  expect plan_of(["shawn", "sean"], "{wednesday}+").contains("2 Seán Murphy   Wed 15:00–17:00")
+
+  screen = plan_of(["shawn", "sean"], "{wednesday}+1")
+  expect times_in(screen)[0] == "Mon 11 Jan 2027 09:00–17:00"
+  expect screen.contains("1 Seán Murphy  Mon 09:00–17:00")
+}
+
 test "the day changes as it does on a page" {
   expect times_in(plan_of(["linh"], "\x1b[C"))[0] == "Thu 7 Jan 2027 09:00–12:00"
   expect times_in(plan_of(["linh"], "\x1b[D"))[0] == "Tue 5 Jan 2027 09:00–12:00"
