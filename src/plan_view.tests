@@ -1,3 +1,6 @@
+import time
+import ./staff_file
+import ./view
 import ./screens { has_line, kim_abroad, sample, screen_after, two_substitutes }
 
 const up = "\x1b[A"
@@ -75,6 +78,62 @@ test "when only the starts of the times change, the first is chosen too" {
   screen = plan_of(["shawn", "sean"], "{wednesday}+1")
   expect times_in(screen)[0] == "Mon 11 Jan 2027 09:00–17:00"
   expect screen.contains("1 Seán Murphy  Mon 09:00–17:00")
+}
+
+// Opens the plan at the first of these moments, and types each step's keys at its own. Returns the
+// listed times after each step, and which of them is chosen.
+fn choices_after(me: Str, names: [Str], steps: [(Str, Str)]) -> List<(List<Text>, Size)> {
+  staff = staff_file.parse(sample)
+  var app = App.new(staff, staff.find(me)), session = ui.Session.new((80, 24))
+  session.send_keys(names.map(name => "{name}\ra/").join("") + "\x10", uses_alt: false)
+  steps.map(((at, keys)) => {
+    now = time.parse("2027-01-{at}Z") else panic("that's a time")
+    session.send_keys(keys, uses_alt: false)
+    screen =
+      session.render((edit provider) => with ui.View = edit provider { view.show(edit app, now) })
+    (times_in(screen.text()), app.selected_time)
+  })
+}
+
+test "whatever I do, the first time is chosen just when it changes a listed one" {
+  (me, names) = each(
+    ("priya", "shawn sean"),
+    ("priya", "sean linh"),
+    ("priya", "jose zoe"),
+    ("priya", "shivawn sean"),
+    ("lakshmi", "shawn robert"),
+  )
+  at = each("06T10:20:00", "06T20:00:00")
+  day = each("", "d2027-01-05\r", "d2027-01-11\r")
+  keys = each("1", "2", "+", "-", "c", "t", "\x1b[C", "\x1b[D", "d2027-01-06\r")
+  [(before, chosen), (after, still_chosen)] = choices_after(me, names.words().list(), [
+    (at, "{day}{down}{down}"),
+    (at, keys),
+  ]) else panic("there are two steps")
+  expect chosen == 2 and still_chosen == if after == before { 2 } else { 0 }
+}
+
+test "the clock keeps my choice when it moves the start of today's time, even at midnight" {
+  (me, earlier, later) =
+    each(("priya", "06T15:10:00", "06T15:20:00"), ("lakshmi", "06T18:25:00", "06T18:35:00"))
+
+  // These keys change no time, and may be typed just as the clock moves one.
+  keys = each("", "+", "c")
+  [(before, _), (after, chosen)] = choices_after(
+    me,
+    ["shawn"],
+    [(earlier, down + down), (later, keys)],
+  ) else panic("there are two steps")
+  expect after[0] != before[0] and after[1..] == before[1..] and chosen == 2
+}
+
+test "the clock keeps my choice after I've picked today by its date" {
+  steps = [
+    ("06T15:10:00", "{down}{down}"[..]),
+    ("06T15:10:00", "d2027-01-06\r"),
+    ("06T15:20:00", ""),
+  ]
+  expect choices_after("priya", ["shawn"], steps).map(step => step.1) == [2, 2, 2]
 }
 
 test "the day changes as it does on a page" {
