@@ -42,7 +42,7 @@
 - A time for the call is a whole unbroken stretch when everyone is at work, by the rules of shared hours, that lasts at least the call's length in real minutes. Shifts that touch are unbroken, and midnight breaks nothing.
 - The plan covers 365 days, beginning with the chosen one, and cuts stretches at its edges before they're measured. Today begins at the first quarter hour on my clock that isn't past, so 11:30 is past at 11:30:01. An earlier day is searched whole.
 - An end on a later date shows that date, or that weekday in a colleague's row. An end at midnight is 24:00 of the day before.
-- The first time is chosen when the plan opens, and again when it lists other times.
+- The first time is chosen when the plan opens, and again whenever something that I do changes any listed time. The clock keeps my choice while it only moves the start of today's time, and chooses the first when it changes the list in another way.
 - While cover may stand in, a colleague who is away on a date of mine is replaced for that date by the person whom their page says to ask, unless that's nobody or me, or rule 17 forbids it. It's never the one who is named as "Working that day", and nobody stands in for me. A stretch ends where any replacement begins, ends or changes.
 - When no time suits two or more colleagues, "Without NAME" gives the first time for the rest, for each colleague who has one. NAME may still stand in for one of the rest.
 - A match is exact when each typed word is a different whole word of the name, in any order, ignoring case, accents and apostrophes. An accent that stands alone, such as ´, ^ or ~, is ignored too, and doesn't separate words. The whole name in order comes first, and equally good matches are in alphabetical order.

@@ -13,8 +13,8 @@ data FoundWorking { me: Id, id: Id, day: Day, working: Id? }
 // A question for `hours.next_shared_day`, and its answer.
 data FoundNext { me: Id, id: Id, day: Day, next: Day? }
 
-// A question for `plan.find`, and its answer.
-data FoundPlan { question: Question, plan: Plan }
+// A question for `plan.find`, and its answer. `chosen_day` is as it was in the App.
+data FoundPlan { question: Question, chosen_day: Day?, plan: Plan }
 
 // The state is copied for each event, so the large parts are frozen.
 pub type App {
@@ -145,16 +145,25 @@ pub fn App.find_plan(edit self, me: Id, day: Day, now: Moment) -> Plan {
   claim result == plan.find(@staff, Question.new(@staff, me, @call, day, now))
 
   question = Question.new(@staff, me, @call, day, now)
-  if @last_plan is some(last) and last.question == question { return last.plan }
+  if @last_plan is some(last) and last.question == question and last.chosen_day == @chosen_day {
+    return last.plan
+  }
 
-  found = plan.find(@staff, question)
-  if @last_plan.map(last => ends_of(last.plan)) != some(ends_of(found)) { @selected_time = 0 }
-  @last_plan = FoundPlan { question, plan: found }
-  found
+  found = FoundPlan { question, chosen_day: @chosen_day, plan: plan.find(@staff, question) }
+  if not (@last_plan is some(last) and keeps_choice(last, found)) { @selected_time = 0 }
+  @last_plan = found
+  found.plan
 }
 
-// A time that's under way begins later as the clock moves on, so it's known by its end.
-fn ends_of(found: Plan) -> List<Moment> { found.times.map(time => time.span.end) }
+// A time that's under way begins later as the clock moves on, so unless I've changed something,
+// times are known by their ends.
+fn keeps_choice(before: FoundPlan, after: FoundPlan) -> Bool {
+  old_spans = before.plan.times.map(time => time.span)
+  new_spans = after.plan.times.map(time => time.span)
+  is_my_doing = before.question.call != after.question.call or before.chosen_day != after.chosen_day
+  if is_my_doing { return old_spans == new_spans }
+  old_spans.map(span => span.end) == new_spans.map(span => span.end)
+}
 
 // There's no day until it's known whose clock to read.
 pub fn App.today(self, now: Moment) -> Day? {

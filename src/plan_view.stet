@@ -22,7 +22,8 @@ const min_rows_for_heading = 24
 pub fn keys(edit app: App, edit hints: Hints, me: Id, day: Day, now: Moment) {
   colleagues = app.call.colleagues
   if not colleagues.is_empty() {
-    // The list itself takes the arrows.
+    // The list itself takes the arrows. The plan is found before any key takes effect, so that a
+    // move of the clock isn't put down to that key.
     if app.find_plan(me, day, now).times.size > 1 { hints.offer("↑↓", "time") }
     hints.offer(if colleagues.size == 1 { "1" } else { "1-{colleagues.size}" }, "drop")
   }
