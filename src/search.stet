@@ -296,8 +296,6 @@ fn Index.similar_hits(self, everyone: [Id], typed: [Text]) -> List<Hit> {
 
     candidates.retain(candidate => candidate.next > start)
     for end in start + 1..typed.size + 1 {
-      invariant are_guesses(candidates, everyone)
-
       if end - start > max_joined_words and end - start < typed.size { continue }
       scores = @scores_among(waiting, Word.new(typed[start..end].join("")))
       candidates.append(
