@@ -78,7 +78,7 @@ These hold for any directory, whenever the program gives an answer, even one tha
 
 **Cover**
 - Cover is looked for just when the person is absent. Whoever is suggested, substitute or manager, has no absence on the chosen day. Both go by the date alone, even for someone whose clock is a day ahead of yours.
-- A suggested substitute is the first present one along the chain. A person's substitute is their usual one, unless an absence on that day names another. If several do, the first counts.
+- If the chain of substitutes reaches someone who is present, the first such person is suggested. A person's substitute is their usual one, unless an absence on that day names another. If several do, the first counts.
 - If the chain ends with everyone away, the suggested substitute is the first usual one of theirs who is present, beginning with the opened person's.
 - Otherwise the chain really does circle, or end with all those usual substitutes away too, as reported, and the nearest present manager is offered if there is one.
 - "Working that day" is looked for just when the suggested person has no hours in your day. It names the first person who has some and isn't away, if there is one: along the whole chain of substitutes, and then up the opened person's managers.
@@ -97,7 +97,7 @@ These hold for any directory, whenever the program gives an answer, even one tha
 - The shared hours are exactly the moments of your day when each of you is on a shift, and has no absence on the date when that shift began. The same goes for each person's own hours on the timeline.
 - That counts the shifts that begin within three days of the chosen one. That no others can reach it is only tested, with the zones that are furthest apart.
 - Shifts and days begin and end by that person's own clock, in the years 1 to 9997. If the clocks show a time twice, the first counts. A time that they skip is only tested. The time zones' rules are built into the program, and taken on trust.
-- The date in "away on their …" is the earliest on which an absence cancels a shift that would reach into your day, and one is found whenever there is one.
+- The date in "away on their …" is the earliest on which an absence cancels a shift that would reach into your day, and one is found whenever there is one. That too counts the shifts within three days.
 - The day that "Next" names is the first of the following 365 on which you share some hours, and there's none only if you share none on any of them.
 
 **The plan**
@@ -115,13 +115,14 @@ These hold for any directory, whenever the program gives an answer, even one tha
 
 - That accents never prevent a match: on Unicode's combining and free-standing accents, the Latin and Cyrillic letters that it names as accented, the vowel points of Hebrew, Arabic and Syriac, the nukta, and generated directories.
 - Matching by sound, nickname and typo, and the order of those matches. Sounds are guessed by rules, and only for names in the Latin alphabet. For a name that the rules miss, add how it sounds to `nicknames`.
-- That an extra space hides nobody. Whole lists are compared with a model that tries every way to space the query.
+- That an extra space hides nobody. Whole lists are compared with a model that tries every way to space the query, and matches each word as the program does.
 - The order of a team's people and of the matches after them, and that a team's name alone lists all of them. Whole lists are compared with a plain model, in generated directories whose names and teams share words.
 - Reading and refusing files, and the screens and keys. Generated files of four people are followed all the way to the screen, and the cover, who is working, the shared manager and shared hours there are compared with a plain model.
 - The warning that someone has no working hours that day, with its reason, and the times given for shared hours. Both are compared with a plain model, across zones and night shifts.
 - Who stands in is compared with the page's own answer, day by day, in generated companies. Whole plans are compared with a model that reads everyone's wall clock at each half hour of the year.
+- That the first time is chosen when one of your keys changes a listed time, and that the clock moving today's start keeps your choice.
 - What stays in view. From 40x10 up, a page shows that someone is away, that their substitutes lead in a circle, and whom to ask, even beside long names and notes. From 60x12 up, the pages that were tried also have room for the shared hours, the team and the shared manager. The plan shows the chosen time from 40x10 up, and five times with eight colleagues at 80x24.
 - Narrow screens. From 40 columns up, the timeline covers the whole day, each row of the reporting line has ten characters of its name and "away", no box is drawn without a row, and no hint is split across rows.
-- Size: 100,000 people can be browsed. Measured by hand, they load in under a second, and a search among them takes about 30 ms a key. With four words in every name, that's 2 seconds and 140 ms. A query that ends with a team takes about 150 ms, and a team's name alone 200 ms. A page that has to try them all to find who is working opens in half a second. A plan for eight takes about 10 ms, or 0.4 s with stand-ins if their cover runs through all 100,000 and changes every day.
+- Size: 100,000 people can be browsed. Measured by hand, they load in under a second, and a search among them takes about 30 ms a key. With four words in every name, that's 2 seconds and 140 ms. A query of six words takes four or five times as long as one word. A query that ends with a team takes about 150 ms, and a team's name alone 200 ms. A page that has to try them all to find who is working opens in half a second. A plan for eight takes about 10 ms, or 0.4 s with stand-ins if their cover runs through all 100,000 and changes every day.
 
 It isn't proved that the program never panics. Indexes and arithmetic that the compiler can't show to be safe are checked at run time.
