@@ -64,6 +64,12 @@ Hours are on the 24-hour clock, and an end before the start is on the next day. 
 
 A person needs only `id`, `name` and `team`. The `zone` and `hours` at the top apply to those who have none of their own. An absence includes both its dates, and may have a `substitute` that replaces the usual one. If the substitutes then run out with everyone away, the usual ones are tried before a manager.
 
+## Limits
+
+- The zones `EST` and `MST` have no summer time, so name a city, as in `America/New_York`.
+- You never stand in for a colleague, so the plan waits for someone whom you cover to come back.
+- Who you are lasts until you quit. If you picked the wrong person, start the program again.
+
 ## What's proved
 
 These hold for any directory, whenever the program gives an answer, even one that it remembers from an earlier key. Reading the file, handling the keys and putting the answers on the screen are only tested.
