@@ -1,12 +1,11 @@
 import ./directory { Absence, Person }
+import ./fixtures { june }
 
 const ann = Id(0)
 const bo = Id(1)
 const cy = Id(2)
 const lead = Id(3)
 const chief = Id(4)
-
-fn june(day: Int) -> Date { Date.of(2027, 6, day) else panic("June has that day") }
 
 // Ann, Bo and Cy report to the lead, who reports to the chief. Those in `away` are gone from 10 to
 // 12 June, and `named` has each person's usual substitute.

@@ -1,6 +1,5 @@
 import random
-
-fn june(day: Int) -> Date { Date.of(2027, 6, day) else panic("June has that day") }
+import ./fixtures { anyone_below, june }
 
 // Most of these people are away on most days, so there are long chains, circles and dead ends.
 fn company(edit rng: random.Rng) -> Directory {
@@ -19,11 +18,6 @@ fn company(edit rng: random.Rng) -> Directory {
       }
     }),
   }))
-}
-
-fn anyone_below(edit rng: random.Rng, count: Int) -> Id? {
-  drawn = rng.below(count + 1)
-  if drawn < count { Id(drawn) } else { none }
 }
 
 test "it suggests whom the page does, whoever is asked about and in whatever order" {

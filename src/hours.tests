@@ -1,14 +1,6 @@
-import tzdata
 import ./directory { Absence }
-import ./schedule { Schedule, Shift }
-
-fn date(text: Str) -> Date { Date.parse(text) else panic("that's a date") }
-
-fn worker(place: Str, hours: [Str]) -> Person {
-  zone = Frozen.of(tzdata.load(place) else panic("that's a zone"))
-  shifts = hours.map(text => schedule.parse_shift(text) else panic("that's a shift"))
-  Person { handle: "w", name: "Worker", schedule: Schedule { zone, shifts } }
-}
+import ./fixtures { date, worker }
+import ./schedule { Shift }
 
 fn office(place: Str) -> Person { worker(place, ["mon-fri 09:00-17:00"]) }
 

@@ -60,12 +60,15 @@ test "hours around the clock don't read as no time at all" {
 data Week { offset: Int, day: Int, start: Int, length: Int, away_on: Int? }
 
 fn each_week() -> Week {
-  (day, start, length) = (each(4..=8), each(0, 9, 22), each(2, 8, 23))
+  day = each(4..=8)
+
+  // The longest day shift begins at 13:00, since a file can't have "9:00-8:00".
+  (start, length) =
+    each((0, 2), (0, 8), (0, 23), (9, 2), (9, 8), (13, 23), (22, 2), (22, 8), (22, 23))
   Week {
     offset: each(-12, -8, 0, 9),
     day,
-    // A file can't have "9:00-8:00", so that shift begins at 13:00.
-    start: if (start, length) == (9, 23) { 13 } else { start },
+    start,
     length,
     away_on: if day != 6 and each(false, true) { day } else { none },
   }

@@ -1,19 +1,8 @@
-import ./directory { Absence }
-import ./schedule { Schedule }
+import ./fixtures { worker }
 
 // Day 0 is Monday 4 January 2027.
 fn date(number: Int) -> Date {
   Date.of(2027, 1, 4)?.plus_days(number) else panic("that's a date")
-}
-
-fn worker(hours: [Str], absences: [(Date, Date)]) -> Person {
-  shifts = hours.map(text => schedule.parse_shift(text) else panic("that's a shift"))
-  Person {
-    handle: "w",
-    name: "Worker",
-    schedule: Schedule { shifts },
-    absences: absences.map(((first, last)) => Absence { first_day: first, last_day: last }),
-  }
 }
 
 test "leave ends on the last day of absence before the first day back at work" {
@@ -38,7 +27,7 @@ test "leave ends on the last day of absence before the first day back at work" {
       }
     }
 
-    person = worker(hours, absences.map(((first, last)) => (date(first), date(last))))
+    person = worker("UTC", hours, absences.map(((first, last)) => (date(first), date(last))))
     expect last_day(person, date(0)) == date(expected)
   }
 }
@@ -47,6 +36,6 @@ test "absences may be far apart, and may reach the end of the calendar" {
   end = Date.of(9999, 12, 31) else panic("that's a Friday")
   monday = Date.of(9999, 12, 27) else panic("that's a date")
   hours = ["sun 23:00-22:00"]
-  expect last_day(worker(hours, [(date(0), date(1)), (end, end)]), date(0)) == date(1)
-  expect last_day(worker(hours, [(date(0), monday), (end, end)]), date(0)) == end
+  expect last_day(worker("UTC", hours, [(date(0), date(1)), (end, end)]), date(0)) == date(1)
+  expect last_day(worker("UTC", hours, [(date(0), monday), (end, end)]), date(0)) == end
 }

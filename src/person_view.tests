@@ -1,7 +1,4 @@
-import ./screens { has_line, kim_abroad, sample, says, screen_after, two_substitutes }
-
-const up = "\x1b[A"
-const down = "\x1b[B"
+import ./screens { down, has_line, kim_abroad, sample, says, screen_after, two_substitutes, up }
 
 fn is_page_of(screen: Str, name: Str) -> Bool { has_line(screen, [name, "Reporting line"]) }
 

@@ -2,11 +2,10 @@ import random
 import time
 import tzdata
 import ./directory { Absence }
+import ./fixtures { anyone_below, moment }
 import ./schedule { Schedule, Shift }
 import ./screens { sample }
 import ./staff_file
-
-fn moment(text: Str) -> Moment { time.parse(text) else panic("that's a time") }
 
 // Returns the times on my clock. Today is Monday 4 January, unless `now` says otherwise.
 fn times_for(
@@ -102,11 +101,6 @@ const places = ["Europe/Berlin", "Asia/Kolkata", "Pacific/Kiritimati", "Pacific/
 // Berlin's clocks go forward on the 28th.
 fn march(day: Int) -> time.Date {
   time.Date.of(2027, 3, 1)?.plus_days(day - 1) else panic("that's near March")
-}
-
-fn anyone_below(edit rng: random.Rng, count: Int) -> Id? {
-  drawn = rng.below(count + 1)
-  if drawn < count { Id(drawn) } else { none }
 }
 
 fn any_shift(edit rng: random.Rng) -> Shift {

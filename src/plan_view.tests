@@ -1,10 +1,5 @@
-import time
-import ./staff_file
-import ./view
-import ./screens { has_line, kim_abroad, sample, screen_after, two_substitutes }
+import ./screens { Browser, down, has_line, kim_abroad, sample, screen_after, two_substitutes, up }
 
-const up = "\x1b[A"
-const down = "\x1b[B"
 const eight = ["jose", "zoe", "sean", "peggy", "krzysztof", "francois", "neev", "shivawn"]
 
 // Returns the screen after `me` has added these people, opened the plan and typed these keys. Today
@@ -83,15 +78,11 @@ test "when only the starts of the times change, the first is chosen too" {
 // Opens the plan at the first of these moments, and types each step's keys at its own. Returns the
 // listed times after each step, and which of them is chosen.
 fn choices_after(me: Str, names: [Str], steps: [(Str, Str)]) -> List<(List<Text>, Size)> {
-  staff = staff_file.parse(sample)
-  var app = App.new(staff, staff.find(me)), session = ui.Session.new((80, 24))
-  session.send_keys(names.map(name => "{name}\ra/").join("") + "\x10", uses_alt: false)
+  var browser = Browser.new(me)
+  _ = browser.press(names.map(name => "{name}\ra/").join("") + "\x10", "2027-01-{steps[0].0}Z")
   steps.map(((at, keys)) => {
-    now = time.parse("2027-01-{at}Z") else panic("that's a time")
-    session.send_keys(keys, uses_alt: false)
-    screen =
-      session.render((edit provider) => with ui.View = edit provider { view.show(edit app, now) })
-    (times_in(screen.text()), app.selected_time)
+    screen = browser.press(keys, "2027-01-{at}Z")
+    (times_in(screen), browser.app.selected_time)
   })
 }
 

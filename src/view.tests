@@ -1,5 +1,4 @@
-import ./screens { has_line, sample, screen_after }
-import ./staff_file
+import ./screens { Browser, down, has_line, sample, screen_after, up }
 
 test "the list narrows with each key, and says why each person matched" {
   expect screen_after("").contains("Xiao Zhang")
@@ -137,25 +136,15 @@ test "a day that doesn't exist is refused" {
 }
 
 test "no walk on a screen of any size panics" (choices: List<u8>, columns: u8, rows: u8) {
-  keys: List<Str> = [
-    "neev\r", "s", "\r", "c", "m", "d", "t", "/", "\x1b", "\x1b[A", "\x1b[B", "\x1b[C", "\t",
-  ] + ["n", "a", "p", "\x10", "1", "+", "-", "/linh\rap", "/shawn\rap"]
-  now = time.parse("2027-01-06T12:00:00Z") else panic("that's a time")
-  var app = App.new(staff_file.parse(sample), none), session = ui.Session.new((columns, rows % 50))
-  for choice in choices.first_items(20) {
-    session.send_keys(keys[choice % keys.size], uses_alt: false)
-    _ = session.render((edit provider) => with ui.View = edit provider { show(edit app, now) })
-  }
+  keys: List<Str> = ["neev\r", "s", "\r", "c", "m", "d", "t", "/", "\x1b", up, down, "\x1b[C", "\t"]
+    + ["n", "a", "p", "\x10", "1", "+", "-", "/linh\rap", "/shawn\rap"]
+  var browser = Browser.new(me: "", size: (columns, rows % 50))
+  for choice in choices.first_items(20) { _ = browser.press(keys[choice % keys.size]) }
 }
 
 test "control characters in the file don't reach the screen" {
-  staff = staff_file.parse(sample.replace("Priya Raman", `Priya \u001b[2JRaman`))
-  var app = App.new(staff, none), session = ui.Session.new((80, 24))
-  frame = session.render((edit provider) => with ui.View = edit provider {
-    show(edit app, Moment.epoch())
-  })
-
-  expect frame.text().contains("Raman") and not frame.text().contains("\x1b")
+  screen = screen_after("", me: "", file: sample.replace("Priya Raman", `Priya \u001b[2JRaman`))
+  expect screen.contains("Raman") and not screen.contains("\x1b")
 }
 
 test "at 60 columns, d stays beside \"day\"" {

@@ -1,6 +1,5 @@
 import ./directory { Absence, Directory }
-
-fn june(day: Int) -> Date { Date.of(2027, 6, day) else panic("June has that day") }
+import ./fixtures { june }
 
 test "absences that follow each other are read as one" {
   absences: List<Absence> = [
