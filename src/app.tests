@@ -1,5 +1,6 @@
 // The proofs begin after the file is read, and end before the screen is drawn. This test goes from
 // one to the other, and compares what the user is told with a plain model of the spec.
+import ./example_files { Entry, Leave }
 import ./screens { says, screen_after }
 
 const people = ["Ann", "Bo", "Cy", "Di"]
@@ -31,28 +32,22 @@ fn manager_of(company: Company, who: Who) -> Who? {
   if company[who].manager > who { company[who].manager } else { none }
 }
 
-fn reference(role: Str, who: Who?) -> Text {
-  who.map(each => ", \"{role}\": \"{people[each]}\"") else ""
-}
+fn id_of(who: Who?) -> Text? { who.map(each => "{people[each]}") }
 
 fn file_of(company: Company, rotas: Rotas = [Rota.office; 4]) -> Text {
-  entries = List.filled_by(4, who => {
-    trips = company[who].trips.map(trip => {
-      dates = "\"from\": \"2027-06-0{trip.first()}\", \"to\": \"2027-06-0{trip.last()}\""
-      "\{{dates}{reference("substitute", trip.substitute)}}"
-    })
-
-    identity = "\"id\": \"{people[who]}\", \"name\": \"{people[who]}\", \"team\": \"All\""
-    links = reference("manager", manager_of(company, who))
-      + reference("substitute", company[who].substitute)
-    rota = rotas[who]
-    shift = "{rota.weekdays} {rota.start}:00-{rota.end}:00"
-    week = "\"zone\": \"Etc/GMT-{rota.offset}\", \"hours\": [\"{shift}\"]"
-    "\{{identity}{links}, {week}, \"absences\": [{trips.join(", ")}]}"
-  })
-
-  usual = `"zone": "UTC", "hours": ["mon-fri 09:00-17:00"], "teams": ["All"]`
-  "\{{usual}, \"people\": [{entries.join(", ")}]}"
+  example_files.file_of(List.filled_by(4, who => Entry {
+    id: people[who],
+    name: people[who],
+    manager: id_of(manager_of(company, who)),
+    substitute: id_of(company[who].substitute),
+    zone: "Etc/GMT-{rotas[who].offset}",
+    hours: ["{rotas[who].weekdays} {rotas[who].start}:00-{rotas[who].end}:00"],
+    absences: company[who].trips.map(trip => Leave {
+      from: "2027-06-0{trip.first()}",
+      to: "2027-06-0{trip.last()}",
+      substitute: id_of(trip.substitute),
+    }),
+  }))
 }
 
 fn trips_on(company: Company, who: Who, day: Int) -> List<Trip> {

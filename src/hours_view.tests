@@ -1,3 +1,4 @@
+import ./example_files { Entry, Leave, all_hours, file_of, january, person }
 import ./screens { has_line, sample, says, screen_after }
 
 test "shared hours are given on both clocks, and drawn" {
@@ -79,15 +80,13 @@ fn Week.file(self) -> Text {
   zone = if @offset > 0 { "Etc/GMT-{@offset}" } else { "Etc/GMT+{-@offset}" }
   weekday = ["mon", "tue", "wed", "thu", "fri"][@day - 4]
   shift = "{weekday} {@start}:00-{(@start + @length) % 24}:00"
-  absence = @away_on.map(day => "\{\"from\": \"2027-01-0{day}\", \"to\": \"2027-01-0{day}\"}")
-  """
-    \{"zone": "UTC", "hours": ["mon-sun 00:00-24:00"], "teams": ["All"], "people": [
-      \{"id": "me", "name": "Me", "team": "All"},
-      \{"id": "ann", "name": "Ann", "team": "All", "substitute": "bo",
-        "absences": [\{"from": "2027-01-01", "to": "2027-01-31"}]},
-      \{"id": "bo", "name": "Bo", "team": "All", "zone": "{zone}", "hours": ["{shift}"],
-        "absences": [{absence else ""}]}]}
-    """
+  absences: List<Leave> = if @away_on is some(day) { [january(day, day)] } else { [] }
+  people = [
+    person("Me"),
+    Entry { ..person("Ann"), substitute: "bo", absences: [january(1, 31)] },
+    Entry { ..person("Bo"), zone, hours: [shift], absences },
+  ]
+  file_of(people, "UTC", all_hours)
 }
 
 // Returns from when until when Bo works in my 6 January, if he does.
@@ -146,12 +145,8 @@ test "at 40 columns, the timeline reaches the evening" {
 
 // I work all day, and Bo from 15:45 to 17:00 and from 23:00 to midnight on the same clock.
 fn late_worker_in(zone: Str) -> Text {
-  """
-    \{"zone": "{zone}", "hours": ["mon-sun 00:00-24:00"], "teams": ["All"], "people": [
-      \{"id": "me", "name": "Me", "team": "All"},
-      \{"id": "bo", "name": "Bo", "team": "All",
-        "hours": ["mon-sun 15:45-17:00", "mon-sun 23:00-24:00"]}]}
-    """
+  bo = Entry { ..person("Bo"), hours: ["mon-sun 15:45-17:00", "mon-sun 23:00-24:00"] }
+  file_of([person("Me"), bo], zone, all_hours)
 }
 
 test "from 40 columns up, the timeline covers the whole day, however long that is" {

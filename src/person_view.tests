@@ -1,4 +1,5 @@
-import ./screens { down, has_line, kim_abroad, sample, says, screen_after, two_substitutes, up }
+import ./example_files { Entry, file_of, january, kim_abroad, person, two_substitutes }
+import ./screens { down, has_line, sample, says, screen_after, up }
 
 fn is_page_of(screen: Str, name: Str) -> Bool { has_line(screen, [name, "Reporting line"]) }
 
@@ -65,7 +66,7 @@ test "substitutes who are all away are named, and then a manager is offered" {
   expect says(screen, "Every substitute is away: Joaquín Peña Ask Robert Schmidt, the nearest")
 }
 
-fn on_monday(keys: Str, file: [u8] = two_substitutes) -> Text {
+fn on_monday(keys: Str, file: [u8] = two_substitutes()) -> Text {
   screen_after(keys, at: "2027-01-11T08:00:00Z", file: file)
 }
 
@@ -76,11 +77,10 @@ test "when the chain ends with everyone away, a usual substitute who is present 
 }
 
 test "a usual substitute isn't suggested if they're away too, or after a circle" {
-  leave = `"absences": [{"from": "2027-01-11", "to": "2027-01-12"}]`
-  all_away = two_substitutes.replace(`"Cy Young"`, `"Cy Young", ` + leave)
+  all_away = two_substitutes(is_cy_away: true)
   expect says(on_monday("ann\r", all_away), "Every substitute is away: Bo Berg No manager")
 
-  circle = two_substitutes.replace(`"Bo Berg"`, `"Bo Berg", "substitute": "ann"`)
+  circle = two_substitutes(for_bo: "ann")
   expect says(on_monday("ann\r", circle), "The substitutes lead in a circle")
   expect says(on_monday("ann\r", circle), "No manager is present either.")
 }
@@ -151,22 +151,23 @@ test "nobody is named if nobody is working" {
   expect not says(screen, "Working that day") and not screen.contains("w working")
 }
 
-const across_the_pacific = """
-  \{"zone": "America/Los_Angeles", "hours": ["mon-fri 09:00-17:00"], "teams": ["All"], "people": [
-    \{"id": "me", "name": "Me", "team": "All"},
-    \{"id": "dee", "name": "Dee", "team": "All"},
-    \{"id": "ann", "name": "Ann", "team": "All", "substitute": "ken",
-      "absences": [\{"from": "2027-01-04", "to": "2027-01-08"}]},
-    \{"id": "ken", "name": "Ken", "team": "All", "zone": "Asia/Tokyo", "substitute": "dee",
-      "absences": [\{"from": "2027-01-07", "to": "2027-01-08"}]}]}
-  """
+// I'm in Los Angeles. Ann is away, and the leave of her substitute in Tokyo begins on Thursday.
+fn across_the_pacific(for_ken: Str = "dee", above_ann: Text? = none) -> Text {
+  people = [
+    person("Me"),
+    person("Dee"),
+    Entry { ..person("Ann"), substitute: "ken", manager: above_ann, absences: [january(4, 8)] },
+    Entry { ..person("Ken"), zone: "Asia/Tokyo", substitute: for_ken, absences: [january(7, 8)] },
+  ]
+  file_of(people, "America/Los_Angeles")
+}
 
 const ask_ken = "Ask Ken, who is covering. They have no working hours that day."
 
 test "a substitute whose leave has begun on their own clock is followed on to their substitute" {
-  wednesday = screen_after("ann\r", me: "me", file: across_the_pacific)
+  wednesday = screen_after("ann\r", me: "me", file: across_the_pacific())
   expect says(wednesday, "{ask_ken} Working that day: Dee.")
-  tuesday = screen_after("ann\r\x1b[D", me: "me", file: across_the_pacific)
+  tuesday = screen_after("ann\r\x1b[D", me: "me", file: across_the_pacific())
   expect says(tuesday, "Ask Ken, who is covering.") and not says(tuesday, "that day")
 }
 
@@ -190,14 +191,12 @@ test "a page says when an absence on another date leaves someone no hours in my 
 }
 
 test "whoever is working may be me" {
-  screen = screen_after("ann\r", me: "dee", file: across_the_pacific)
+  screen = screen_after("ann\r", me: "dee", file: across_the_pacific())
   expect says(screen, "{ask_ken} Working that day: Dee (you).")
 }
 
 test "substitutes who repeat past someone present lead to a manager, and aren't called a circle" {
-  file = across_the_pacific
-    .replace(`"substitute": "dee"`, `"substitute": "ann"`)
-    .replace(`"substitute": "ken"`, `"substitute": "ken", "manager": "dee"`)
+  file = across_the_pacific(for_ken: "ann", above_ann: "dee")
   screen = screen_after("ann\r", me: "me", file: file)
   expect says(screen, "{ask_ken} Working that day: Dee.") and not says(screen, "circle")
 }
@@ -225,24 +224,18 @@ test "who is working gets its room after whom to ask, and before the shared hour
   }
 }
 
-fn bo_working(hours: Str) -> Text {
-  """
-    \{"zone": "UTC", "hours": [{hours}], "teams": ["All"], "people": [
-      \{"id": "priya", "name": "Priya", "team": "All"},
-      \{"id": "bo", "name": "Bo", "team": "All", "absences": [
-        \{"from": "2027-01-04", "to": "2027-01-08", "reason": "Course"},
-        \{"from": "2027-01-11", "to": "2027-01-15", "reason": "Vacation"},
-        \{"from": "2027-01-19", "to": "2027-01-22"}]}]}
-    """
+fn bo_working(hours: [Text]) -> Text {
+  absences = [january(4, 8, "Course"), january(11, 15, "Vacation"), january(19, 22)]
+  file_of([person("Priya"), Entry { ..person("Bo"), absences }], "UTC", hours)
 }
 
 test "leave that's entered a week at a time lasts until there's a shift to come back to" {
-  (hours, through) = each(
-    (`"mon-fri 09:00-17:00"`, "Fri 15"),
-    (`"mon-sat 09:00-17:00"`, "Fri 8"),
-    (`"tue-fri 09:00-17:00"`, "Fri 22"),
-    (`"mon-fri 22:00-06:00"`, "Fri 15"),
-    ("", "Fri 8"),
+  (hours, through): (List<Text>, Str) = each(
+    (["mon-fri 09:00-17:00"], "Fri 15"),
+    (["mon-sat 09:00-17:00"], "Fri 8"),
+    (["tue-fri 09:00-17:00"], "Fri 22"),
+    (["mon-fri 22:00-06:00"], "Fri 15"),
+    ([], "Fri 8"),
   )
   expect says(
     screen_after("bo\r", file: bo_working(hours)),
@@ -251,7 +244,7 @@ test "leave that's entered a week at a time lasts until there's a shift to come 
 }
 
 test "the days between absences don't become absences" {
-  saturday = screen_after("bo\rd2027-01-09\r", file: bo_working(`"mon-fri 09:00-17:00"`))
+  saturday = screen_after("bo\rd2027-01-09\r", file: bo_working(["mon-fri 09:00-17:00"]))
   expect says(saturday, "Not away") and not says(saturday, "Away through")
 }
 
@@ -273,14 +266,10 @@ test "from 40 columns up, each row of the reporting line has ten characters of i
   // The second has accents that combine, and each character of the third takes two columns.
   start = each("Maximilian", "e\u{301}".repeat(10), "アレクサンダーグラハ")
   colleagues = List.filled_by(30, i => {
-    leave = `"absences": [{"from": "2027-01-01", "to": "2027-01-31"}]`
-    "\{\"id\": \"{i}\", \"name\": \"{start}ssen Wolfeschlegel\", \"team\": \"All\", {leave}}"
+    Entry { id: "{i}", name: "{start}ssen Wolfeschlegel", absences: [january(1, 31)] }
   })
 
-  file = """
-    \{"zone": "UTC", "hours": ["mon-fri 09:00-17:00"], "teams": ["All"], "people": [
-      \{"id": "ann", "name": "Ann", "team": "All"}, {colleagues.join(", ")}]}
-    """
+  file = file_of([person("Ann")] + colleagues, "UTC")
   columns = each(40, 41, 50, 59, 60, 61, 67, 68, 69, 70, 79, 80, 92, 93, 120)
   rows = link_rows(screen_after("ann\r", me: "ann", size: (columns, each(14, 24)), file: file))
   expect rows.size > 1 and rows[0].contains("● Ann (you)")

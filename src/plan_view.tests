@@ -1,4 +1,5 @@
-import ./screens { Browser, down, has_line, kim_abroad, sample, screen_after, two_substitutes, up }
+import ./example_files { kim_abroad, two_substitutes }
+import ./screens { Browser, down, has_line, sample, screen_after, up }
 
 const eight = ["jose", "zoe", "sean", "peggy", "krzysztof", "francois", "neev", "shivawn"]
 
@@ -278,7 +279,7 @@ test "nobody stands in for a colleague who is already back on her own clock" {
 }
 
 test "a usual substitute stands in when the one that an absence names is away too" {
-  screen = plan_of(["ann"], "d2027-01-11\rc", file: two_substitutes)
+  screen = plan_of(["ann"], "d2027-01-11\rc", file: two_substitutes())
   expect times_in(screen)[0] == "Mon 11 Jan 2027 09:00–17:00"
   expect screen.contains("1 Cy Young for Ann Lee")
 }

@@ -56,29 +56,3 @@ pub fn says(screen: Str, sentence: Str) -> Bool {
     .replace(" ", "")
     .contains(sentence.replace(" ", ""))
 }
-
-// Returns a file in which I work in one zone and Kim Park and her substitute in another. She is
-// absent from and to these days of January.
-pub fn kim_abroad(my_zone: Str, her_zone: Str, from: Int, to: Int) -> Text {
-  """
-    \{"zone": "{her_zone}", "hours": ["mon-fri 09:00-17:00"], "teams": ["All"], "people": [
-      \{"id": "me", "name": "Me", "team": "All", "zone": "{my_zone}"},
-      \{"id": "sam", "name": "Sam Hill", "team": "All"},
-      \{"id": "kim", "name": "Kim Park", "team": "All", "substitute": "sam",
-        "absences": [\{"from": "2027-01-{from}", "to": "2027-01-{to}"}]}]}
-    """
-}
-
-// Ann, Bo and Dee are absent on 11 and 12 January. Ann's absence names Bo, her usual substitute is
-// Cy, and Dee's is Ann.
-pub const two_substitutes = """
-  \{"zone": "Europe/London", "hours": ["mon-fri 09:00-17:00"], "teams": ["All"], "people": [
-    \{"id": "priya", "name": "Priya", "team": "All"},
-    \{"id": "ann", "name": "Ann Lee", "team": "All", "substitute": "cy",
-      "absences": [\{"from": "2027-01-11", "to": "2027-01-12", "substitute": "bo"}]},
-    \{"id": "bo", "name": "Bo Berg", "team": "All",
-      "absences": [\{"from": "2027-01-11", "to": "2027-01-12"}]},
-    \{"id": "cy", "name": "Cy Young", "team": "All"},
-    \{"id": "dee", "name": "Dee Fox", "team": "All", "substitute": "ann",
-      "absences": [\{"from": "2027-01-11", "to": "2027-01-12"}]}]}
-  """

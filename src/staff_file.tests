@@ -1,12 +1,11 @@
-fn file_of(people: Str) -> Text {
-  usual = `"zone": "Europe/Oslo", "hours": ["mon-fri 08:00-16:00"], "teams": ["Sales"]`
-  "\{{usual}, \"people\": [{people}]}"
+import ./example_files { Entry, january }
+
+fn in_oslo(people: [Entry], hours: Str = "mon-fri 08:00-16:00") -> Text {
+  example_files.file_of(people, "Europe/Oslo", [hours], teams: ["Sales"])
 }
 
-// A file with just Ann, who has these fields besides the required ones.
-fn ann_with(fields: Str) -> Text {
-  file_of(`{"id": "ann", "name": "Ann", "team": "Sales", ` + fields + "}")
-}
+const ann = Entry { id: "ann", name: "Ann Lee", team: "Sales" }
+const bo = Entry { id: "bo", name: "Bo Ek", team: "Sales" }
 
 fn refusal(file: Str) -> Text {
   _ = parse(file) catch e { return "{e.message}" }
@@ -14,72 +13,64 @@ fn refusal(file: Str) -> Text {
 }
 
 test "a manager may come later in the file" {
-  staff = parse(file_of("""
-    \{"id": "ann", "name": "Ann Lee", "team": "Sales", "manager": "bo", "title": "Seller"},
-    \{"id": "bo", "name": "Bo Ek", "team": "Sales"}
-    """))
-  ann = staff.people[Id(0)]
-  expect (ann.name, ann.team, ann.title) == ("Ann Lee", "Sales", "Seller")
-  expect ann.manager == staff.find("bo") and staff.people[Id(1)].manager is none
+  staff = parse(in_oslo([Entry { ..ann, manager: "bo", title: "Seller" }, bo]))
+  first = staff.people[Id(0)]
+  expect (first.name, first.team, first.title) == ("Ann Lee", "Sales", "Seller")
+  expect first.manager == staff.find("bo") and staff.people[Id(1)].manager is none
 }
 
 test "a reference to nothing is refused" {
-  expect refusal(ann_with(`"manager": "zed"`)) == "unknown manager zed for ann"
-  expect refusal(file_of(`{"id": "ann", "name": "Ann", "team": "Sails"}`))
-    == "unknown team Sails for ann"
+  expect refusal(in_oslo([Entry { ..ann, manager: "zed" }])) == "unknown manager zed for ann"
+  expect refusal(in_oslo([Entry { ..ann, team: "Sails" }])) == "unknown team Sails for ann"
 }
 
 test "a repeated id is refused" {
-  ann = `{"id": "ann", "name": "Ann", "team": "Sales"}`
-  expect refusal(file_of("{ann}, {ann}")) == "two people have the id ann"
+  expect refusal(in_oslo([ann, ann])) == "two people have the id ann"
 }
 
 test "a circle of managers is refused" {
-  expect refusal(ann_with(`"manager": "ann"`)) == "the managers of ann lead in a circle"
+  expect refusal(in_oslo([Entry { ..ann, manager: "ann" }]))
+    == "the managers of ann lead in a circle"
 }
 
 test "a misspelled field or a blank name is refused, with its place" {
-  expect refusal(ann_with(`"manger": "bo"`))
+  expect refusal(in_oslo([Entry { ..ann, manager: "bo" }]).replace("manager", "manger"))
     .starts_with(`"people[0]": line 1: manger isn't allowed`)
-  expect refusal(file_of(`{"id": "ann", "name": " ", "team": "Sales"}`))
-    == `"people[0].name": can't be blank`
+  expect refusal(in_oslo([Entry { ..ann, name: " " }])) == `"people[0].name": can't be blank`
 }
 
 test "absences and substitutes are read" {
-  staff = parse(file_of("""
-    \{"id": "ann", "name": "Ann", "team": "Sales", "substitute": "bo"},
-    \{"id": "bo", "name": "Bo", "team": "Sales", "absences": [
-      \{"from": "2027-01-04", "to": "2027-01-08", "reason": "Skiing", "substitute": "ann"}]}
-    """))
+  staff = parse(in_oslo([
+    Entry { ..ann, substitute: "bo" },
+    Entry { ..bo, absences: [january(4, 8, "Skiing", substitute: "ann")] },
+  ]))
   absence = staff.people[Id(1)].absences[0]
   expect "{absence.first_day} {absence.last_day} {absence.reason}" == "2027-01-04 2027-01-08 Skiing"
   expect absence.substitute == Id(0) and staff.people[Id(0)].substitute == Id(1)
 }
 
 test "a backward absence or an unknown substitute is refused" {
-  expect refusal(ann_with(`"absences": [{"from": "2027-01-04", "to": "2027-01-03"}]`))
+  expect refusal(in_oslo([Entry { ..ann, absences: [january(4, 3)] }]))
     .contains("ends before it begins")
-  expect refusal(ann_with(`"substitute": "zed"`)) == "unknown substitute zed for ann"
+  expect refusal(in_oslo([Entry { ..ann, substitute: "zed" }])) == "unknown substitute zed for ann"
 }
 
 test "a person's own zone or hours replace the usual ones" {
-  abroad = parse(ann_with(`"zone": "Asia/Tokyo"`)).people[Id(0)].schedule
+  abroad = parse(in_oslo([Entry { ..ann, zone: "Asia/Tokyo" }])).people[Id(0)].schedule
   expect abroad.zone.name() == "Asia/Tokyo" and abroad.shifts.map(shift => shift.start) == [8h]
-  late = parse(ann_with(`"hours": ["mon 12:00-20:00"]`)).people[Id(0)].schedule
+  late = parse(in_oslo([Entry { ..ann, hours: ["mon 12:00-20:00"] }])).people[Id(0)].schedule
   expect late.zone.name() == "Europe/Oslo" and late.shifts.map(shift => shift.start) == [12h]
 }
 
 test "an unknown zone or unreadable hours are refused" {
-  expect refusal(ann_with(`"zone": "Atlantis"`)) == "unknown time zone Atlantis"
-  expect refusal(ann_with(`"hours": ["9 to 5"]`)).starts_with(`can't read the hours "9 to 5"`)
+  expect refusal(in_oslo([Entry { ..ann, zone: "Atlantis" }])) == "unknown time zone Atlantis"
+  expect refusal(in_oslo([Entry { ..ann, hours: ["9 to 5"] }]))
+    .starts_with(`can't read the hours "9 to 5"`)
 }
 
 // These hours are Ann's own in one file, and the usual ones in the other.
 fn files_with(hours: Str) -> List<Text> {
-  [
-    ann_with("\"hours\": [\"{hours}\"]"),
-    ann_with(`"title": ""`).replace("mon-fri 08:00-16:00", hours),
-  ]
+  [in_oslo([Entry { ..ann, hours: [hours] }]), in_oslo([ann], hours)]
 }
 
 test "hours that look as if they're on the 12-hour clock are refused" {

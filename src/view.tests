@@ -1,3 +1,4 @@
+import ./example_files { Entry, file_of }
 import ./screens { Browser, down, has_line, sample, screen_after, up }
 
 test "the list narrows with each key, and says why each person matched" {
@@ -76,27 +77,28 @@ test "the wrong team, part of one, or one before the name finds nobody" {
   expect screen_after(keys, at: thursday).contains("Nobody matches.")
 }
 
-const anns = """
-  \{"zone": "UTC", "hours": [], "teams": ["Sales", "Inside Sales", "Développement", "Berg Sales"],
-   "people": [
-    \{"id": "lee", "name": "Ann Lee", "team": "Sales"},
-    \{"id": "berg", "name": "Anne Berg", "team": "Sales"},
-    \{"id": "wu", "name": "Ann Wu", "team": "Inside Sales"},
-    \{"id": "roy", "name": "Ann Roy", "team": "Développement"}]}
-  """
+fn anns() -> Text {
+  people = [
+    Entry { id: "lee", name: "Ann Lee", team: "Sales" },
+    Entry { id: "berg", name: "Anne Berg", team: "Sales" },
+    Entry { id: "wu", name: "Ann Wu", team: "Inside Sales" },
+    Entry { id: "roy", name: "Ann Roy", team: "Développement" },
+  ]
+  file_of(people, "UTC", hours: [], teams: ["Sales", "Inside Sales", "Développement", "Berg Sales"])
+}
 
 test "a file's teams are read like names, and the longest counts" {
-  expect listed("ann sales", anns) == ["Ann Lee Sales team", "Anne Berg Sales team"]
+  expect listed("ann sales", anns()) == ["Ann Lee Sales team", "Anne Berg Sales team"]
   for keys in ["ann inside sales", "inside-sales"] {
-    expect listed(keys, anns) == ["Ann Wu Inside Sa… team"]
+    expect listed(keys, anns()) == ["Ann Wu Inside Sa… team"]
   }
 
   for keys in ["ann developpement", "ANN DÉVELOPPEMENT"] {
-    expect listed(keys, anns) == ["Ann Roy Développe… team"]
+    expect listed(keys, anns()) == ["Ann Roy Développe… team"]
   }
 
   // Nobody is in this team.
-  expect screen_after("berg sales", file: anns).contains("Nobody matches.")
+  expect screen_after("berg sales", file: anns()).contains("Nobody matches.")
 }
 
 test "a team helps me to say who I am" {
