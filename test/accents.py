@@ -1,8 +1,9 @@
 #!/usr/bin/env python3
 """Finds accented names by typing them plainly. What counts as an accent comes from the names that
 Unicode gives its characters, and not from any list in the program."""
-import json, re, unicodedata
+import re, unicodedata
 from collections import defaultdict
+from directory_file import write_directory
 from pty_program import Program
 
 BASE_LETTERS = "abcdefghijklmnopqrstuvwxyzþŋɔəɛʃʒабвгдежзийклмнопрстуфхцчшщыэюяүһ"
@@ -27,8 +28,7 @@ for char in map(chr, range(0x10000)):
 for plain, variants in accented.items():
     # It's all one word, so it can't be exact until every letter has been typed.
     people = [{"id": "me", "name": "".join(variants), "team": "All"}]
-    with open("accents.json", "w") as file:
-        json.dump({"zone": "UTC", "hours": [], "teams": ["All"], "people": people}, file)
+    write_directory("accents.json", people, hours=[])
 
     print(f"typing {plain}")
     with Program("accents.json", "--me", "me") as program:

@@ -1,6 +1,7 @@
 #!/usr/bin/env python3
 """Browses 100,000 people who form one reporting line and one circle of absent substitutes."""
-import json, random, time
+import random
+from directory_file import in_line_and_circle, write_directory
 from pty_program import Program
 
 COUNT = 100_000
@@ -12,31 +13,20 @@ def word(syllables):
     return "".join(rng.choices(SYLLABLES, k=syllables)).title()
 
 
+for_good = [{"from": "2027-01-01", "to": "9999-12-31"}]
 people = [{"id": "0", "name": "Top Boss", "team": "All"}] + [
-    {
-        "id": str(n), "name": f"{word(2)} {word(3)}", "team": "All",
-        "manager": str(n - 1), "substitute": str(n % (COUNT - 1) + 1),
-        "absences": [{"from": "2027-01-01", "to": "9999-12-31"}],
-    }
+    in_line_and_circle(n, COUNT, name=f"{word(2)} {word(3)}", absences=for_good)
     for n in range(1, COUNT)
 ]
 people[-1]["name"] = "Siobhán Wright"
-with open("large.json", "w") as file:
-    json.dump({"zone": "UTC", "hours": ["mon-fri 09:00-17:00"], "teams": ["All"], "people": people}, file)
+write_directory("large.json", people)
 
-start = time.monotonic()
 with Program("large.json", "--me", "500", "--day", "2027-01-06") as program:
-    program.wait_for("Find a colleague")
-    print(f"loaded after {time.monotonic() - start:.2f} s")
-    program.press("shivawn rite", "shivawn rite", "Siobhán Wright")
-    print(f"found after {time.monotonic() - start:.2f} s")
-    program.press("\r", "lead in a circle", "Ask Top Boss")
-    print(f"opened after {time.monotonic() - start:.2f} s")
+    program.wait_until_loaded()
+    program.timed("shivawn rite", "shivawn rite", "Siobhán Wright")
+    program.timed("\r", "lead in a circle", "Ask Top Boss")
     # The spaces tell the Match column from the hint in the empty search box.
-    program.press("/all", "team  ")
-    print(f"listed a team of everyone after {time.monotonic() - start:.2f} s")
-    program.press("\x15shivawn rite all", "shivawn rite all", "Siobhán Wright")
-    print(f"found in that team after {time.monotonic() - start:.2f} s")
-    program.press("\x15ri te shi va wn all", "ri te shi va wn all", "Siobhán Wright")
-    print(f"found with extra spaces after {time.monotonic() - start:.2f} s")
+    program.timed("/all", "team  ")
+    program.timed("\x15shivawn rite all", "shivawn rite all", "Siobhán Wright")
+    program.timed("\x15ri te shi va wn all", "ri te shi va wn all", "Siobhán Wright")
     program.quit()

@@ -1,16 +1,9 @@
 #!/usr/bin/env python3
 """Finds the one usual substitute who is present, along a chain of 100,000 that changes every day."""
-import json, time
-from datetime import date, timedelta
+from directory_file import away, write_directory
 from pty_program import Program
 
 COUNT = 100_000
-
-
-def away(first, last, **fields):
-    start = date(2027, 1, 6)
-    return {"from": str(start + timedelta(days=first)), "to": str(start + timedelta(days=last)), **fields}
-
 
 # Each absence names the next person. They all have one usual substitute, who ends the chain, names
 # nobody and has a long history of absences. Only the last of the others has Cy instead.
@@ -29,14 +22,10 @@ people += [
     {"id": "cy", "name": "Cy Young", "team": "All"},
     {"id": "me", "name": "Me", "team": "All"},
 ]
-with open("usual.json", "w") as file:
-    json.dump({"zone": "UTC", "hours": ["mon-fri 09:00-17:00"], "teams": ["All"], "people": people}, file)
+write_directory("usual.json", people)
 
 with Program("usual.json", "--me", "me", "--day", "2027-01-06") as program:
-    program.wait_for("Find a colleague")
-    start = time.monotonic()
-    program.press("ann lee\r", "Ask Cy Young, who is covering.")
-    print(f"opened after {time.monotonic() - start:.2f} s")
-    program.press("apc", "1 Cy Young for Ann Lee")
-    print(f"planned after {time.monotonic() - start:.2f} s")
+    program.wait_until_loaded()
+    program.timed("ann lee\r", "Ask Cy Young, who is covering.")
+    program.timed("apc", "1 Cy Young for Ann Lee")
     program.quit()

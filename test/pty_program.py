@@ -2,12 +2,14 @@
 import fcntl, os, pty, re, select, struct, subprocess, termios, time
 
 ESCAPES = re.compile(r"\x1b\[[0-9;?<>= ]*[A-Za-z]")
+TIME_LIMIT = 30  # seconds
 
 
 class Program:
     def __init__(self, *arguments):
         self.terminal, far_end = pty.openpty()
         fcntl.ioctl(far_end, termios.TIOCSWINSZ, struct.pack("HHHH", 30, 120, 0, 0))
+        self.started = time.monotonic()
         self.process = subprocess.Popen(
             [os.environ["PROGRAM"], *arguments],
             stdin=far_end, stdout=far_end, env={**os.environ, "TERM": "xterm"})
@@ -21,7 +23,7 @@ class Program:
         self.process.wait()
 
     def wait_for(self, *texts):
-        output, shown, deadline = b"", "", time.monotonic() + 30
+        output, shown, deadline = b"", "", time.monotonic() + TIME_LIMIT
         while not all(text in shown for text in texts):
             left = deadline - time.monotonic()
             is_ready = left > 0 and select.select([self.terminal], [], [], left)[0]
@@ -34,11 +36,23 @@ class Program:
         os.write(self.terminal, keys.encode() + b"\x0c")
         self.wait_for(*texts)
 
+    def timed(self, keys, *texts, within=TIME_LIMIT):
+        """This is `press`, and prints how many seconds it took."""
+        start = time.monotonic()
+        self.press(keys, *texts)
+        taken = time.monotonic() - start
+        print(f"{keys!r} took {taken:.2f} s")
+        assert taken < within
+
+    def wait_until_loaded(self):
+        self.wait_for("Find a colleague")
+        print(f"loading took {time.monotonic() - self.started:.2f} s")
+
     def quit(self):
         os.write(self.terminal, b"\x11")
         try:
-            while select.select([self.terminal], [], [], 30)[0] and os.read(self.terminal, 65536):
+            while select.select([self.terminal], [], [], TIME_LIMIT)[0] and os.read(self.terminal, 65536):
                 pass
         except OSError:
             pass  # Linux reports a closed terminal as an error.
-        assert self.process.wait(30) == 0
+        assert self.process.wait(TIME_LIMIT) == 0
