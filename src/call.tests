@@ -36,6 +36,12 @@ test "a ninth colleague is refused until there's room" {
   expect screen_after("{eight}zoe\ra/robert\ra", size: size).contains("On the call")
 }
 
+test "that the call is full is said on any day, until I leave the page" {
+  expect screen_after("{eight}robert\ra\x1b[C").contains("The call is full.")
+  back = screen_after("{eight}robert\ra\x1b[Cp\x1b")
+  expect back.contains("╭ Robert Schmidt") and not back.contains("The call is full.")
+}
+
 test "a long name doesn't hide that someone is on the call" {
   file = sample.replace("Seán Murphy", "Seán {"Murphy ".repeat(20)}")
   expect screen_after("sean\ra", size: each((40, 10), (80, 24)), file: file).contains("On the call")

@@ -22,6 +22,15 @@ test "their weekday is given if it's another date for them" {
     .contains("Both at work 09:00–10:00 (Tue 16:00–17:00 for them)")
 }
 
+test "the zone EST has no summer time, but a city does" {
+  (zone, sentence) = each(
+    ("EST", "Both at work 15:00–17:00 (09:00–11:00 for them)"),
+    ("America/New_York", "Both at work 14:00–17:00 (09:00–12:00 for them)"),
+  )
+  file = file_of([person("Priya"), Entry { ..person("Bo Berg"), zone }])
+  expect screen_after("bo\rd2027-07-07\r", file: file).contains(sentence)
+}
+
 test "each stretch of shared hours is given" {
   expect screen_after("jose\r")
     .contains("Both at work 09:00–13:00, 14:30–17:00 (10:00–14:00, 15:30–18:00 for them)")

@@ -27,6 +27,23 @@ test "Ctrl-Q quits, and the terminal is put back" {
   expect Stdout.out.contains("sounds like")
 }
 
+test "q and Ctrl-Q each quit from a page and from the plan" {
+  run_as_written()
+  Stdin.after(1s, each("sean\r", "sean\rp"))
+  Stdin.after(2s, each("q", "\x11"))
+
+  // If that key didn't quit, this one would, with another code.
+  Stdin.after(3s, "\x03")
+  expect main() == 0
+}
+
+test "q doesn't quit from the search" {
+  run_as_written()
+  Stdin.after(1s, "q")
+  Stdin.after(2s, "\x03")
+  expect main() == 130
+}
+
 test "Ctrl-C isn't a success" {
   run_as_written()
   Stdin.after(1s, "\x03")

@@ -33,6 +33,11 @@ test "Esc retraces the walk, and / starts again" {
   expect screen_after("sean\rmm/") == screen_after("")
 }
 
+test "the chosen row of the reporting line is kept while the plan is open" {
+  screen = screen_after("sean\r{up}p\x1b\r")
+  expect is_page_of(screen, "Krzysztof Wałęsa") and has_line(screen, ["Known as", "Kris"])
+}
+
 test "someone who is away is marked, and their substitutes are followed" {
   expect has_line(screen_after("shivawn"), ["Siobhán", "away"])
   screen = screen_after("shivawn\r")
@@ -83,6 +88,28 @@ test "a usual substitute isn't suggested if they're away too, or after a circle"
   circle = two_substitutes(for_bo: "ann")
   expect says(on_monday("ann\r", circle), "The substitutes lead in a circle")
   expect says(on_monday("ann\r", circle), "No manager is present either.")
+}
+
+test "a chain of more than four substitutes is shown by its ends and a count" {
+  chain = ["Ann Lee", "Bo Berg", "Cy Young", "Dee Fox", "Ed Shin", "Fay Wu", "Gus Roy"].map(
+    name => person(name)
+  )
+  away = List.filled_by(6, i => {
+    Entry { ..chain[i], substitute: chain[i + 1].id, absences: [january(11, 11)] }
+  })
+
+  (keys, route) = each(
+    ("ann\r", "Bo Berg → 3 others → Fay Wu"),
+    ("bo\r", "Cy Young → Dee Fox → Ed Shin → Fay Wu"),
+  )
+  screen = on_monday(keys, file_of(away + [chain[6], person("Priya")]))
+  expect says(screen, "Also away: {route} Ask Gus Roy, who is covering.")
+}
+
+test "the reasons of overlapping absences are given once each, in the order that they began" {
+  absences = [january(11, 13, "Course"), january(8, 12, "Trip"), january(11, 11, "Course")]
+  file = file_of([person("Priya"), Entry { ..person("Ann Lee"), absences }])
+  expect says(on_monday("ann\r", file), "Away through Wed 13 Jan 2027 (Trip, Course)")
 }
 
 // The sizes include both sides of each change of layout.

@@ -1,4 +1,6 @@
-import ./example_files { kim_abroad, two_substitutes }
+import ./example_files {
+  Entry, Leave, all_hours, file_of, january, kim_abroad, person, two_substitutes,
+}
 import ./screens { Browser, down, has_line, sample, screen_after, up }
 
 const eight = ["jose", "zoe", "sean", "peggy", "krzysztof", "francois", "neev", "shivawn"]
@@ -128,6 +130,15 @@ test "the clock keeps my choice after I've picked today by its date" {
   expect choices_after("priya", ["shawn"], steps).map(step => step.1) == [2, 2, 2]
 }
 
+test "when the clock takes away today's time, the first is chosen" {
+  steps = [("06T16:20:00", "{down}{down}"[..]), ("06T16:35:00", "")]
+  [(before, chosen), (after, then_chosen)] =
+    choices_after("priya", ["shawn"], steps) else panic("there are two steps")
+  expect before[0] == "Wed 6 Jan 2027 16:30–17:00"
+  expect chosen == 2 and before[2] == "Fri 8 Jan 2027 15:00–17:00"
+  expect then_chosen == 0 and after[0] == "Thu 7 Jan 2027 15:00–17:00"
+}
+
 test "the day changes as it does on a page" {
   expect times_in(plan_of(["linh"], "\x1b[C"))[0] == "Thu 7 Jan 2027 09:00–12:00"
   expect times_in(plan_of(["linh"], "\x1b[D"))[0] == "Tue 5 Jan 2027 09:00–12:00"
@@ -161,6 +172,16 @@ test "an end on a later date shows that date" {
 
   always = sample.replace("mon-fri 09:00-17:00", "mon-sun 00:00-24:00")
   expect times_in(plan_of(["sean"], file: always)) == ["Wed 6 Jan 2027 00:00–Wed 5 Jan 2028 24:00"]
+}
+
+test "a shift that's written as two is one time, unless an absence cancels the second" {
+  (absences, first): (List<Leave>, Str) = each(
+    ([], "Mon 11 Jan 2027 09:00–Tue 12 Jan 2027 05:00"),
+    ([january(12, 12)], "Mon 11 Jan 2027 09:00–24:00"),
+  )
+  bo = Entry { ..person("Bo Berg"), hours: ["mon 09:00-24:00", "tue 00:00-05:00"], absences }
+  file = file_of([person("Priya"), bo], hours: all_hours)
+  expect times_in(plan_of(["bo"], "d2027-01-11\r", file: file))[0] == first
 }
 
 test "at 80x24, five times and eight colleagues are in view together" {
