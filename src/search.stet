@@ -7,7 +7,8 @@ import ./names
 
 pub data Hit { id: Id, likeness: Likeness }
 
-// If no words were typed, this lists everyone.
+// Lists the exact matches, then those in a team that ends the query, and then the guesses. If no
+// words were typed, this lists everyone.
 pub fn Index.find(self, query: Str) -> List<Hit> {
   spec words = names.words(query)
   claim has_exact_first(@staff, words, result)
@@ -86,13 +87,14 @@ fn Index.find_by_name(self, typed: [Text]) -> List<Hit> {
   exact = everyone.filter(id => @is_exact(id, typed)).map(id => @exact_hit(id, typed))
   similar = @similar_hits(everyone, typed).filter(hit => not @is_exact(hit.id, typed))
 
-  // These steps keep the proofs of the order and the labels quick.
+  // These steps keep the proofs of the order, the labels and the lack of repeats quick.
+  prove exact.all_distinct(hit => hit.id) and similar.all_distinct(hit => hit.id)
   prove every hit in exact {
     hit.likeness.kind is :exact and is_exact_match(@staff, hit.id, typed)
   }
 
   prove every hit in exact {
-    hit.likeness.distance == if is_whole_name(@staff, hit.id, typed) { 0 } else { 1 }
+    hit.likeness == if is_whole_name(@staff, hit.id, typed) { whole_name } else { words_of_name }
   }
 
   prove every hit in similar {
@@ -111,10 +113,12 @@ fn Index.is_exact(self, id: Id, typed: [Text]) -> Bool {
   })
 }
 
-// The whole name, in order, beats a part of a longer one.
+// The whole name, in order, beats some of its words or another order of them.
+const whole_name = Likeness { kind: :exact, distance: 0 }
+const words_of_name = Likeness { kind: :exact, distance: 1 }
+
 fn Index.exact_hit(self, id: Id, typed: [Text]) -> Hit {
-  distance = if @entries[Int(id)].name == typed { 0 } else { 1 }
-  Hit { id, likeness: Likeness { kind: :exact, distance } }
+  Hit { id, likeness: if @entries[Int(id)].name == typed { whole_name } else { words_of_name } }
 }
 
 fn Index.best_first(self, take hits: List<Hit>) -> List<Hit> {

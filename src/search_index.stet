@@ -59,10 +59,12 @@ pub fn Index.new(staff: Directory) -> Index {
   }
 }
 
+// Spaces can't be heard, so up to this many neighboring words are also tried as one. That goes for
+// a name, as in "van der Berg", and for what's typed, as in "xiao li".
 const max_joined_words = 4
 
-// Spaces can't be heard, so "van der Berg" is also known as "vanderberg". Terms of fewer words
-// come first, so that they win a tie and leave more of the name for the next typed word.
+// Terms of fewer words come first, so that they win a tie and leave more of the name for the next
+// typed word.
 fn terms_of(words: [Text], edit ids: Map<Text, WordId>, is_nickname: Bool = false) -> List<Term> {
   var terms = List<Term>()
   for count in 1..=max_joined_words {

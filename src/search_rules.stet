@@ -63,3 +63,8 @@ spec fn is_in_team(staff: Directory, id: Id, team: [Text]) -> Bool {
   person = staff.people.get(Int(id)) else return false
   names.words(person.team) == team
 }
+
+// It's one of `everyone`, and has a guess's label.
+spec fn is_guess(hit: Hit, everyone: [Id]) -> Bool {
+  everyone.has(hit.id) and hit.likeness.kind is not :exact | :team
+}

@@ -1,53 +1,50 @@
 // Guesses whom some words might mean, by walking through the ways to space them.
 part of search
 
-// Each is one of `everyone`, and has a guess's label. They repeat nobody, unless `everyone` does.
-spec fn are_similar_hits(hits: [Hit], everyone: [Id]) -> Bool {
-  (every hit in hits {
-    everyone.has(hit.id) and hit.likeness.kind is not :exact | :team
-  }) and if everyone.all_distinct(id => id) { hits.all_distinct(hit => hit.id) }
-}
-
-// Someone who has matched the typed words before the one at `next`, the latest in `last_part`.
-data Candidate { hit: Hit, next: Size = 0, last_part: NamePart = NamePart {} }
+// Someone who has matched the first few typed words, the latest of them in `last_part`.
+data Candidate { hit: Hit, last_part: NamePart = NamePart {} }
 
 // The best that it can be when two typed words match one word of the name. This puts Dana Diaz
 // before Dana Smith for "dana d", and Li Lin before Amy Li for "li li".
 const reused_part = Likeness { kind: :prefix, distance: 100 }
 
-// Neighboring typed words are also tried as one, so that "wang xiao li" finds Xiaoli Wang. So is
-// the whole query, however long.
+// Gives each person's best match of all the typed words, however they're spaced.
 fn Index.similar_hits(self, everyone: [Id], typed: [Text]) -> List<Hit> {
-  claim are_similar_hits(result, everyone)
+  claim every hit in result { is_guess(hit, everyone) }
+  claim result.all_distinct(hit => hit.id)
 
-  var candidates =
+  // `matched[n]` has those who have matched just the first n words. Everyone has matched none.
+  var matched = List.filled(typed.size + 1, List<Candidate>())
+  matched[0] =
     everyone.map(id => Candidate { hit: Hit { id, likeness: Likeness { kind: :same_letters } } })
   for start in 0..typed.size {
-    invariant are_guesses(candidates, everyone)
+    invariant every candidates in matched {
+      every candidate in candidates { is_guess(candidate.hit, everyone) }
+    }
 
-    waiting = without_repeats(candidates.filter(candidate => candidate.next == start))
+    waiting = without_repeats(replace(edit matched[start], []))
     if waiting.is_empty() { continue }
 
-    candidates.retain(candidate => candidate.next > start)
-    for end in start + 1..typed.size + 1 {
-      if end - start > max_joined_words and end - start < typed.size { continue }
+    for end in joined_ends(start, typed.size) {
       scores = @scores_among(waiting, Word.new(typed[start..end].join("")))
-      candidates.append(
-        waiting.filter_map(candidate => @advance(Candidate { ..candidate, next: end }, scores))
-      )
+      matched[end].append(waiting.filter_map(candidate => @advance(candidate, scores)))
     }
   }
 
-  var hits = candidates.map(candidate => candidate.hit)
+  var hits = matched[typed.size].map(candidate => candidate.hit)
   hits.sort_by(hit => (hit.id, hit.likeness.rank()))
   hits.dedup_by(hit => hit.id)
   hits
 }
 
-spec fn are_guesses(candidates: [Candidate], everyone: [Id]) -> Bool {
-  every candidate in candidates {
-    everyone.has(candidate.hit.id) and candidate.hit.likeness.kind is not :exact | :team
-  }
+// Returns where each run of typed words ends that's tried as one word from `start`. So "wang xiao
+// li" finds Xiaoli Wang.
+fn joined_ends(start: Size, word_count: Size) -> List<Int> {
+  var ends = List.filled_by(min(max_joined_words, word_count - start), i => start + i + 1)
+
+  // The whole query is tried as one too, however long it is.
+  if start == 0 { ends.push_unique(word_count) }
+  ends
 }
 
 // The ways to space a query nearly double with each word. Of those that would go on alike, this
@@ -90,11 +87,7 @@ fn Index.advance(self, candidate: Candidate, scores: [Likeness?]) -> Candidate? 
     if term.part.overlaps(candidate.last_part) { total = total.plus(reused_part) }
 
     if best is some(rival) and rival.hit.likeness.rank() <= total.rank() { continue }
-    best = Candidate {
-      ..candidate,
-      hit: Hit { ..candidate.hit, likeness: total },
-      last_part: term.part,
-    }
+    best = Candidate { hit: Hit { ..candidate.hit, likeness: total }, last_part: term.part }
   }
 
   best
