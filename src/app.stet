@@ -6,6 +6,7 @@ import ./hours { Day }
 import ./page { Page }
 import ./plan { Plan, Question }
 import ./search { Hit, Index }
+import ./time_choice { Listing, TimeChoice }
 
 // A question for `cover.find_working`, and its answer.
 data FoundWorking { me: Id, id: Id, day: Day, working: Id? }
@@ -13,8 +14,8 @@ data FoundWorking { me: Id, id: Id, day: Day, working: Id? }
 // A question for `hours.next_shared_day`, and its answer.
 data FoundNext { me: Id, id: Id, day: Day, next: Day? }
 
-// A question for `plan.find`, and its answer. `chosen_day` is as it was in the App.
-data FoundPlan { question: Question, chosen_day: Day?, plan: Plan }
+// A question for `plan.find`, and its answer.
+data FoundPlan { question: Question, plan: Plan }
 
 // The state is copied for each event, so the large parts are frozen.
 pub type App {
@@ -36,7 +37,7 @@ pub type App {
   pub readonly was_refused: Bool = false,
   // The plan is shown in place of the page or the search.
   pub readonly is_planning: Bool = false,
-  pub selected_time: Size = 0,
+  pub time_choice: TimeChoice = TimeChoice.new(),
   last_found: FoundWorking? = none,
   last_next: FoundNext? = none,
   last_plan: FoundPlan? = none,
@@ -105,7 +106,7 @@ pub fn App.go_back(edit self) {
 pub fn App.add_to_call(edit self, id: Id) { @was_refused = not @call.add(id) }
 
 pub fn App.open_plan(edit self) {
-  (@is_planning, @selected_time, @was_refused) = (true, 0, false)
+  (@is_planning, @time_choice, @was_refused) = (true, TimeChoice.new(), false)
 }
 
 pub fn App.close_plan(edit self) { @is_planning = false }
@@ -140,29 +141,22 @@ fn next_shared_day(staff: Directory, me: Id, id: Id, day: Day) -> Day? {
   hours.next_shared_day(staff.people[me], staff.people[id], day)
 }
 
-// This answer is kept too. If it lists other times than before, the first of them is chosen.
+// This answer is kept too.
 pub fn App.find_plan(edit self, me: Id, day: Day, now: Moment) -> Plan {
   claim result == plan.find(@staff, Question.new(@staff, me, @call, day, now))
 
   question = Question.new(@staff, me, @call, day, now)
-  if @last_plan is some(last) and last.question == question and last.chosen_day == @chosen_day {
-    return last.plan
-  }
+  if @last_plan is some(last) and last.question == question { return last.plan }
 
-  found = FoundPlan { question, chosen_day: @chosen_day, plan: plan.find(@staff, question) }
-  if not (@last_plan is some(last) and keeps_choice(last, found)) { @selected_time = 0 }
-  @last_plan = found
-  found.plan
+  found = plan.find(@staff, question)
+  @last_plan = FoundPlan { question, plan: found }
+  found
 }
 
-// A time that's under way begins later as the clock moves on, so unless I've changed something,
-// times are known by their ends.
-fn keeps_choice(before: FoundPlan, after: FoundPlan) -> Bool {
-  old_spans = before.plan.times.map(time => time.span)
-  new_spans = after.plan.times.map(time => time.span)
-  is_my_doing = before.question.call != after.question.call or before.chosen_day != after.chosen_day
-  if is_my_doing { return old_spans == new_spans }
-  old_spans.map(span => span.end) == new_spans.map(span => span.end)
+// If this plan lists other times than the one before, the first of them is chosen.
+pub fn App.update_time_choice(edit self, found: Plan) {
+  spans = found.times.map(time => time.span)
+  @time_choice.follow(Listing { spans, call: @call, chosen_day: @chosen_day })
 }
 
 // There's no day until it's known whose clock to read.

@@ -20,11 +20,14 @@ const min_columns_for_heading = 80
 const min_rows_for_heading = 24
 
 pub fn keys(edit app: App, edit hints: Hints, me: Id, day: Day, now: Moment) {
+  // This comes before any key takes effect, so that a move of the clock isn't put down to that key.
+  found = app.find_plan(me, day, now)
+  app.update_time_choice(found)
+
   colleagues = app.call.colleagues
   if not colleagues.is_empty() {
-    // The list itself takes the arrows. The plan is found before any key takes effect, so that a
-    // move of the clock isn't put down to that key.
-    if app.find_plan(me, day, now).times.size > 1 { hints.offer("↑↓", "time") }
+    // The list itself takes the arrows.
+    if found.times.size > 1 { hints.offer("↑↓", "time") }
     hints.offer(if colleagues.size == 1 { "1" } else { "1-{colleagues.size}" }, "drop")
   }
 
@@ -47,6 +50,7 @@ pub fn keys(edit app: App, edit hints: Hints, me: Id, day: Day, now: Moment) {
 pub fn show(edit app: App, me: Id, day: Day, now: Moment, screen: (Size, Size)) {
   has_heading = screen.0 >= min_columns_for_heading and screen.1 >= min_rows_for_heading
   found = app.find_plan(me, day, now)
+  app.update_time_choice(found)
   stand_ins = if app.call.allows_stand_ins { "on" } else { "off" }
   ui.label("{app.call.minutes} minutes · Cover may stand in: {stand_ins}", style: Style {
     bold: true,
@@ -95,15 +99,15 @@ fn times_and_colleagues(edit app: App, me: Id, found: Plan, columns: Size, rows:
 
   heights = items.map(item => item.lines().size)
   least = heights.max() else 0
-  seats = Seats.new(app, found.times[app.selected_time])
+  seats = Seats.new(app, found.times[app.time_choice.selected])
   is_stacked = columns < min(seats.width(), min_columns_for_cut_names)
     and least + 1 + 2 * seats.names.size <= rows
   left = rows - seats.names.size * if is_stacked { 2 } else { 1 }
   height = max(least, min(heights.sum(), left - 1))
-  app.selected_time = ui.list(
+  app.time_choice.selected = ui.list(
     "times",
     items.size,
-    app.selected_time,
+    app.time_choice.selected,
     height: :fixed(height),
     at => ui.text(items[at]),
   )

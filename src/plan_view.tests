@@ -85,7 +85,7 @@ fn choices_after(me: Str, names: [Str], steps: [(Str, Str)]) -> List<(List<Text>
   _ = browser.press(names.map(name => "{name}\ra/").join("") + "\x10", "2027-01-{steps[0].0}Z")
   steps.map(((at, keys)) => {
     screen = browser.press(keys, "2027-01-{at}Z")
-    (times_in(screen), browser.app.selected_time)
+    (times_in(screen), browser.app.time_choice.selected)
   })
 }
 
