@@ -3,19 +3,14 @@ import ./call { Call }
 import ./cover
 import ./directory { Directory, Id, Person }
 import ./hours { Day }
+import ./memo { Memo }
 import ./page { Page }
 import ./plan { Plan, Question }
 import ./search { Hit, Index }
 import ./time_choice { Listing, TimeChoice }
 
-// A question for `cover.find_working`, and its answer.
-data FoundWorking { me: Id, id: Id, day: Day, working: Id? }
-
-// A question for `hours.next_shared_day`, and its answer.
-data FoundNext { me: Id, id: Id, day: Day, next: Day? }
-
-// A question for `plan.find`, and its answer.
-data FoundPlan { question: Question, plan: Plan }
+// I'm asking about the person `id` on that day.
+data PersonQuestion { me: Id, id: Id, day: Day }
 
 // The state is copied for each event, so the large parts are frozen.
 pub type App {
@@ -38,22 +33,25 @@ pub type App {
   // The plan is shown in place of the page or the search.
   pub readonly is_planning: Bool = false,
   pub time_choice: TimeChoice = TimeChoice.new(),
-  last_found: FoundWorking? = none,
-  last_next: FoundNext? = none,
-  last_plan: FoundPlan? = none,
+  // These may take everyone's hours, or a year of them, so their last answers are kept.
+  working_memo: Memo<PersonQuestion, Id?> = Memo.new(),
+  next_day_memo: Memo<PersonQuestion, Day?> = Memo.new(),
+  plan_memo: Memo<Question, Plan> = Memo.new(),
 }
   // The list is never stale: it's this directory's answer to what's typed now.
   claim identical(@index.staff, @staff)
   claim @hits == @index.find(@query)
-  claim if @last_found is some(found) {
-    found.working == cover.find_working(@staff, found.me, found.id, found.day)
+
+  // Nor is an answer that's kept.
+  claim if @working_memo.last is some(last) {
+    last.answer == cover.find_working(@staff, last.question.me, last.question.id, last.question.day)
   }
 
-  claim if @last_next is some(found) {
-    found.next == next_shared_day(@staff, found.me, found.id, found.day)
+  claim if @next_day_memo.last is some(last) {
+    last.answer == next_shared_day(@staff, last.question.me, last.question.id, last.question.day)
   }
 
-  claim if @last_plan is some(found) { found.plan == plan.find(@staff, found.question) }
+  claim if @plan_memo.last is some(last) { last.answer == plan.find(@staff, last.question) }
 
 pub fn App.new(take staff: Directory, me: Id?) -> App {
   index = Index.new(staff)
@@ -111,46 +109,30 @@ pub fn App.open_plan(edit self) {
 
 pub fn App.close_plan(edit self) { @is_planning = false }
 
-// The answer is kept, since finding it may take everyone's hours, and a key runs the view often.
 pub fn App.find_working(edit self, me: Id, id: Id, day: Day) -> Id? {
   claim result == cover.find_working(@staff, me, id, day)
 
-  if @last_found is some(found) and (found.me, found.id, found.day) == (me, id, day) {
-    return found.working
-  }
-
-  working = cover.find_working(@staff, me, id, day)
-  @last_found = FoundWorking { me, id, day, working }
-  working
+  @working_memo.answer(
+    PersonQuestion { me, id, day },
+    () => cover.find_working(@staff, me, id, day),
+  )
 }
 
-// This answer is kept too, since it may take a year of hours.
 pub fn App.find_next(edit self, me: Id, id: Id, day: Day) -> Day? {
   claim result == next_shared_day(@staff, me, id, day)
 
-  if @last_next is some(found) and (found.me, found.id, found.day) == (me, id, day) {
-    return found.next
-  }
-
-  next = next_shared_day(@staff, me, id, day)
-  @last_next = FoundNext { me, id, day, next }
-  next
+  @next_day_memo.answer(PersonQuestion { me, id, day }, () => next_shared_day(@staff, me, id, day))
 }
 
 fn next_shared_day(staff: Directory, me: Id, id: Id, day: Day) -> Day? {
   hours.next_shared_day(staff.people[me], staff.people[id], day)
 }
 
-// This answer is kept too.
 pub fn App.find_plan(edit self, me: Id, day: Day, now: Moment) -> Plan {
   claim result == plan.find(@staff, Question.new(@staff, me, @call, day, now))
 
   question = Question.new(@staff, me, @call, day, now)
-  if @last_plan is some(last) and last.question == question { return last.plan }
-
-  found = plan.find(@staff, question)
-  @last_plan = FoundPlan { question, plan: found }
-  found
+  @plan_memo.answer(question, () => plan.find(@staff, question))
 }
 
 // If this plan lists other times than the one before, the first of them is chosen.
