@@ -12,6 +12,12 @@ import ./time_choice { Listing, TimeChoice }
 // I'm asking about the person `id` on that day.
 data PersonQuestion { me: Id, id: Id, day: Day }
 
+// What's open. The search has no day until it's known whose clock to read.
+pub type Screen = search(day: Day?) | person(me: Id, page: Page, day: Day) | plan(me: Id, day: Day)
+
+// The ways to leave one screen for another.
+pub type Move = to_person(Id) | to_plan | to_new_search | back
+
 // The state is copied for each event, so the large parts are frozen.
 pub type App {
   pub readonly staff: Frozen<Directory>,
@@ -26,12 +32,12 @@ pub type App {
   pub readonly hits: Frozen<List<Hit>>,
   pub selected_hit: Size = 0,
   // The pages that have been walked through. The last is shown, or the search if there are none.
-  pub trail: List<Page> = [],
+  pub readonly trail: List<Page> = [],
   pub call: Call = Call.new(),
   // The call had no room for the person whose page is open.
   pub readonly was_refused: Bool = false,
   // The plan is shown in place of the page or the search.
-  pub readonly is_planning: Bool = false,
+  is_planning: Bool = false,
   pub time_choice: TimeChoice = TimeChoice.new(),
   // These may take everyone's hours, or a year of them, so their last answers are kept.
   working_memo: Memo<PersonQuestion, Id?> = Memo.new(),
@@ -74,40 +80,39 @@ pub fn App.search_for(edit self, query: Str) {
 
 pub fn App.accept_hit(edit self) {
   id = @hits.get(@selected_hit)?.id else return
-  if @me is not none { return @open(id) }
+  if @me is not none { return @go(:to_person(id)) }
   @me = id
-  @start_new_search()
+  @go(:to_new_search)
 }
 
-pub fn App.start_new_search(edit self) {
-  @trail.clear()
-  @is_planning = false
-  @was_refused = false
-  @search_for("")
+pub fn App.screen(self, now: Moment) -> Screen {
+  (some(me), some(day)) = (@me, @day(now)) else return :search(none)
+  if @is_planning { return :plan(me, day) }
+  page = @trail.last() else return :search(day)
+  :person(me, page, day)
 }
 
-pub fn App.open(edit self, id: Id) {
-  if @trail.last()?.id == some(id) { return }
-  @trail.push(Page.new(@staff, id))
+pub fn App.go(edit self, move: Move) {
+  if move is :to_person(id) and @trail.last()?.id == some(id) { return }
+
   @was_refused = false
+  match move {
+    :to_person(id) => @trail.push(Page.new(@staff, id))
+    :to_plan => (@is_planning, @time_choice) = (true, TimeChoice.new())
+    :to_new_search => {
+      (@is_planning, @trail) = (false, [])
+      @search_for("")
+    }
+    :back if @is_planning => @is_planning = false
+    :back => _ = @trail.pop()
+  }
 }
 
 pub fn App.select_link(edit self, row: Size) {
   if edit @trail.last() is some(page) { page.selected = row }
 }
 
-pub fn App.go_back(edit self) {
-  _ = @trail.pop()
-  @was_refused = false
-}
-
 pub fn App.add_to_call(edit self, id: Id) { @was_refused = not @call.add(id) }
-
-pub fn App.open_plan(edit self) {
-  (@is_planning, @time_choice, @was_refused) = (true, TimeChoice.new(), false)
-}
-
-pub fn App.close_plan(edit self) { @is_planning = false }
 
 pub fn App.find_working(edit self, me: Id, id: Id, day: Day) -> Id? {
   claim result == cover.find_working(@staff, me, id, day)

@@ -100,15 +100,15 @@ pub fn keys(edit app: App, edit hints: Hints, me: Id, id: Id, day: Day) {
     app.add_to_call(id)
   }
 
-  if hints.is_pressed(:char('p'), "plan", is_extra: true) { app.open_plan() }
-  if hints.is_pressed(:escape, "back") { app.go_back() }
-  if hints.is_pressed(:char('/'), "find") { app.start_new_search() }
+  if hints.is_pressed(:char('p'), "plan", is_extra: true) { app.go(:to_plan) }
+  if hints.is_pressed(:escape, "back") { app.go(:back) }
+  if hints.is_pressed(:char('/'), "find") { app.go(:to_new_search) }
   if hints.is_pressed(:char('q'), "quit") or ui.is_pressed(:char('q'), mods: :ctrl) { ui.quit() }
 }
 
 // A key is only offered if it leads to someone.
 fn shortcut(edit app: App, edit hints: Hints, key: Char, help: Str, target: Id?) {
-  if target is some(id) and hints.is_pressed(:char(key), help) { app.open(id) }
+  if target is some(id) and hints.is_pressed(:char(key), help) { app.go(:to_person(id)) }
 }
 
 fn card(app: App, me: Id, id: Id, day: Day, working: Id?) {
@@ -224,7 +224,7 @@ fn link_box(edit app: App, page: Page, day: Day, height: ui.Length) {
     selected =
       ui.list("links", page.links.size, page.selected, row => link_row(app, page.links[row], day))
     app.select_link(selected)
-    if ui.is_pressed(:enter) { app.open(page.links[selected].id) }
+    if ui.is_pressed(:enter) { app.go(:to_person(page.links[selected].id)) }
   })
 }
 

@@ -42,8 +42,8 @@ pub fn keys(edit app: App, edit hints: Hints, me: Id, day: Day, now: Moment) {
     app.call.allows_stand_ins = not app.call.allows_stand_ins
   }
 
-  if hints.is_pressed(:escape, "back") { app.close_plan() }
-  if hints.is_pressed(:char('/'), "find") { app.start_new_search() }
+  if hints.is_pressed(:escape, "back") { app.go(:back) }
+  if hints.is_pressed(:char('/'), "find") { app.go(:to_new_search) }
   if hints.is_pressed(:char('q'), "quit") or ui.is_pressed(:char('q'), mods: :ctrl) { ui.quit() }
 }
 

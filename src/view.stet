@@ -31,26 +31,25 @@ pub fn show(edit app: App, now: Moment) {
 }
 
 fn page_keys(edit app: App, edit hints: Hints, now: Moment) {
-  (some(me), some(day)) = (app.me, app.day(now)) else return search_keys(edit app, edit hints)
-  if app.is_planning {
-    plan_view.keys(edit app, edit hints, me, day, now)
-    day_keys(edit app, edit hints, day)
-  } else if app.trail.last() is some(opened) {
-    person_view.keys(edit app, edit hints, me, opened.id, day)
-    day_keys(edit app, edit hints, day)
-  } else {
-    search_keys(edit app, edit hints)
+  match app.screen(now) {
+    :search(_) => search_keys(edit app, edit hints)
+    :person(me, opened, day) => {
+      person_view.keys(edit app, edit hints, me, opened.id, day)
+      day_keys(edit app, edit hints, day)
+    }
+    :plan(me, day) => {
+      plan_view.keys(edit app, edit hints, me, day, now)
+      day_keys(edit app, edit hints, day)
+    }
   }
 }
 
-fn page(edit app: App, now: Moment, screen: (Size, Size)) {
-  (some(me), some(day)) = (app.me, app.day(now)) else return search_page(edit app, none)
-  if app.is_planning {
-    plan_view.show(edit app, me, day, now, screen)
-  } else if app.trail.last() is some(opened) {
-    person_view.show(edit app, me, opened, day)
-  } else {
-    search_page(edit app, day)
+// A key may just have opened another screen than `page_keys` found.
+fn page(edit app: App, now: Moment, size: (Size, Size)) {
+  match app.screen(now) {
+    :search(day) => search_page(edit app, day)
+    :person(me, opened, day) => person_view.show(edit app, me, opened, day)
+    :plan(me, day) => plan_view.show(edit app, me, day, now, size)
   }
 }
 
@@ -131,7 +130,7 @@ fn search_keys(edit app: App, edit hints: Hints) {
   if not app.query.is_empty() and hints.is_pressed(:escape, "clear") { app.search_for("") }
   if app.me is not none and hints.is_pressed(:char('d'), "day", mods: :ctrl) { app.typed_day = "" }
   if app.me is not none and hints.is_pressed(:char('p'), "plan", mods: :ctrl, is_extra: true) {
-    app.open_plan()
+    app.go(:to_plan)
   }
 
   if hints.is_pressed(:char('q'), "quit", mods: :ctrl) { ui.quit() }
