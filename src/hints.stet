@@ -1,10 +1,7 @@
 // Lists the keys that work now. Unlike `ui.key_help`, it never parts a key from its label.
 import extra/term_ui as ui
 import extra/tui { Keystroke, Run }
-
-// A smaller screen has no row to spare for the extra hints.
-const min_columns_for_extra_row = 80
-const min_rows_for_extra_row = 24
+import ./look
 
 data Hint { keys: Text, label: Text, is_extra: Bool = false }
 
@@ -34,7 +31,7 @@ pub fn Hints.offer(edit self, keys: Str, label: Str) { @offered.push(Hint { keys
 pub fn Hints.clear(edit self) { @offered.clear() }
 
 pub fn Hints.layout(self, columns: Size, rows: Size) -> Layout {
-  is_small = columns < min_columns_for_extra_row or rows < min_rows_for_extra_row
+  is_small = not look.has_spare_rows(columns, rows)
   var layout = Layout {}
   for hint in @offered.filter(each => not (is_small and each.is_extra)) {
     if edit layout.rows.last() is some(row) and hint.fits_in(row, columns) {

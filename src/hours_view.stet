@@ -5,10 +5,10 @@ import extra/tui { Run, Style }
 import ./app { App }
 import ./directory { Id, Person }
 import ./hours { Day, SharedDay }
+import ./look { muted }
 import ./schedule { Span }
 import ./wording { times }
 
-const muted = Style { dim: true }
 const time_per_mark = 3h
 const min_cells_per_mark = 3
 const caption_width = 6

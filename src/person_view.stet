@@ -7,11 +7,9 @@ import ./directory { Id, Person }
 import ./hints { Hints }
 import ./hours { Day }
 import ./hours_view { Summary }
+import ./look { muted, warning }
 import ./page { Link, Page, Relation }
 import ./wording
-
-const muted = Style { dim: true }
-const warning = Style { color: :yellow }
 
 // With less room than this, the page does without the card's border, and gives its sentences the
 // whole width. Either way, whom to ask comes first, since what doesn't fit is cut from the end.
@@ -101,9 +99,6 @@ pub fn keys(edit app: App, edit hints: Hints, me: Id, id: Id, day: Day) {
   }
 
   if hints.is_pressed(:char('p'), "plan", is_extra: true) { app.go(:to_plan) }
-  if hints.is_pressed(:escape, "back") { app.go(:back) }
-  if hints.is_pressed(:char('/'), "find") { app.go(:to_new_search) }
-  if hints.is_pressed(:char('q'), "quit") or ui.is_pressed(:char('q'), mods: :ctrl) { ui.quit() }
 }
 
 // A key is only offered if it leads to someone.

@@ -5,19 +5,13 @@ import ./app { App }
 import ./directory { Id }
 import ./hints { Hints }
 import ./hours { Day }
+import ./look { muted, warning }
 import ./plan { Plan, Time }
 import ./wording
-
-const muted = Style { dim: true }
-const warning = Style { color: :yellow }
 
 // From this width up, each colleague has one row, so that eight of them fit below five times.
 const min_columns_for_cut_names = 80
 const gap = 2
-
-// A smaller screen has no row to spare for the times' heading.
-const min_columns_for_heading = 80
-const min_rows_for_heading = 24
 
 pub fn keys(edit app: App, edit hints: Hints, me: Id, day: Day, now: Moment) {
   // This comes before any key takes effect, so that a move of the clock isn't put down to that key.
@@ -41,14 +35,10 @@ pub fn keys(edit app: App, edit hints: Hints, me: Id, day: Day, now: Moment) {
   if hints.is_pressed(:char('c'), "cover") {
     app.call.allows_stand_ins = not app.call.allows_stand_ins
   }
-
-  if hints.is_pressed(:escape, "back") { app.go(:back) }
-  if hints.is_pressed(:char('/'), "find") { app.go(:to_new_search) }
-  if hints.is_pressed(:char('q'), "quit") or ui.is_pressed(:char('q'), mods: :ctrl) { ui.quit() }
 }
 
-pub fn show(edit app: App, me: Id, day: Day, now: Moment, screen: (Size, Size)) {
-  has_heading = screen.0 >= min_columns_for_heading and screen.1 >= min_rows_for_heading
+pub fn show(edit app: App, me: Id, day: Day, now: Moment, size: (Size, Size)) {
+  has_heading = look.has_spare_rows(size.0, size.1)
   found = app.find_plan(me, day, now)
   app.update_time_choice(found)
   stand_ins = if app.call.allows_stand_ins { "on" } else { "off" }

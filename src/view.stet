@@ -5,12 +5,12 @@ import extra/tui { Run, Style }
 import ./app { App }
 import ./hints { Hints }
 import ./hours { Day }
+import ./look { muted }
 import ./names
 import ./person_view
 import ./plan_view
 import ./wording
 
-const muted = Style { dim: true }
 const program_name = "Staff directory"
 
 pub fn show(edit app: App, now: Moment) {
@@ -35,11 +35,11 @@ fn page_keys(edit app: App, edit hints: Hints, now: Moment) {
     :search(_) => search_keys(edit app, edit hints)
     :person(me, opened, day) => {
       person_view.keys(edit app, edit hints, me, opened.id, day)
-      day_keys(edit app, edit hints, day)
+      shared_keys(edit app, edit hints, day)
     }
     :plan(me, day) => {
       plan_view.keys(edit app, edit hints, me, day, now)
-      day_keys(edit app, edit hints, day)
+      shared_keys(edit app, edit hints, day)
     }
   }
 }
@@ -83,7 +83,12 @@ fn title_bar(app: App, now: Moment, spilled: [Run], columns: Size) {
   })
 }
 
-fn day_keys(edit app: App, edit hints: Hints, shown: Day) {
+// These work both on a person's page and in the plan.
+fn shared_keys(edit app: App, edit hints: Hints, shown: Day) {
+  if hints.is_pressed(:escape, "back") { app.go(:back) }
+  if hints.is_pressed(:char('/'), "find") { app.go(:to_new_search) }
+  if hints.is_pressed(:char('q'), "quit") or ui.is_pressed(:char('q'), mods: :ctrl) { ui.quit() }
+
   if ui.is_pressed(:left) { app.step_day(shown, -1) }
   if ui.is_pressed(:right) { app.step_day(shown, 1) }
   if ui.is_pressed(:char('t')) { app.chosen_day = none }
