@@ -1,11 +1,11 @@
 // The state of the interface, and what the user can do to it.
 import ./call { Call }
-import ./cover
 import ./directory { Directory, Id, Person }
 import ./hours { Day }
 import ./memo { Memo }
 import ./page { Page }
 import ./plan { Plan, Question }
+import ./profile { Profile }
 import ./search { Hit, Index }
 import ./time_choice { Listing, TimeChoice }
 
@@ -40,8 +40,7 @@ pub type App {
   is_planning: Bool = false,
   pub time_choice: TimeChoice = TimeChoice.new(),
   // These may take everyone's hours, or a year of them, so their last answers are kept.
-  working_memo: Memo<PersonQuestion, Id?> = Memo.new(),
-  next_day_memo: Memo<PersonQuestion, Day?> = Memo.new(),
+  profile_memo: Memo<PersonQuestion, Frozen<Profile>> = Memo.new(),
   plan_memo: Memo<Question, Plan> = Memo.new(),
 }
   // The list is never stale: it's this directory's answer to what's typed now.
@@ -49,12 +48,8 @@ pub type App {
   claim @hits == @index.find(@query)
 
   // Nor is an answer that's kept.
-  claim if @working_memo.last is some(last) {
-    last.answer == cover.find_working(@staff, last.question.me, last.question.id, last.question.day)
-  }
-
-  claim if @next_day_memo.last is some(last) {
-    last.answer == next_shared_day(@staff, last.question.me, last.question.id, last.question.day)
+  claim if @profile_memo.last is some(last) {
+    last.answer == Profile.new(@staff, last.question.me, last.question.id, last.question.day)
   }
 
   claim if @plan_memo.last is some(last) { last.answer == plan.find(@staff, last.question) }
@@ -114,23 +109,11 @@ pub fn App.select_link(edit self, row: Size) {
 
 pub fn App.add_to_call(edit self, id: Id) { @was_refused = not @call.add(id) }
 
-pub fn App.find_working(edit self, me: Id, id: Id, day: Day) -> Id? {
-  claim result == cover.find_working(@staff, me, id, day)
+pub fn App.find_profile(edit self, me: Id, id: Id, day: Day) -> Frozen<Profile> {
+  claim result == Profile.new(@staff, me, id, day)
 
-  @working_memo.answer(
-    PersonQuestion { me, id, day },
-    () => cover.find_working(@staff, me, id, day),
-  )
-}
-
-pub fn App.find_next(edit self, me: Id, id: Id, day: Day) -> Day? {
-  claim result == next_shared_day(@staff, me, id, day)
-
-  @next_day_memo.answer(PersonQuestion { me, id, day }, () => next_shared_day(@staff, me, id, day))
-}
-
-fn next_shared_day(staff: Directory, me: Id, id: Id, day: Day) -> Day? {
-  hours.next_shared_day(staff.people[me], staff.people[id], day)
+  question = PersonQuestion { me, id, day }
+  @profile_memo.answer(question, () => Frozen.of(Profile.new(@staff, me, id, day)))
 }
 
 pub fn App.find_plan(edit self, me: Id, day: Day, now: Moment) -> Plan {

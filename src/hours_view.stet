@@ -3,9 +3,10 @@ import zone { Zone }
 import extra/term_ui as ui
 import extra/tui { Run, Style }
 import ./app { App }
-import ./directory { Id, Person }
+import ./directory { Person }
 import ./hours { Day, SharedDay }
 import ./look { muted }
+import ./profile { Profile }
 import ./schedule { Span }
 import ./wording { times }
 
@@ -19,14 +20,13 @@ const nothing_shared = "No hours in common."
 // What's said of the hours, and the title of their box if it's drawn.
 pub data Summary { title: Text = box_title, words: Text }
 
-pub fn Summary.new(app: App, me: Id, id: Id, shared: SharedDay, day: Day) -> Summary {
-  user = app.person(me)
-  colleague = app.person(id)
+pub fn Summary.new(app: App, profile: Profile) -> Summary {
+  user = app.person(profile.me)
   Summary {
-    words: if id == me {
-      own_summary(user, shared, day)
+    words: if profile.id == profile.me {
+      own_summary(user, profile.shared, profile.day)
     } else {
-      summary(user, colleague, shared, day)
+      summary(user, app.person(profile.id), profile.shared, profile.day)
     },
   }
 }
@@ -56,18 +56,17 @@ fn Summary.rows(self, columns: Size, has_timeline: Bool) -> Size {
   tui.wrap([Run { text: @words }], width).size
 }
 
-pub fn show(app: App, me: Id, id: Id, shared: SharedDay, said: Summary, has_timeline: Bool) {
+pub fn show(app: App, profile: Profile, said: Summary, has_timeline: Bool) {
   if not has_timeline { return ui.text(said.words) }
 
-  user = app.person(me)
-  colleague = app.person(id)
+  (user, colleague, shared) = (app.person(profile.me), app.person(profile.id), profile.shared)
   ui.panel(said.title, padding: (1, 0), () => {
     ui.text(said.words)
     ui.with_size(height: :fit, (columns, _) => {
       cell_time = fitting_cell_time(shared.whole, columns)
       axis(shared.whole, user.schedule.zone, cell_time)
       bar("You", user, shared.mine, shared, cell_time)
-      if id != me { bar("Them", colleague, shared.theirs, shared, cell_time) }
+      if profile.id != profile.me { bar("Them", colleague, shared.theirs, shared, cell_time) }
     })
   })
 }

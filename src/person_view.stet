@@ -2,13 +2,13 @@
 import extra/term_ui as ui
 import extra/tui { Run, Style }
 import ./app { App }
-import ./cover
 import ./directory { Id, Person }
 import ./hints { Hints }
 import ./hours { Day }
 import ./hours_view { Summary }
 import ./look { muted, warning }
 import ./page { Link, Page, Relation }
+import ./profile { Profile }
 import ./wording
 
 // With less room than this, the page does without the card's border, and gives its sentences the
@@ -29,12 +29,10 @@ const border_rows = 2
 const links_before_extras = 5
 
 pub fn show(edit app: App, me: Id, page: Page, day: Day) {
-  working = app.find_working(me, page.id, day)
-  shared = hours.compare(app.person(me), app.person(page.id), day)
-  summary = Summary.new(app, me, page.id, shared, day)
-  next = if page.id != me and shared.both.is_empty() {
-    next_day = app.find_next(me, page.id, day)
-    some(wording.next_hours(app.person(me), app.person(page.id), next_day))
+  profile = app.find_profile(me, page.id, day)
+  summary = Summary.new(app, profile)
+  next = if profile.has_none_in_common {
+    some(wording.next_hours(app.person(me), app.person(page.id), profile.next_day))
   } else {
     none
   }
@@ -45,19 +43,19 @@ pub fn show(edit app: App, me: Id, page: Page, day: Day) {
     is_list_beside = columns - list_width >= min_details_width
     if is_tall and is_list_beside and columns >= min_columns_for_card {
       ui.row(height: :fill, () => {
-        card(app, me, page.id, day, working)
+        card(app, profile)
         link_list(edit app, page, day, :fixed(list_width))
       })
 
       whole = next.map(sentence => summary.adding(sentence, columns, has_timeline: true))
-      hours_view.show(app, me, page.id, shared, whole else summary, has_timeline: true)
+      hours_view.show(app, profile, whole else summary, has_timeline: true)
     } else {
       ui.row(gap: 2, () => {
         ui.label(app.name_of(page.id), style: Style { bold: true, underline: true }, width: :fill)
         call_status(app, page.id)
       })
 
-      presence(app, me, page.id, day, working, columns)
+      presence(app, profile, columns)
 
       // If the next shared hours need a row of their own, they wait for the shared manager.
       squeezed = if next is some(sentence) {
@@ -67,7 +65,7 @@ pub fn show(edit app: App, me: Id, page: Page, day: Day) {
       }
 
       next_below = if squeezed is none { next } else { none }
-      hours_view.show(app, me, page.id, shared, squeezed else summary, has_timeline: is_tall)
+      hours_view.show(app, profile, squeezed else summary, has_timeline: is_tall)
       if is_list_beside {
         details_beside_list(edit app, me, page, day, next_below, list_width)
       } else {
@@ -78,18 +76,16 @@ pub fn show(edit app: App, me: Id, page: Page, day: Day) {
 }
 
 pub fn keys(edit app: App, edit hints: Hints, me: Id, id: Id, day: Day) {
-  working = app.find_working(me, id, day)
-  shortcut(edit app, edit hints, 'c', "cover", cover.find(app.staff, id, day)?.suggested())
-  shortcut(edit app, edit hints, 'w', "working", working)
+  profile = app.find_profile(me, id, day)
+  shortcut(edit app, edit hints, 'c', "cover", profile.cover?.suggested())
+  shortcut(edit app, edit hints, 'w', "working", profile.working)
   shortcut(edit app, edit hints, 'm', "manager", app.person(id).manager)
   if id != me {
     shortcut(edit app, edit hints, 's', "shared", app.staff.shared_manager(me, id))
   }
 
-  has_none_in_common =
-    id != me and hours.compare(app.person(me), app.person(id), day).both.is_empty()
-  if has_none_in_common and app.find_next(me, id, day) is some(next) {
-    if hints.is_pressed(:char('n'), "next", is_extra: true) { app.chosen_day = next }
+  if profile.next_day is some(next) and hints.is_pressed(:char('n'), "next", is_extra: true) {
+    app.chosen_day = next
   }
 
   if app.call.colleagues.has(id) {
@@ -106,12 +102,13 @@ fn shortcut(edit app: App, edit hints: Hints, key: Char, help: Str, target: Id?)
   if target is some(id) and hints.is_pressed(:char(key), help) { app.go(:to_person(id)) }
 }
 
-fn card(app: App, me: Id, id: Id, day: Day, working: Id?) {
-  ui.panel(app.name_of(id), width: :fill, padding: (1, 0), () => ui.with_size((columns, _) => {
-    call_status(app, id)
-    presence(app, me, id, day, working, columns)
+fn card(app: App, profile: Profile) {
+  name = app.name_of(profile.id)
+  ui.panel(name, width: :fill, padding: (1, 0), () => ui.with_size((columns, _) => {
+    call_status(app, profile.id)
+    presence(app, profile, columns)
     ui.separator()
-    details(app, me, id, next: none)
+    details(app, profile.me, profile.id, next: none)
   }))
 }
 
@@ -166,13 +163,13 @@ fn extras(person: Person) {
 }
 
 // A paragraph may be cut down to its first row, so those here begin with what matters most.
-fn presence(app: App, me: Id, id: Id, day: Day, working: Id?, columns: Size) {
-  person = app.person(id)
-  if cover.find(app.staff, id, day) is some(found) {
-    ui.text(wording.away(person, day), style: warning)
+fn presence(app: App, profile: Profile, columns: Size) {
+  (me, id, day) = (profile.me, profile.id, profile.day)
+  if profile.cover is some(found) {
+    ui.text(wording.away(app.person(id), day), style: warning)
     if wording.route(app, found) is some(route) { ui.text(route) }
     uncut_text(wording.suggestion(app, me, found, day), Style { bold: true }, columns)
-    if working is some(other) {
+    if profile.working is some(other) {
       uncut_text("Working that day: {app.name_of(other)}.", Style { bold: true }, columns)
     }
   } else if wording.day_off(app, me, id, day) is some(sentence) {
