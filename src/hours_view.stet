@@ -17,47 +17,65 @@ const box_title = "Hours, on your clock"
 const columns_around_box = 4
 const nothing_shared = "No hours in common."
 
-// What's said of the hours, and the title of their box if it's drawn.
-pub data Summary { title: Text = box_title, words: Text }
+// What's said of the hours, in rows of `width`. With a timeline, it's in a box that has `title`.
+pub type Summary {
+  title: Text = box_title,
+  words: Text,
+  width: Size,
+  has_timeline: Bool,
+  // The sentence about the next shared hours, if the page has to find it another place.
+  pub readonly left_over: Text? = none,
+}
 
-pub fn Summary.new(app: App, profile: Profile) -> Summary {
-  user = app.person(profile.me)
-  Summary {
-    words: if profile.id == profile.me {
-      own_summary(user, profile.shared, profile.day)
-    } else {
-      summary(user, app.person(profile.id), profile.shared, profile.day)
-    },
+// "Next" is always part of this one, even if that takes another row.
+pub fn Summary.roomy(app: App, profile: Profile, columns: Size) -> Summary {
+  plain = Summary.without_next(app, profile, columns, has_timeline: true)
+  next = next_sentence(app, profile) else return plain
+  plain.adding(next)
+}
+
+// "Next" is left over if it would take another row. A box can free one, by saying in its title that
+// there are no hours in common.
+pub fn Summary.tight(app: App, profile: Profile, columns: Size, has_timeline: Bool) -> Summary {
+  plain = Summary.without_next(app, profile, columns, has_timeline)
+  next = next_sentence(app, profile) else return plain
+  var choices: List<Summary> = [plain]
+  if has_timeline and plain.words.strip_prefix(nothing_shared) is some(rest) {
+    choices.push(Summary { ..plain, title: "On your clock: {nothing_shared}", words: rest.trim() })
   }
+
+  choices.map(choice => choice.adding(next)).first_where(choice => choice.rows() <= plain.rows())
+    else Summary { ..plain, left_over: next }
+}
+
+fn Summary.without_next(app: App, profile: Profile, columns: Size, has_timeline: Bool) -> Summary {
+  user = app.person(profile.me)
+  words = if profile.id == profile.me {
+    own_summary(user, profile.shared, profile.day)
+  } else {
+    summary(user, app.person(profile.id), profile.shared, profile.day)
+  }
+
+  width = if has_timeline { max(columns - columns_around_box, 0) } else { columns }
+  Summary { words, width, has_timeline }
+}
+
+fn next_sentence(app: App, profile: Profile) -> Text? {
+  if not profile.has_none_in_common { return none }
+  wording.next_hours(app.person(profile.me), app.person(profile.id), profile.next_day)
 }
 
 // The sentence stays in one piece, so it begins a new row unless it fits on the last.
-pub fn Summary.adding(self, sentence: Str, columns: Size, has_timeline: Bool) -> Summary {
+fn Summary.adding(self, sentence: Str) -> Summary {
   joined = Summary { ..self, words: "{@words} {sentence}".trim() }
-  if joined.rows(columns, has_timeline) == @rows(columns, has_timeline) { return joined }
+  if joined.rows() == @rows() { return joined }
   Summary { ..self, words: "{@words}\n{sentence}".trim() }
 }
 
-// Returns none if the sentence would need another row. A box can free one, by saying in its title
-// that there are no hours in common.
-pub fn Summary.squeezing_in(self, sentence: Str, columns: Size, has_timeline: Bool) -> Summary? {
-  var choices: List<Summary> = [self]
-  if has_timeline and @words.strip_prefix(nothing_shared) is some(rest) {
-    choices.push(Summary { title: "On your clock: {nothing_shared}", words: rest.trim() })
-  }
+fn Summary.rows(self) -> Size { tui.wrap([Run { text: @words }], @width).size }
 
-  choices
-    .map(choice => choice.adding(sentence, columns, has_timeline))
-    .first_where(choice => choice.rows(columns, has_timeline) <= @rows(columns, has_timeline))
-}
-
-fn Summary.rows(self, columns: Size, has_timeline: Bool) -> Size {
-  width = if has_timeline { max(columns - columns_around_box, 0) } else { columns }
-  tui.wrap([Run { text: @words }], width).size
-}
-
-pub fn show(app: App, profile: Profile, said: Summary, has_timeline: Bool) {
-  if not has_timeline { return ui.text(said.words) }
+pub fn show(app: App, profile: Profile, said: Summary) {
+  if not said.has_timeline { return ui.text(said.words) }
 
   (user, colleague, shared) = (app.person(profile.me), app.person(profile.id), profile.shared)
   ui.panel(said.title, padding: (1, 0), () => {

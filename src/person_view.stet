@@ -16,6 +16,9 @@ import ./wording
 const min_columns_for_card = 80
 const min_rows_for_card = 20
 
+// A page that's too narrow for the card still has the timeline, if it's as tall.
+const min_rows_for_timeline = min_rows_for_card
+
 // If the reporting line would leave less than this beside it, it goes below the details.
 const min_details_width = 33
 
@@ -28,48 +31,26 @@ const border_rows = 2
 // Below the details, this many of the reporting line's rows come before the title and contact.
 const links_before_extras = 5
 
+type Layout = card | list_beside | list_below
+
+fn layout_for(columns: Size, rows: Size, list_width: Size) -> Layout {
+  if columns - list_width < min_details_width { return :list_below }
+  if columns >= min_columns_for_card and rows >= min_rows_for_card { :card } else { :list_beside }
+}
+
 pub fn show(edit app: App, me: Id, page: Page, day: Day) {
   profile = app.find_profile(me, page.id, day)
-  summary = Summary.new(app, profile)
-  next = if profile.has_none_in_common {
-    some(wording.next_hours(app.person(me), app.person(page.id), profile.next_day))
-  } else {
-    none
-  }
-
   ui.component("page {app.trail.size}", () => ui.with_size((columns, rows) => {
-    is_tall = rows >= min_rows_for_card
     list_width = max(columns * 2 / 5, page.name_width + columns_around_name)
-    is_list_beside = columns - list_width >= min_details_width
-    if is_tall and is_list_beside and columns >= min_columns_for_card {
-      ui.row(height: :fill, () => {
-        card(app, profile)
-        link_list(edit app, page, day, :fixed(list_width))
-      })
-
-      whole = next.map(sentence => summary.adding(sentence, columns, has_timeline: true))
-      hours_view.show(app, profile, whole else summary, has_timeline: true)
-    } else {
-      ui.row(gap: 2, () => {
-        ui.label(app.name_of(page.id), style: Style { bold: true, underline: true }, width: :fill)
-        call_status(app, page.id)
-      })
-
-      presence(app, profile, columns)
-
-      // If the next shared hours need a row of their own, they wait for the shared manager.
-      squeezed = if next is some(sentence) {
-        summary.squeezing_in(sentence, columns, has_timeline: is_tall)
-      } else {
-        none
+    match layout_for(columns, rows, list_width) {
+      :card => card_layout(edit app, profile, page, columns, list_width)
+      :list_beside => {
+        next = full_width_top(app, profile, columns, rows)
+        details_beside_list(edit app, profile, page, next, list_width)
       }
-
-      next_below = if squeezed is none { next } else { none }
-      hours_view.show(app, profile, squeezed else summary, has_timeline: is_tall)
-      if is_list_beside {
-        details_beside_list(edit app, me, page, day, next_below, list_width)
-      } else {
-        details_above_list(edit app, me, page, day, next_below)
+      :list_below => {
+        next = full_width_top(app, profile, columns, rows)
+        details_above_list(edit app, profile, page, next)
       }
     }
   }))
@@ -102,14 +83,37 @@ fn shortcut(edit app: App, edit hints: Hints, key: Char, help: Str, target: Id?)
   if target is some(id) and hints.is_pressed(:char(key), help) { app.go(:to_person(id)) }
 }
 
+fn card_layout(edit app: App, profile: Profile, page: Page, columns: Size, list_width: Size) {
+  ui.row(height: :fill, () => {
+    card(app, profile)
+    link_list(edit app, page, profile.day, :fixed(list_width))
+  })
+
+  hours_view.show(app, profile, Summary.roomy(app, profile, columns))
+}
+
 fn card(app: App, profile: Profile) {
   name = app.name_of(profile.id)
   ui.panel(name, width: :fill, padding: (1, 0), () => ui.with_size((columns, _) => {
     call_status(app, profile.id)
     presence(app, profile, columns)
     ui.separator()
-    details(app, profile.me, profile.id, next: none)
+    details(app, profile, next: none)
   }))
+}
+
+// Shows the name, the cover and the hours. Returns "Next" if the hours had no room for it, since it
+// then waits for the shared manager.
+fn full_width_top(app: App, profile: Profile, columns: Size, rows: Size) -> Text? {
+  ui.row(gap: 2, () => {
+    ui.label(app.name_of(profile.id), style: Style { bold: true, underline: true }, width: :fill)
+    call_status(app, profile.id)
+  })
+
+  presence(app, profile, columns)
+  summary = Summary.tight(app, profile, columns, has_timeline: rows >= min_rows_for_timeline)
+  hours_view.show(app, profile, summary)
+  summary.left_over
 }
 
 fn call_status(app: App, id: Id) {
@@ -120,33 +124,33 @@ fn call_status(app: App, id: Id) {
   }
 }
 
-fn details(app: App, me: Id, id: Id, next: Text?) {
-  team_and_manager(app, me, id)
-  sentence = next else return ui.column(height: :fill, () => extras(app.person(id)))
+fn details(app: App, profile: Profile, next: Text?) {
+  team_and_manager(app, profile.me, profile.id)
+  sentence = next else return ui.column(height: :fill, () => extras(app.person(profile.id)))
   ui.with_size((columns, _) => {
     uncut_text(sentence, Style {}, columns)
-    extras(app.person(id))
+    extras(app.person(profile.id))
   })
 }
 
-fn details_beside_list(edit app: App, me: Id, page: Page, day: Day, next: Text?, list_width: Size) {
+fn details_beside_list(edit app: App, profile: Profile, page: Page, next: Text?, list_width: Size) {
   ui.row(height: :fill, () => {
     // This draws nothing. It asks for the box's least height, so that long paragraphs give way.
     ui.column(width: :fixed(0), height: :fixed(border_rows + 1), () => {})
-    ui.column(width: :fill, () => details(app, me, page.id, next))
-    link_list(edit app, page, day, :fixed(list_width))
+    ui.column(width: :fill, () => details(app, profile, next))
+    link_list(edit app, page, profile.day, :fixed(list_width))
   })
 }
 
-fn details_above_list(edit app: App, me: Id, page: Page, day: Day, next: Text?) {
-  team_and_manager(app, me, page.id)
+fn details_above_list(edit app: App, profile: Profile, page: Page, next: Text?) {
+  team_and_manager(app, profile.me, profile.id)
   ui.with_size((columns, all_rows) => {
     if next is some(sentence) { uncut_text(sentence, Style {}, columns) }
     rows = all_rows - (next.map(sentence => rows_for(sentence, columns)) else 0)
     wanted_rows = min(page.links.size, links_before_extras) + border_rows
     list_rows = if rows > border_rows { wanted_rows } else { 0 }
     ui.column(height: :at_most(max(rows - list_rows, 0)), () => extras(app.person(page.id)))
-    link_list(edit app, page, day, :fill)
+    link_list(edit app, page, profile.day, :fill)
   })
 }
 
