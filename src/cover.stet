@@ -10,16 +10,20 @@ pub data Cover {
 }
 
 // `manager` is the nearest present manager of the person who was asked for.
-pub type Outcome = substitute(Id) | circle(back_to: Id, manager: Id?) | nobody_named(manager: Id?)
+pub type Outcome =
+  | substitute(Id)
+  | circle(back_to: Id, manager: Id?)
+  // No substitute is named, or all who are named are away, and so are the usual ones.
+  | no_substitute_left(manager: Id?)
 
 // Returns the person to ask instead.
 pub fn Cover.suggested(self) -> Id? {
   claim if @outcome is :substitute(id) { result == some(id) }
-  claim if @outcome is :circle(_, manager) | :nobody_named(manager) { result == manager }
+  claim if @outcome is :circle(_, manager) | :no_substitute_left(manager) { result == manager }
 
   match @outcome {
     :substitute(id) => id
-    :circle(_, manager) | :nobody_named(manager) => manager
+    :circle(_, manager) | :no_substitute_left(manager) => manager
   }
 }
 
@@ -49,11 +53,14 @@ spec fn names_someone(absence: Absence, day: Date) -> Bool {
   falls_on(absence, day) and absence.substitute is not none
 }
 
-// The chain begins at `start`, everyone in it is absent, and each named the next.
-spec fn is_absent_chain(staff: Directory, start: Id, chain: [Id], day: Date) -> Bool {
+// The chain begins at `start`, and each person in it named the next.
+spec fn is_chain(staff: Directory, start: Id, chain: [Id], day: Date) -> Bool {
   chain.get(0) == some(start)
-    and (every id in chain { is_absent(staff, id, day) })
     and every i in 1..chain.size { has_named(staff, chain[i - 1], day, chain[i]) }
+}
+
+spec fn is_absent_chain(staff: Directory, start: Id, chain: [Id], day: Date) -> Bool {
+  is_chain(staff, start, chain, day) and every id in chain { is_absent(staff, id, day) }
 }
 
 spec fn lacks_usual_substitute(staff: Directory, id: Id, day: Date) -> Bool {
@@ -75,7 +82,7 @@ spec fn ends_rightly(staff: Directory, cover: Cover, day: Date) -> Bool {
     :substitute(id) => has_named(staff, last, day, id)
       or has_named(staff, last, day, none) and is_first_usual(staff, cover.away, day, id)
     :circle(id, _) => has_named(staff, last, day, id) and cover.away.has(id)
-    :nobody_named(_) => has_named(staff, last, day, none)
+    :no_substitute_left(_) => has_named(staff, last, day, none)
   }
 }
 
@@ -91,18 +98,13 @@ pub fn find(staff: Directory, id: Id, day: Date) -> Cover? {
     is_absent_chain(staff, id, cover.away, day) and ends_rightly(staff, cover, day)
   }
 
-  claim if result?.outcome is some(:circle(_, manager) | :nobody_named(manager)) {
+  claim if result?.outcome is some(:circle(_, manager) | :no_substitute_left(manager)) {
     manager == staff.managers_above(id).filter(each => not is_absent(staff, each, day)).get(0)
   }
 
   // If I'm told that every substitute is away, so is the usual one of everyone in the chain.
-  claim if result is some(cover) and cover.outcome is :nobody_named(_) {
+  claim if result is some(cover) and cover.outcome is :no_substitute_left(_) {
     every passed in cover.away { lacks_usual_substitute(staff, passed, day) }
-  }
-
-  // Nobody is left without a suggestion while one of their managers is present.
-  claim if result is some(cover) and cover.suggested() is none {
-    every manager in staff.managers_above(id) { is_absent(staff, manager, day) }
   }
 
   claim if result is some(cover) { cover.away.all_distinct(each => each) }
@@ -110,30 +112,65 @@ pub fn find(staff: Directory, id: Id, day: Date) -> Cover? {
 
   if not staff.people[id].is_away(day) { return none }
 
-  var away: List<Id> = [id], seen = Set.of([id]), current = id
-  while staff.people[current].substitute_on(day) is some(next) {
-    decreases staff.people.size - away.size
-    invariant away.all_distinct(each => each) and away.size <= staff.people.size
-    invariant every passed in away { seen.has(passed) }
-    invariant is_absent_chain(staff, id, away, day) and away.last() == some(current)
-    invariant every passed in seen { away.has(passed) }
+  Chain { ids, end } = follow_substitutes(staff, id, day, stops_at_present: true)
+  outcome: Outcome = match end {
+    :present(next) => :substitute(next)
+    :repeat(next) => :circle(next, nearest_present_manager(staff, id, day))
+    :dead_end => match first_present_usual(staff, ids, day) {
+      some(usual) => :substitute(usual)
+      none => :no_substitute_left(nearest_present_manager(staff, id, day))
+    }
+  }
 
-    if not staff.people[next].is_away(day) { return Cover { away, outcome: :substitute(next) } }
-    if seen.has(next) {
-      return Cover { away, outcome: :circle(next, nearest_present_manager(staff, id, day)) }
+  Cover { away: ids, outcome }
+}
+
+// A person and then each substitute in turn. `end` says whom the last of them named.
+data Chain { ids: List<Id>, end: ChainEnd }
+type ChainEnd = present(Id) | repeat(Id) | dead_end
+
+// Goes on until the substitutes end or repeat, or if it `stops_at_present`, until one isn't away.
+fn follow_substitutes(staff: Directory, id: Id, day: Date, stops_at_present: Bool) -> Chain {
+  claim is_chain(staff, id, result.ids, day) and result.ids.all_distinct(each => each)
+  claim if stops_at_present {
+    every passed in result.ids[1..] { is_absent(staff, passed, day) }
+  }
+
+  claim result.ids.last() is some(last) and match result.end {
+    :present(next) =>
+      has_named(staff, last, day, next) and stops_at_present and not is_absent(staff, next, day)
+    :repeat(next) => has_named(staff, last, day, next) and result.ids.has(next)
+    :dead_end => has_named(staff, last, day, none)
+  }
+
+  claim terminates
+
+  var ids: List<Id> = [id], seen = Set.of([id]), current = id
+  while staff.people[current].substitute_on(day) is some(next) {
+    decreases staff.people.size + 1 - ids.size
+
+    // Nobody is in the chain twice, so it can't outgrow the directory.
+    invariant ids.all_distinct(each => each) and ids.size <= staff.people.size + 1
+    invariant every passed in ids { seen.has(passed) }
+    invariant every passed in seen { ids.has(passed) }
+    invariant every passed in ids[..ids.size - 1] { Int(passed) < staff.people.size }
+    invariant is_chain(staff, id, ids, day) and ids.last() == some(current)
+    invariant if stops_at_present {
+      every passed in ids[1..] { is_absent(staff, passed, day) }
     }
 
+    if seen.has(next) { return Chain { ids, end: :repeat(next) } }
+    if stops_at_present and not staff.people[next].is_away(day) {
+      return Chain { ids, end: :present(next) }
+    }
+
+    proof pigeonhole_in_range(ids, each => Int(each), 0, staff.people.size)
     seen.add(next)
-    away.push(next)
-    proof pigeonhole_in_range(away, each => Int(each), 0, staff.people.size)
+    ids.push(next)
     current = next
   }
 
-  if first_present_usual(staff, away, day) is some(usual) {
-    return Cover { away, outcome: :substitute(usual) }
-  }
-
-  Cover { away, outcome: :nobody_named(nearest_present_manager(staff, id, day)) }
+  Chain { ids, end: :dead_end }
 }
 
 // Returns the first of these people's usual substitutes who isn't away.
@@ -195,10 +232,12 @@ pub fn find_working(staff: Directory, me: Id, id: Id, day: Day) -> Id? {
   first_working(staff, me, asking_order(staff, id, day), day)
 }
 
+// The whole chain of substitutes comes first, away or not, and then the managers.
 fn asking_order(staff: Directory, id: Id, day: Date) -> List<Id> {
-  claim result == substitute_chain(staff, id, day) + staff.managers_above(id)
+  claim result
+    == follow_substitutes(staff, id, day, stops_at_present: false).ids + staff.managers_above(id)
 
-  substitute_chain(staff, id, day) + staff.managers_above(id)
+  follow_substitutes(staff, id, day, stops_at_present: false).ids + staff.managers_above(id)
 }
 
 fn first_working(staff: Directory, me: Id, ids: [Id], day: Day) -> Id? {
@@ -210,34 +249,4 @@ fn first_working(staff: Directory, me: Id, ids: [Id], day: Day) -> Id? {
   }
 
   none
-}
-
-// Returns the person and then each substitute in turn, away or not, until they end or repeat.
-fn substitute_chain(staff: Directory, id: Id, day: Date) -> List<Id> {
-  claim result.get(0) == some(id)
-  claim every i in 1..result.size { has_named(staff, result[i - 1], day, result[i]) }
-  claim result.last() is some(last)
-    and (has_named(staff, last, day, none)
-      or any earlier in result { has_named(staff, last, day, earlier) })
-  claim terminates
-
-  var chain: List<Id> = [id], seen = Set.of([id]), current = id
-  while staff.people[current].substitute_on(day) is some(next) and not seen.has(next) {
-    decreases staff.people.size + 1 - chain.size
-
-    // Nobody is in the chain twice, so it can't outgrow the directory.
-    invariant chain.all_distinct(each => each) and chain.size <= staff.people.size + 1
-    invariant every passed in chain { seen.has(passed) }
-    invariant every passed in seen { chain.has(passed) }
-    invariant every passed in chain[..chain.size - 1] { Int(passed) < staff.people.size }
-    invariant chain.get(0) == some(id) and chain.last() == some(current)
-    invariant every i in 1..chain.size { has_named(staff, chain[i - 1], day, chain[i]) }
-
-    proof pigeonhole_in_range(chain, each => Int(each), 0, staff.people.size)
-    seen.add(next)
-    chain.push(next)
-    current = next
-  }
-
-  chain
 }

@@ -54,7 +54,7 @@ test "a circle may have one person, or leave out the first" {
 
 test "a manager is offered when the substitutes run out" {
   expect cover_for_ann([ann, bo], [(ann, bo)])
-    == Cover { away: [ann, bo], outcome: :nobody_named(lead) }
+    == Cover { away: [ann, bo], outcome: :no_substitute_left(lead) }
 }
 
 test "an absence's own substitute replaces the usual one, even inside a longer absence" {
@@ -81,7 +81,7 @@ test "after a dead end, the first usual substitute who is present comes before a
   (for_ann, for_bo, outcome) = each(
     (chief, lead, Outcome.substitute(chief)),
     (lead, chief, Outcome.substitute(chief)),
-    (lead, ann, Outcome.nobody_named(chief)),
+    (lead, ann, Outcome.no_substitute_left(chief)),
   )
   var people = team([ann, bo, cy, lead], [(ann, for_ann), (bo, for_bo), (lead, chief)])
   people[0].absences[0].substitute = bo

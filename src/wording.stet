@@ -100,8 +100,8 @@ pub fn route(app: App, cover: Cover) -> Text? {
     :substitute(_) if is_direct => none
     :substitute(_) => "Also away: {chain(app, cover.away[1..])}"
     :circle(back_to, _) => "The substitutes lead in a circle: {chain(app, cover.away + [back_to])}"
-    :nobody_named(_) if is_direct => "No substitute is named."
-    :nobody_named(_) => "Every substitute is away: {chain(app, cover.away[1..])}"
+    :no_substitute_left(_) if is_direct => "No substitute is named."
+    :no_substitute_left(_) => "Every substitute is away: {chain(app, cover.away[1..])}"
   }
 }
 
