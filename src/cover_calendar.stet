@@ -41,13 +41,32 @@ pub fn CoverCalendar.suggested(edit self, staff: Directory, id: Id, day: Date) -
   if end is :found(other) { other } else { none }
 }
 
-// A walk for a usual substitute follows the chain of substitutes, and tries each one's usual one.
 type Link = substitute | usual_substitute | manager
+
+// Returns whom a walk tries at someone who is away, before it goes on.
+fn Link.backup(self, person: Person) -> Id? {
+  match self {
+    :usual_substitute => person.substitute
+    :substitute | :manager => none
+  }
+}
+
+// Returns whom a walk goes on to.
+fn Link.next(self, person: Person, day: Date) -> Id? {
+  match self {
+    :substitute | :usual_substitute => person.substitute_on(day)
+    :manager => person.manager
+  }
+}
 
 type End = found(Id) | circle | dead_end
 
+// Walks are numbered by their positions in `Walker.ends`, so this is earlier than any valid one. An
+// optional would make each Stop larger, and long walks slower.
+const no_walk = -1
+
 // How things stand with one person before the day `until`, and the last walk that passed them.
-data Stop { is_away: Bool, next: Id?, until: Int, walk: Int }
+data Stop { is_away: Bool, next: Id?, until: Int, last_walk: Int = no_walk }
 
 // Follows one kind of link from someone who is away to the first person who isn't.
 type Walker {
@@ -78,7 +97,7 @@ spec fn Walker.is_sound(self, staff: Directory, from: Int) -> Bool {
 }
 
 fn Walker.new(staff: Directory, link: Link) -> Walker {
-  unread = Stop { is_away: false, next: none, until: Int.min_value(), walk: -1 }
+  unread = Stop { is_away: false, next: none, until: Int.min_value() }
   Walker { link, stops: List.filled(staff.people.size, unread) }
 }
 
@@ -94,27 +113,30 @@ fn Walker.first_present(edit self, staff: Directory, start: Id, day: Date) -> En
   var current: Id? = start, end = End.dead_end
   while current is some(id) {
     invariant @is_sound(staff, number) and number < @until and end is :dead_end
+    invariant current == some(start) or is_absent(staff, start, day)
 
-    if not @is_away(staff, id, day) {
+    @update_stop(staff, id, day)
+    if not @stops[Int(id)].is_away {
       end = :found(id)
       break
     }
 
-    if @link is :usual_substitute
-        and staff.people[id].substitute is some(usual)
-        and not @is_away(staff, usual, day) {
-      end = :found(usual)
-      break
+    if @link.backup(staff.people[id]) is some(backup) {
+      @update_stop(staff, backup, day)
+      if not @stops[Int(backup)].is_away {
+        end = :found(backup)
+        break
+      }
     }
 
     // This walk has gone in a circle, or else it has joined one whose end is known.
     edit stop = @stops[Int(id)]
-    if stop.walk >= @first_valid_walk {
-      end = if stop.walk == @ends.size { :circle } else { @ends[stop.walk] }
+    if stop.last_walk >= @first_valid_walk {
+      end = if stop.last_walk == @ends.size { :circle } else { @ends[stop.last_walk] }
       break
     }
 
-    stop.walk = @ends.size
+    stop.last_walk = @ends.size
     current = stop.next
   }
 
@@ -123,20 +145,18 @@ fn Walker.first_present(edit self, staff: Directory, start: Id, day: Date) -> En
 }
 
 // Brings the person's stop up to date. The walks so far are then valid only while it is.
-fn Walker.is_away(edit self, staff: Directory, id: Id, day: Date) -> Bool {
+fn Walker.update_stop(edit self, staff: Directory, id: Id, day: Date) {
   edit stop = @stops[Int(id)]
   if stop.until <= day.day_number() { stop = Stop.new(staff.people[id], @link, day) }
   @until = min(@until, stop.until)
-  stop.is_away
 }
 
 fn Stop.new(person: Person, link: Link, day: Date) -> Stop {
-  next = match link {
-    :substitute | :usual_substitute => person.substitute_on(day)
-    :manager => person.manager
+  Stop {
+    is_away: person.is_away(day),
+    next: link.next(person, day),
+    until: next_change(person, day),
   }
-
-  Stop { is_away: person.is_away(day), next, until: next_change(person, day), walk: -1 }
 }
 
 spec fn is_steady(absence: Absence, from: Date, until: Int) -> Bool {
