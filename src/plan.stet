@@ -11,7 +11,7 @@ import ./schedule { Span, covers }
 
 const max_times = 5
 
-// The search covers a year from `day`, but nothing before `from`.
+// The plan covers a year from `day`, but nothing before `from`.
 pub data Question { me: Id, call: Call, day: Day, from: Moment }
 
 // There's one attendee for each colleague, in the call's order: that colleague, or their stand-in.
@@ -38,24 +38,26 @@ fn next_quarter_hour(clock: Zone, now: Moment) -> Moment {
 // The rules are claimed of these three steps.
 pub fn find(staff: Directory, question: Question) -> Plan {
   spec all = rosters_for(staff, question)
-  claim result == Search.new(staff, question, all).plan(all)
+  claim result == Planner.new(staff, question, all).plan(all)
 
   rosters = rosters_for(staff, question)
-  Search.new(staff, question, rosters).plan(rosters)
+  Planner.new(staff, question, rosters).plan(rosters)
 }
 
-fn Search.plan(self, rosters: [Roster]) -> Plan {
+fn Planner.plan(self, rosters: [Roster]) -> Plan {
   proved require every roster in rosters { @days.has(roster.day) }
   claim @terms(rosters).are_first(result.times, 5)
 
   spec size = @question.call.colleagues.size
   claim result.fallbacks.size == if result.times.is_empty() and size >= 2 { size } else { 0 }
-  claim every place, first in result.fallbacks { first == @first_time(without(rosters, place)) }
+  claim every place, first in result.fallbacks {
+    first == @first_times(without(rosters, place), 1).first()
+  }
 
   times = @first_times(rosters, max_times)
   colleagues = @question.call.colleagues.size
   count = if times.is_empty() and colleagues >= 2 { colleagues } else { 0 }
-  fallbacks = List.filled_by(count, place => @first_time(without(rosters, place)))
+  fallbacks = List.filled_by(count, place => @first_times(without(rosters, place), 1).first())
   Plan { times, fallbacks }
 }
 
@@ -116,7 +118,7 @@ fn days_as_usual(staff: Directory, me: Id, id: Id, days: [Day]) -> List<Bool> {
 }
 
 // `people` has me and everyone who may attend, with just the absences that matter on `days`.
-type Search {
+type Planner {
   staff: read Directory,
   question: read Question,
   days: List<Day>,
@@ -126,7 +128,7 @@ type Search {
     if @people.has(id) { is_trimmed(@staff, id, @people[id], @days) }
   }
 
-fn Search.new(staff: Directory, question: Question, rosters: [Roster]) -> Search {
+fn Planner.new(staff: Directory, question: Question, rosters: [Roster]) -> Planner {
   claim identical(result.staff, staff) and identical(result.question, question)
   claim result.days == hours.year_from(question.day)
 
@@ -154,14 +156,14 @@ fn Search.new(staff: Directory, question: Question, rosters: [Roster]) -> Search
     }
   }
 
-  Search { staff, question, days, people }
+  Planner { staff, question, days, people }
 }
 
-spec fn Search.terms(self, rosters: [Roster]) -> Terms {
+spec fn Planner.terms(self, rosters: [Roster]) -> Terms {
   Terms { staff: @staff, question: @question, rosters }
 }
 
-fn Search.first_times(self, rosters: [Roster], count: Size) -> List<Time> {
+fn Planner.first_times(self, rosters: [Roster], count: Size) -> List<Time> {
   proved require every roster in rosters { @days.has(roster.day) }
   claim @terms(rosters).are_first(result, count)
 
@@ -180,23 +182,6 @@ fn Search.first_times(self, rosters: [Roster], count: Size) -> List<Time> {
   times
 }
 
-fn Search.first_time(self, rosters: [Roster]) -> Time? {
-  proved require every roster in rosters { @days.has(roster.day) }
-  claim @terms(rosters).is_first(result)
-
-  spec terms = @terms(rosters)
-  all = @all_times(rosters)
-  first = all.min_by(time => time.span.start) else return none
-  proof is_among_whole(terms, all, first)
-  prove every roster in rosters {
-    every span: Span {
-      if terms.allow(roster.attendees, span) { first.span.start <= span.start }
-    }
-  }
-
-  first
-}
-
 fn earliest(times: [Time], count: Size) -> List<Time> {
   claim result.size <= count and are_in_order(result)
   claim if times.all_distinct(time => time) { result.all_distinct(time => time) }
@@ -207,7 +192,7 @@ fn earliest(times: [Time], count: Size) -> List<Time> {
   in_order.first_items(count)
 }
 
-fn Search.all_times(self, rosters: [Roster]) -> List<Time> {
+fn Planner.all_times(self, rosters: [Roster]) -> List<Time> {
   proved require every roster in rosters { @days.has(roster.day) }
   spec terms = @terms(rosters)
   claim result.all_distinct(time => time) and every time in result { terms.is_whole(time) }
@@ -228,7 +213,7 @@ fn Search.all_times(self, rosters: [Roster]) -> List<Time> {
   times
 }
 
-fn Search.times_with(self, attendees: [Id], rosters: [Roster]) -> List<Time> {
+fn Planner.times_with(self, attendees: [Id], rosters: [Roster]) -> List<Time> {
   proved require every roster in rosters { @days.has(roster.day) }
   spec terms = @terms(rosters)
   claim result.all_distinct(time => time) and terms.are_complete(result, attendees)
@@ -261,7 +246,7 @@ fn Search.times_with(self, attendees: [Id], rosters: [Roster]) -> List<Time> {
 }
 
 // A stretch can only run from one day into the next if the same people would attend on both.
-fn Search.stretches(self, attendees: [Id], rosters: [Roster]) -> List<Span> {
+fn Planner.stretches(self, attendees: [Id], rosters: [Roster]) -> List<Span> {
   proved require every roster in rosters { @days.has(roster.day) }
   claim @terms(rosters).has_stretches(attendees, result)
 
@@ -278,7 +263,7 @@ fn Search.stretches(self, attendees: [Id], rosters: [Roster]) -> List<Span> {
   hours.merged(spans)
 }
 
-fn Search.all_at_work(self, roster: Roster) -> List<Span> {
+fn Planner.all_at_work(self, roster: Roster) -> List<Span> {
   proved require @days.has(roster.day)
   claim every span in result { span.start < span.end }
   claim every moment: Moment {

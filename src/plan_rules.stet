@@ -6,7 +6,7 @@ spec fn works(staff: Directory, id: Id, day: Day, moment: Moment) -> Bool {
   is_at_work(person, day, moment)
 }
 
-// The moment is in that day of mine, the search has begun, and all who would attend are at work.
+// The moment is in that day of mine, the plan has begun, and all who would attend are at work.
 spec fn are_all_at_work(
   staff: Directory,
   question: Question,
@@ -87,17 +87,6 @@ spec fn Terms.are_first(self, times: [Time], count: Int) -> Bool {
         }
       }
     }
-}
-
-// Nothing that would do begins earlier, and there's no first time only if nothing would do.
-spec fn Terms.is_first(self, first: Time?) -> Bool {
-  opaque
-
-  (if first is some(time) { @is_whole(time) }) and every roster in @rosters {
-    every span: Span {
-      if @allow(roster.attendees, span) { first is some(time) and time.span.start <= span.start }
-    }
-  }
 }
 
 spec fn is_there_as_usual(staff: Directory, me: Id, id: Id, day: Day) -> Bool {
