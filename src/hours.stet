@@ -49,10 +49,6 @@ pub fn compare(me: Person, colleague: Person, day: Day) -> SharedDay {
       == (is_during(me, day, moment) and is_at_work(colleague, day, moment))
   }
 
-  claim every moment: Moment {
-    covers(result.both, moment) == (covers(result.mine, moment) and covers(result.theirs, moment))
-  }
-
   // No span is empty, so nobody is told of shared hours that take no time.
   claim every span in result.both { span.start < span.end }
 
@@ -113,10 +109,13 @@ pub spec fn works_as_usual(me: Person, colleague: Person, day: Day) -> Bool {
     and every date: Date { not misses_shift(me, colleague, day, date) }
 }
 
-pub fn has_usual_hours(me: Person, colleague: Person, day: Day) -> Bool {
-  claim result == works_as_usual(me, colleague, day)
+// Says for each of my days whether the colleague is working their usual hours in it.
+pub fn works_as_usual_by_day(me: Person, colleague: Person, days: [Day]) -> List<Bool> {
+  claim result.size == days.size
+  claim every at, day in days { result[at] == works_as_usual(me, colleague, day) }
 
-  first_missed_shift(me, colleague, day) is none and has_hours(me, colleague, day)
+  them = trimmed(colleague, days)
+  days.map(day => first_missed_shift(me, them, day) is none and has_hours(me, them, day))
 }
 
 spec fn share_hours(me: Person, colleague: Person, day: Day) -> Bool {

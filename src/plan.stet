@@ -85,7 +85,8 @@ fn rosters_for(staff: Directory, question: Question) -> List<Roster> {
   }
 
   // Someone who is away by my calendar may be at work by their own.
-  usual_days = colleagues.map(id => days_as_usual(staff, question.me, id, days))
+  user = staff.people[question.me]
+  as_usual = colleagues.map(id => hours.works_as_usual_by_day(user, staff.people[id], days))
   var calendar = CoverCalendar.new(staff), rosters = List<Roster>()
   for at, day in days {
     invariant calendar.is_sound(staff, question.day.day_number() + at)
@@ -98,7 +99,7 @@ fn rosters_for(staff: Directory, question: Question) -> List<Roster> {
         may_attend(staff, question, day, colleagues[place], attendee)
       }
 
-      suggested = if usual_days[done][at] { none } else { calendar.suggested(staff, id, day) }
+      suggested = if as_usual[done][at] { none } else { calendar.suggested(staff, id, day) }
       attendees.push(if suggested is some(other) and other != question.me { other } else { id })
     }
 
@@ -106,15 +107,6 @@ fn rosters_for(staff: Directory, question: Question) -> List<Roster> {
   }
 
   rosters
-}
-
-// Says for each of my days whether the colleague is working their usual hours in it.
-fn days_as_usual(staff: Directory, me: Id, id: Id, days: [Day]) -> List<Bool> {
-  claim result.size == days.size
-  claim every at, day in days { result[at] == is_there_as_usual(staff, me, id, day) }
-
-  (user, colleague) = (staff.people[me], hours.trimmed(staff.people[id], days))
-  days.map(day => hours.has_usual_hours(user, colleague, day))
 }
 
 // `people` has me and everyone who may attend, with just the absences that matter on `days`.

@@ -89,21 +89,17 @@ spec fn Terms.are_first(self, times: [Time], count: Int) -> Bool {
     }
 }
 
-spec fn is_there_as_usual(staff: Directory, me: Id, id: Id, day: Day) -> Bool {
-  user = staff.people.get(Int(me)) else return false
-  person = staff.people.get(Int(id)) else return false
-  works_as_usual(user, person, day)
-}
-
 // **A stand-in is never away.** Nor is there one unless that's allowed, and the colleague is away
 // and isn't working their usual hours in my day.
 spec fn may_attend(staff: Directory, question: Question, day: Day, colleague: Id, id: Id) -> Bool {
-  id == colleague
-    or question.call.allows_stand_ins
-      and id != question.me
-      and is_absent(staff, colleague, day)
-      and not is_there_as_usual(staff, question.me, colleague, day)
-      and not is_absent(staff, id, day)
+  if id == colleague { return true }
+  user = staff.people.get(Int(question.me)) else return false
+  replaced = staff.people.get(Int(colleague)) else return false
+  question.call.allows_stand_ins
+    and id != question.me
+    and is_absent(staff, colleague, day)
+    and not works_as_usual(user, replaced, day)
+    and not is_absent(staff, id, day)
 }
 
 spec fn is_rightly_filled(staff: Directory, question: Question, roster: Roster) -> Bool {
