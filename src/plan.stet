@@ -116,9 +116,7 @@ type Planner {
   days: List<Day>,
   people: Map<Id, Person>,
 }
-  claim every id: Id {
-    if @people.has(id) { is_trimmed(@staff, id, @people[id], @days) }
-  }
+  claim are_trimmed(@staff, @people, @days)
 
 fn Planner.new(staff: Directory, question: Question, rosters: [Roster]) -> Planner {
   claim identical(result.staff, staff) and identical(result.question, question)
@@ -127,25 +125,12 @@ fn Planner.new(staff: Directory, question: Question, rosters: [Roster]) -> Plann
   days = hours.year_from(question.day)
   var people = Map<Id, Person>()
   for id in [question.me] + rosters.flat_map(roster => roster.attendees) {
-    invariant every known: Id {
-      if people.has(known) { is_trimmed(staff, known, people[known], days) }
-    }
+    invariant are_trimmed(staff, people, days)
 
     if people.has(id) { continue }
-    person = hours.trimmed(staff.people[id], days)
-    prove is_trimmed(staff, id, person, days)
     spec before = people
-    people[id] = person
-    prove every known: Id {
-      if people.has(known) { is_trimmed(staff, known, people[known], days) }
-    } by {
-      if known == id {
-        prove is_trimmed(staff, id, people[id], days)
-        prove is_trimmed(staff, known, people[known], days)
-      } else {
-        is_still_trimmed(staff, known, before[known], people[known], days)
-      }
-    }
+    people[id] = hours.trimmed(staff.people[id], days)
+    proof one_more_is_trimmed(staff, before, people, id, days)
   }
 
   Planner { staff, question, days, people }

@@ -132,6 +132,12 @@ spec fn is_trimmed(staff: Directory, id: Id, person: Person, days: [Day]) -> Boo
   }
 }
 
+spec fn are_trimmed(staff: Directory, people: Map<Id, Person>, days: [Day]) -> Bool {
+  every id: Id {
+    if people.has(id) { is_trimmed(staff, id, people[id], days) }
+  }
+}
+
 // A stretch's end isn't covered, so a span that's covered throughout can't run past it.
 proof fn lies_in_one_stretch(terms: Terms, attendees: [Id], stretches: [Span], span: Span) {
   require terms.has_stretches(attendees, stretches) and terms.allow(attendees, span)
@@ -152,6 +158,36 @@ proof fn is_among_whole(terms: Terms, times: [Time], time: Time) {
     prove identical(times[at].attendees, time.attendees)
     prove identical(times[at], time)
     prove terms.is_whole(times[at])
+  }
+}
+
+// Adding `id` leaves the others as they were. The prover has to be shown that for each of them,
+// since it doesn't look inside `is_trimmed`.
+proof fn one_more_is_trimmed(
+  staff: Directory,
+  before: Map<Id, Person>,
+  after: Map<Id, Person>,
+  id: Id,
+  days: [Day],
+) {
+  require are_trimmed(staff, before, days), after.has(id), is_trimmed(staff, id, after[id], days)
+  require every other: Id {
+    if other != id and after.has(other) {
+      before.has(other) and identical(before[other], after[other])
+    }
+  }
+
+  claim are_trimmed(staff, after, days)
+
+  prove every known: Id {
+    if after.has(known) { is_trimmed(staff, known, after[known], days) }
+  } by {
+    if known == id {
+      prove is_trimmed(staff, id, after[id], days)
+      prove is_trimmed(staff, known, after[known], days)
+    } else {
+      is_still_trimmed(staff, known, before[known], after[known], days)
+    }
   }
 }
 
