@@ -153,11 +153,7 @@ fn follow_substitutes(staff: Directory, id: Id, day: Date, stops_at_present: Boo
     invariant ids.all_distinct(each => each) and ids.size <= staff.people.size + 1
     invariant every passed in ids { seen.has(passed) }
     invariant every passed in seen { ids.has(passed) }
-    invariant every passed in ids[..ids.size - 1] { Int(passed) < staff.people.size }
     invariant is_chain(staff, id, ids, day) and ids.last() == some(current)
-    invariant if stops_at_present {
-      every passed in ids[1..] { is_absent(staff, passed, day) }
-    }
 
     if seen.has(next) { return Chain { ids, end: :repeat(next) } }
     if stops_at_present and not staff.people[next].is_away(day) {

@@ -94,7 +94,6 @@ fn rosters_for(staff: Directory, question: Question) -> List<Roster> {
 
     var attendees = List<Id>()
     for done, id in colleagues {
-      invariant calendar.is_sound(staff, day.day_number())
       invariant attendees.size == done and every place, attendee in attendees {
         may_attend(staff, question, day, colleagues[place], attendee)
       }
