@@ -115,7 +115,10 @@ type Planner {
   days: List<Day>,
   people: Map<Id, Person>,
 }
-  claim are_trimmed(@staff, @people, @days)
+  // This spells out `are_trimmed`, which makes the proof of `all_at_work` much quicker.
+  claim every id: Id {
+    if @people.has(id) { is_trimmed(@staff, id, @people[id], @days) }
+  }
 
 fn Planner.new(staff: Directory, question: Question, rosters: [Roster]) -> Planner {
   claim identical(result.staff, staff) and identical(result.question, question)
