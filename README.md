@@ -1,11 +1,25 @@
 # Staff Directory Browser
 
-A full-screen terminal program that finds colleagues by how their names sound, walks the reporting lines, shows who is covering for anyone away, and finds a time for a call.
+You heard a colleague's name on a call, and have no idea how to spell it. This full-screen terminal program finds them by how the name sounds. It shows their team, the manager and the working hours that you share, and who is covering if they're away. It can also find a time for a call across time zones.
+
+## Finding someone
+
+Build the program, and open the sample directory as Priya:
 
     stet build
     tmp/main sample.json --me priya --day 2027-01-06
 
-Try `shivawn` (her substitute is away too), `neev` (a circle of substitutes), `soren` (his cover has the day off, so someone who is working is named), `bob shmit` or `win`, and press Enter. Without `--me`, it first asks who you are. Without `--day`, it shows today.
+Type `shivawn`, which finds Siobhán O'Connor, and press Enter. She is away, and so is her substitute, so her page says whom to ask:
+
+    ╭ Siobhán O'Connor ────────────────────────────╮╭ Reporting line and team ─────╮
+    │ Away through Fri 15 Jan 2027 (Vacation)      ││manager Margaret Okafor       │
+    │ Also away: Krzysztof Wałęsa                  ││manager José Núñez            │
+    │ Ask Nguyễn Thị Linh, who is covering.        ││manager Krzysztof Wałęsa away │
+    │ ──────────────────────────────────────────── ││      ● Siobhán O'Connor away │
+    │ Team            Platform                     ││team    Nguyễn Thị Linh       │
+    │ Shared manager  José Núñez                   ││team    Seán Murphy           │
+
+Press `/` to search again, or `q` to quit. You could also try `bob shmit`, `win`, `neev` (her substitutes lead in a circle) or `soren` (his cover has the day off, so someone who is working is named). Without `--me`, the program first asks who you are. Without `--day`, it shows today.
 
 | Where | Keys |
 |-|-|
@@ -15,7 +29,9 @@ Try `shivawn` (her substitute is away too), `neev` (a circle of substitutes), `s
 | | `n` goes to the next day with shared hours, if this one has none. `a` adds them to the call or takes them off, and `p` opens the plan |
 | The plan | ↑ ↓ choose a time, `1` to `8` take a colleague off, `+` and `-` change the length, `c` lets cover stand in. The day's keys, Esc, `/` and `q` work as on a person's page |
 
-Matches are listed in this order: exact, team, the same letters with other spaces, nickname, beginning, sound, typo, and the middle of a word. Up to four neighboring words are also tried as one, so `wang xiao li` finds Xiaoli Wang. On the timeline, each cell is half an hour, or longer if the day wouldn't fit: ░ means that one of you is at work for some of it, and █ that both are at once. A screen of under 22 rows, or 23 if the hints take two, leaves the timeline out.
+Matches are listed in this order: exact, team, the same letters with other spaces, nickname, beginning, sound, typo, and the middle of a word. Up to four neighboring words are also tried as one, so `wang xiao li` would find a Xiaoli Wang. Sounds are guessed by rules, and only for names in the Latin alphabet. If they miss a name, add how it sounds to that person's `nicknames`.
+
+A person's page has a timeline of your day. Each cell is half an hour, or longer if the day wouldn't fit: ░ means that one of you is at work for some of it, and █ that both are at once. A screen of under 22 rows, or 23 if the hints take two, leaves the timeline out.
 
 ## Finding "Shawn in Sales"
 
@@ -44,7 +60,7 @@ Cover goes by the chosen date, and not by the colleague's own clock. Say that yo
 
 ## The file
 
-It's JSON, and is only read. sample.json is a larger example.
+The directory is a JSON file, which the program only reads. Here is a small one, and sample.json is a larger example.
 
     {
       "zone": "Europe/London",
@@ -70,65 +86,20 @@ A person needs only `id`, `name` and `team`. The `zone` and `hours` at the top a
 - You never stand in for a colleague, so the plan waits for someone whom you cover to come back.
 - Who you are lasts until you quit. If you picked the wrong person, start the program again.
 
-## What's proved
+## What's proved, and what's only tested
 
-These hold for any directory, whenever the program gives an answer, even one that it remembers from an earlier key. Reading the file, handling the keys and putting the answers on the screen are only tested.
+`stet prove` shows that the rules below hold for any directory, whenever the program gives an answer, even one that it remembers from an earlier key. `stet prove --list-claims` gives their exact terms, and `stet test --scripts` runs the tests.
 
-**Search**
-- Everyone in the directory whose name has all the typed words is found, and is listed before everyone else. A word that's typed twice has to be there twice. Those whose whole name was typed, in order, lead.
-- Just those people are labeled exact, and nobody is listed twice.
-- If the query ends with several teams' whole names, the one with the most words counts. If it ends with none, it's searched as a name alone.
-- Everyone labeled "team" is in that team, and would be found by the words before it. Everyone in it whom those words would find is listed, as "team" or as an exact match. Teams whose names read the same, such as "C++" and "C#", count as one.
-- Only exact matches come before those labeled "team", and nobody whom the whole query would find as a name is lost.
-- These rules rely on two things that are only tested: how names and queries are reduced to plain words, without case, accents or punctuation, and whom a name finds besides its exact matches.
+**The search.** It's proved that everyone whose name has all the typed words is found, is labeled exact and comes before everyone else, and that nobody is listed twice. Those labeled "team" are in the team that you typed, and nobody in it whom the words before it would find is left out. Reducing names to plain words is only tested, and so is the rule that accents never prevent a match. So is matching by sound, nickname, typo or other spaces, and the order of those matches.
 
-**Cover**
-- Cover is looked for just when the person is absent. Whoever is suggested, substitute or manager, has no absence on the chosen day. Both go by the date alone, even for someone whose clock is a day ahead of yours.
-- If the chain of substitutes reaches someone who is present, the first such person is suggested. A person's substitute is their usual one, unless an absence on that day names another. If several do, the first counts.
-- If the chain ends with everyone away, the suggested substitute is the first usual one of theirs who is present, beginning with the opened person's.
-- Otherwise the chain really does circle, or end with all those usual substitutes away too, as reported, and the nearest present manager is offered if there is one.
-- "Working that day" is looked for just when the suggested person has no hours in your day. It names the first person who has some and isn't away, if there is one: along the whole chain of substitutes, and then up the opened person's managers.
-- Following the chain always ends.
+**Cover.** It's proved that the person to ask has no absence on the chosen date. They're the first present substitute in the chain. If the chain ends with everyone away, they're the first present usual substitute, and failing that, or after a real circle, the nearest present manager. Whoever is "Working that day" isn't away and has hours in your day. Nobody has a shift to come back to before their "Away through" date.
 
-**Away through**
-- The date is the last day of one of the person's absences. From the chosen day until then, an absence covers every date on which a shift of theirs would begin.
-- It isn't too early: before any absence that ends later, there's a date with a shift to come back to. For someone with no hours at all, every date counts as having a shift in both of these.
+**Managers.** It's proved that a circle of managers is always caught, that the shared manager is the nearest one above you both, and that a page lists the person's whole team. The reporting line in that list is only tested.
 
-**Managers and teams**
-- A circle of managers is always caught as the directory is loaded, and only a real one is reported. So nobody is above themselves, and every walk up the line ends.
-- The shared manager is the nearest of your managers who is also one of theirs, and is neither of you. There's none only if you have none in common.
-- A person's page lists everyone in their team. The reporting line in that list is only tested.
+**Hours.** It's proved that the shared hours are exactly those when you're both at work, and that "Next" names the first of the following 365 days that has any. The proof counts the shifts that begin within three days of yours, and reads the clocks in the years 1 to 9997. That no other shift can reach your day is only tested, as is a time that the clocks skip. The time zones' rules are built in, and taken on trust.
 
-**Hours**
-- The shared hours are exactly the moments of your day when each of you is on a shift, and has no absence on the date when that shift began. The same goes for each person's own hours on the timeline.
-- That counts the shifts that begin within three days of the chosen one. That no others can reach it is only tested, with the zones that are furthest apart.
-- Shifts and days begin and end by that person's own clock, in the years 1 to 9997. If the clocks show a time twice, the first counts. A time that they skip is only tested. The time zones' rules are built into the program, and taken on trust.
-- The date in "away on their …" is the earliest on which an absence cancels a shift that would reach into your day, and one is found whenever there is one. That too counts the shifts within three days.
-- The day that "Next" names is the first of the following 365 on which you share some hours, and there's none only if you share none on any of them.
+**The plan.** It's proved that everyone who would attend is at work throughout each time, that it's long enough, and that no time is skipped or cut short. A stand-in is never away, and never replaces a colleague who is working their usual hours. It's only tested that the plan begins when it should, and that an absent colleague is replaced when they should be, by the person whom their page says to ask. A mistake in either could hide a time that would suit.
 
-**The plan**
-- Throughout each time, you and everyone who would attend are at work, as for shared hours. It's at least as long as the call, and lies within the search.
-- Each time is whole: it couldn't begin earlier or end later with the same people. They're in order, and none is listed twice.
-- No time within the search is skipped: you get the first five, or all of them if there are fewer.
-- If there are none, and you have two or more colleagues on the call, "Without NAME" is the first whole time for the rest. It's left out only if they have none.
-- Someone stands in only if you've allowed it, and only for a colleague who is away on that date of your calendar. The stand-in is never away on that date, and is never you.
-- Nobody stands in for a colleague who has hours in that day of yours, unless an absence cancels a shift of theirs that would reach into it.
-- The search runs to the end of the 365th day, counting the chosen one, or of the last day that can be chosen.
-- A call has at most eight colleagues, each once, in the order added.
-- These rules rely on two things that are only tested: that the search begins when it should, and that an absent colleague is replaced when they should be, by the person whom their page says to ask. A mistake in either could hide a time that would suit.
+**Everything else is only tested,** including reading the file, handling the keys, wording the answers and fitting them on a small screen. Many of the tests compare the program with a plain model, on generated directories. It isn't proved that the program never panics.
 
-## What's only tested
-
-- That accents never prevent a match: on Unicode's combining and free-standing accents, the Latin and Cyrillic letters that it names as accented, the vowel points of Hebrew, Arabic and Syriac, the nukta, and generated directories.
-- Matching by sound, nickname and typo, and the order of those matches. Sounds are guessed by rules, and only for names in the Latin alphabet. For a name that the rules miss, add how it sounds to `nicknames`.
-- That an extra space hides nobody. Whole lists are compared with a model that tries every way to space the query, and matches each word as the program does.
-- The order of a team's people and of the matches after them, and that a team's name alone lists all of them. Whole lists are compared with a plain model, in generated directories whose names and teams share words.
-- Reading and refusing files, and the screens and keys. Generated files of four people are followed all the way to the screen, and the cover, who is working, the shared manager and shared hours there are compared with a plain model.
-- The warning that someone has no working hours that day, with its reason, and the times given for shared hours. Both are compared with a plain model, across zones and night shifts.
-- Who stands in is compared with the page's own answer, day by day, in generated companies. Whole plans are compared with a model that reads everyone's wall clock at each half hour of the year.
-- That the first time is chosen when one of your keys changes a listed time, and that the clock moving today's start keeps your choice.
-- What stays in view. From 40x10 up, a page shows that someone is away, that their substitutes lead in a circle, and whom to ask, even beside long names and notes. From 60x12 up, the pages that were tried also have room for the shared hours, the team and the shared manager. The plan shows the chosen time from 40x10 up, and five times with eight colleagues at 80x24.
-- Narrow screens. From 40 columns up, the timeline covers the whole day, each row of the reporting line has ten characters of its name and "away", no box is drawn without a row, and no hint is split across rows.
-- Size: 100,000 people can be browsed. Measured by hand, they load in under a second, and a search among them takes about 30 ms a key. With four words in every name, that's 2 seconds and 140 ms. A query of six words takes four or five times as long as one word. A query that ends with a team takes about 150 ms, and a team's name alone 200 ms. A page that has to try them all to find who is working opens in half a second. A plan for eight takes about 10 ms, or 0.4 s with stand-ins if their cover runs through all 100,000 and changes every day.
-
-It isn't proved that the program never panics. Indexes and arithmetic that the compiler can't show to be safe are checked at run time.
+The scripts in test/ browse 100,000 people. Measured by hand, that many load in under a second, and a search takes about 30 ms a key, or several times that with long names, many words or a team. A page or a plan takes about half a second if its cover runs through all of them.

@@ -333,3 +333,15 @@ test "a long reason doesn't take the rows of the team and the shared manager" {
   screen = screen_after("neev\r", size: (each(40, 59, 60, 80), each(11..=20)), file: file)
   expect says(screen, "Team Sales Shared manager Margaret Okafor")
 }
+
+test "the example in README.md" {
+  expect screen_after("shivawn\r").lines()[1..8] == [
+    "╭ Siobhán O'Connor ────────────────────────────╮╭ Reporting line and team ─────╮",
+    "│ Away through Fri 15 Jan 2027 (Vacation)      ││manager Margaret Okafor       │",
+    "│ Also away: Krzysztof Wałęsa                  ││manager José Núñez            │",
+    "│ Ask Nguyễn Thị Linh, who is covering.        ││manager Krzysztof Wałęsa away │",
+    "│ ──────────────────────────────────────────── ││      ● Siobhán O'Connor away │",
+    "│ Team            Platform                     ││team    Nguyễn Thị Linh       │",
+    "│ Shared manager  José Núñez                   ││team    Seán Murphy           │",
+  ]
+}
