@@ -1,4 +1,5 @@
 // Remembers the answer to the last question, since a key runs the view several times.
+
 pub data Answered<Q, A> { question: Q, answer: A }
 
 pub type Memo<Q, A> { pub readonly last: Answered<Q, A>? }
