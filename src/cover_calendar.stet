@@ -44,9 +44,9 @@ pub fn CoverCalendar.suggested(edit self, staff: Directory, id: Id, day: Date) -
 type Link = substitute | usual_substitute | manager
 
 // Returns whom a walk tries at someone who is away, before it goes on.
-fn Link.backup(self, person: Person) -> Id? {
+fn Link.backup(self, staff: Directory, id: Id) -> Id? {
   match self {
-    :usual_substitute => person.substitute
+    :usual_substitute => staff.people[id].substitute
     :substitute | :manager => none
   }
 }
@@ -115,18 +115,14 @@ fn Walker.first_present(edit self, staff: Directory, start: Id, day: Date) -> En
     invariant @is_sound(staff, number) and number < @until and end is :dead_end
     invariant current == some(start) or is_absent(staff, start, day)
 
-    @update_stop(staff, id, day)
-    if not @stops[Int(id)].is_away {
+    if not @update_stop(staff, id, day).is_away {
       end = :found(id)
       break
     }
 
-    if @link.backup(staff.people[id]) is some(backup) {
-      @update_stop(staff, backup, day)
-      if not @stops[Int(backup)].is_away {
-        end = :found(backup)
-        break
-      }
+    if @link.backup(staff, id) is some(backup) and not @update_stop(staff, backup, day).is_away {
+      end = :found(backup)
+      break
     }
 
     // This walk has gone in a circle, or else it has joined one whose end is known.
@@ -144,11 +140,13 @@ fn Walker.first_present(edit self, staff: Directory, start: Id, day: Date) -> En
   end
 }
 
-// Brings the person's stop up to date. The walks so far are then valid only while it is.
-fn Walker.update_stop(edit self, staff: Directory, id: Id, day: Date) {
+// Brings the person's stop up to date, and returns it. The walks so far are then valid only while
+// it is.
+fn Walker.update_stop(edit self, staff: Directory, id: Id, day: Date) -> Stop {
   edit stop = @stops[Int(id)]
   if stop.until <= day.day_number() { stop = Stop.new(staff.people[id], @link, day) }
   @until = min(@until, stop.until)
+  stop
 }
 
 fn Stop.new(person: Person, link: Link, day: Date) -> Stop {
